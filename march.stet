@@ -1,0 +1,3 @@
+// Tests live memory without erasing it, and without a copy of it.
+
+pub module
