@@ -1,0 +1,133 @@
+// Converts a march test to one that works relative to whatever each word already holds.
+
+import ./sweeps { Op, Sweep }
+
+// A read or a write of a word's original value, or of that value with all of its bits flipped.
+pub data Access { is_write: Bool, is_flipped: Bool }
+
+// It always begins with a read, since that's the only way to learn what to write without a copy.
+pub type RelativeSweep { pub readonly is_descending: Bool, pub readonly accesses: List<Access> }
+  where accesses.size >= 1
+
+// A march test that leaves healthy memory as it found it. Only `convert` makes one.
+pub type TransparentTest {
+  pub readonly sweeps: List<RelativeSweep>,
+  // The reads that the sweeps make of each word.
+  pub readonly reads_per_word: Size,
+  // All that one word takes from a slice's budget, including the read that makes the prediction.
+  pub readonly accesses_per_word: Size,
+} where accesses_per_word >= 1
+
+// What to do with a test whose last write leaves the data flipped.
+pub type IfUnrestored = add_sweep | reject
+
+// Why a march test was rejected. A number is the position of a sweep, counting from 0.
+pub type BadTest =
+  | no_sweeps
+  | empty_sweep(Size)
+  // A read expects a value that the writes before it don't leave, so healthy memory would fail.
+  | impossible_read(Size)
+  | leaves_data_flipped
+  // Such a test would pass a word whose bits are all stuck.
+  | never_reads_flipped_data
+
+BadTest is Shown {
+  fn text(self) -> Text {
+    match self {
+      :no_sweeps => "the test has no sweeps"
+      :empty_sweep(at) => "sweep {at} has no operations"
+      :impossible_read(at) => "sweep {at} reads a value that the memory wouldn't hold"
+      :leaves_data_flipped => "the test leaves the data flipped"
+      :never_reads_flipped_data => "the test never reads flipped data, so it can't find a stuck bit"
+    }
+  }
+}
+
+// The value in the test's first operation comes to mean "what the word holds now", and the other
+// value its complement.
+pub fn TransparentTest.convert(
+  march: [Sweep],
+  if_unrestored: IfUnrestored = :add_sweep,
+) -> TransparentTest fails BadTest {
+  var sweeps = relative_sweeps(march)
+  if ends_flipped(sweeps) {
+    if if_unrestored is :reject { fail :leaves_data_flipped }
+    sweeps.push(ascending([read_of(true), Access { is_write: true, is_flipped: false }]))
+  }
+
+  if not sweeps.any(sweep => sweep.accesses.has(read_of(true))) { fail :never_reads_flipped_data }
+
+  // Nothing would notice if the last writes damaged live data, unless a sweep reads it back.
+  if sweeps.last() is some(last) and last.accesses.any(access => access.is_write) {
+    sweeps.push(ascending([read_of(false)]))
+  }
+
+  TransparentTest {
+    reads_per_word: sweeps.sum(sweep => sweep.accesses.count(access => not access.is_write)),
+    accesses_per_word: 1 + sweeps.sum(sweep => sweep.accesses.size),
+    sweeps,
+  }
+}
+
+fn relative_sweeps(march: [Sweep]) -> List<RelativeSweep> fails BadTest {
+  opening = march.first() else fail :no_sweeps
+  first = opening.ops().first() else fail :empty_sweep(0)
+
+  var sweeps = List<RelativeSweep>()
+  for at, sweep in march {
+    if sweep.ops().is_empty() { fail :empty_sweep(at) }
+
+    // An opening write only sets the memory up, and the live data stands in for that.
+    ops = if at == 0 and first.is_write { sweep.ops()[1..] } else { sweep.ops() }
+    if ops.is_empty() { continue }
+
+    accesses =
+      relative_accesses(ops, first.is_one, ends_flipped(sweeps)) else fail :impossible_read(at)
+    sweeps.push(RelativeSweep { is_descending: sweep is :down(_), accesses })
+  }
+
+  sweeps
+}
+
+// Returns none if a read expects a value that the word wouldn't hold.
+fn relative_accesses(ops: [Op], original_is_one: Bool, starts_flipped: Bool) -> List<Access>? {
+  require ops.size >= 1
+
+  var accesses = List<Access>(), is_flipped = starts_flipped
+  if ops[0].is_write { accesses.push(read_of(is_flipped)) }
+  for op in ops {
+    access = Access { is_write: op.is_write, is_flipped: op.is_one != original_is_one }
+    if not access.is_write and access.is_flipped != is_flipped { return none }
+    accesses.push(access)
+    is_flipped = access.is_flipped
+  }
+
+  accesses
+}
+
+fn ends_flipped(sweeps: [RelativeSweep]) -> Bool {
+  last = sweeps.last() else return false
+  last.accesses[last.accesses.size - 1].is_flipped
+}
+
+fn read_of(is_flipped: Bool) -> Access { Access { is_write: false, is_flipped } }
+
+fn ascending(take accesses: List<Access>) -> RelativeSweep {
+  require accesses.size >= 1
+
+  RelativeSweep { is_descending: false, accesses }
+}
+
+// Prints as "up(ra, w~a); down(r~a, wa); up(ra)", where a is a word's original value.
+pub TransparentTest is Shown {
+  fn text(self) -> Text { @sweeps.map(sweep => sweep_text(sweep)).join("; ") }
+}
+
+fn sweep_text(sweep: RelativeSweep) -> Text {
+  order = if sweep.is_descending { "down" } else { "up" }
+  "{order}({sweep.accesses.map(access => access_text(access)).join(", ")})"
+}
+
+fn access_text(access: Access) -> Text {
+  "{if access.is_write { "w" } else { "r" }}{if access.is_flipped { "~a" } else { "a" }}"
+}
