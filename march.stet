@@ -2,6 +2,7 @@
 
 pub module
 
+import ./memory
 import ./sweeps
 import ./transparent
 
@@ -9,6 +10,8 @@ pub type Access = transparent.Access
 
 pub type RelativeSweep = transparent.RelativeSweep
 
+pub trait Memory = memory.Memory
+pub type Span = memory.Span
 pub type Op = sweeps.Op
 pub type Sweep = sweeps.Sweep
 pub type TransparentTest = transparent.TransparentTest
