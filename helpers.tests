@@ -1,0 +1,56 @@
+// What the tests of several modules share.
+
+import ./march { Memory, Op, Sweep }
+import ./simulated { Fault, SimulatedMemory }
+
+pub type Event = read(Size, u32) | wrote(Size, u32)
+
+// Keeps a list of every access that reaches a simulated memory.
+pub data Recorder { memory: SimulatedMemory, events: List<Event> = [] }
+
+pub Recorder is Memory {
+  fn read(edit self, address: Size) -> u32 {
+    word = @memory.read(address)
+    @events.push(:read(address, word))
+    word
+  }
+
+  fn write(edit self, address: Size, word: u32) {
+    @memory.write(address, word)
+    @events.push(:wrote(address, word))
+  }
+}
+
+pub fn memory_with(words: [u32], faults: [Fault]) -> SimulatedMemory {
+  var memory = SimulatedMemory(words)
+  for fault in faults { memory.inject(fault) }
+  memory
+}
+
+// Random lists of operations seldom make sense, so a test is generated from these.
+pub type Move = read | rewrite | flip
+pub data SweepPlan { is_descending: Bool, first: Move, rest: List<Move> }
+pub type MarchPlan = List<SweepPlan> where it.size <= 5
+
+// Any plan gives a test that converts, since the last sweep reads both values.
+pub fn march_from(plan: MarchPlan, starts_from_ones: Bool = false) -> List<Sweep> {
+  var is_one = starts_from_ones
+  var march: List<Sweep> = [:either([op_for(:rewrite, edit is_one)])]
+  for sweep in plan {
+    var ops = [op_for(sweep.first, edit is_one)].list()
+    for move in sweep.rest { ops.push(op_for(move, edit is_one)) }
+    march.push(if sweep.is_descending { :down(ops) } else { :up(ops) })
+  }
+
+  march.push(:up([Move.read, :flip, :read].map(move => op_for(move, edit is_one))))
+  march
+}
+
+fn op_for(move: Move, edit is_one: Bool) -> Op {
+  if move is :read {
+    return if is_one { :r1 } else { :r0 }
+  }
+
+  if move is :flip { is_one = not is_one }
+  if is_one { :w1 } else { :w0 }
+}

@@ -1,0 +1,115 @@
+import ./classics
+import ./helpers { Event, MarchPlan, Recorder, march_from, memory_with }
+import ./simulated { Cell, Edge, Fault, SimulatedMemory }
+
+const middle = Span { start: 1, end: 5 }
+
+test "a slice reads each word once, and then sweeps in the test's order" {
+  var recorder = Recorder { memory: SimulatedMemory([9, 0x0f, 0xf0, 9]) }
+  slice = Span { start: 1, end: 3 }
+  verdict = test_slice(TransparentTest.convert(classics.mats_plus), slice, slice, edit recorder)
+  expect verdict == :passed
+
+  predict: List<Event> = [:read(1, 0x0f), :read(2, 0xf0)]
+  up: List<Event> = [:read(1, 0x0f), :wrote(1, 0xffff_fff0), :read(2, 0xf0), :wrote(2, 0xffff_ff0f)]
+  down: List<Event> = [
+    :read(2, 0xffff_ff0f),
+    :wrote(2, 0xf0),
+    :read(1, 0xffff_fff0),
+    :wrote(1, 0x0f),
+  ]
+  expect recorder.events == predict + up + down + predict
+}
+
+test "any test passes healthy memory, and restores it" (
+  plan: MarchPlan,
+  from_ones: Bool,
+  words: [u32; 6],
+) {
+  transparent = TransparentTest.convert(march_from(plan, from_ones))
+  var recorder = Recorder { memory: SimulatedMemory(words) }
+  expect test_slice(transparent, middle, middle, edit recorder) == :passed
+  expect recorder.memory.words == words
+  expect recorder.events.size == 4 * transparent.accesses_per_word
+}
+
+test "any test names a word with a stuck bit, and restores the rest" (
+  plan: MarchPlan,
+  words: [u32; 6],
+  value: Bool,
+) {
+  var memory = memory_with(words, [:stuck(Cell { address: 2, bit: 31 }, value)])
+  before = copy memory.words
+  verdict = test_slice(TransparentTest.convert(march_from(plan)), middle, middle, edit memory)
+  expect verdict == :suspect(2)
+  expect memory.words == before
+}
+
+// The plain version keeps a copy of the slice, and compares every read with it.
+fn misread_words(
+  transparent: TransparentTest,
+  slice: Span,
+  edit memory: SimulatedMemory,
+) -> Set<Int> {
+  ascending = List.filled_by(slice.end - slice.start, offset => slice.start + offset)
+  var backup = Map<Int, u32>(), misread = Set<Int>()
+  for address in ascending { backup[address] = memory.read(address) }
+  for sweep in transparent.sweeps {
+    for address in if sweep.is_descending { ascending.reversed() } else { ascending } {
+      var first_read: u32? = none
+      for access in sweep.accesses {
+        if access.is_write {
+          word = first_read else panic("a sweep wrote before it read")
+          memory.write(address, if access.is_flipped { ~word } else { word })
+        } else {
+          word = if access.is_flipped { ~memory.read(address) } else { memory.read(address) }
+          first_read = first_read else word
+          if backup.get(address) != word { misread.add(address) }
+        }
+      }
+    }
+  }
+
+  misread
+}
+
+// There are few cells, so that faults often meet.
+type Address = Int where 0 <= it < 6
+data Spot { address: Address, is_top_bit: Bool }
+data FaultPlan { kind: Kind, spot: Spot, other: Spot, edge_to: Bool, value: Bool }
+type Kind = stuck | blocked | inverts | forces | flips_after_read | aliased
+
+fn fault_from(plan: FaultPlan) -> Fault {
+  cell = Cell { address: plan.spot.address, bit: if plan.spot.is_top_bit { 31 } else { 0 } }
+  other = Cell { address: plan.other.address, bit: if plan.other.is_top_bit { 31 } else { 0 } }
+  edge = Edge { cell, to: plan.edge_to }
+  match plan.kind {
+    :stuck => :stuck(cell, plan.value)
+    :blocked => :blocked(edge)
+    :inverts => :inverts(edge, other)
+    :forces => :forces(edge, other, plan.value)
+    :flips_after_read => :flips_after_read(cell)
+    :aliased => :aliased(cell.address, other.address)
+  }
+}
+
+test "signatures judge faulty memory as a copy of it would" (
+  plan: MarchPlan,
+  words: [u32; 6],
+  faults: List<FaultPlan>,
+) {
+  transparent = TransparentTest.convert(march_from(plan))
+  watched = each(middle, Span { start: 2, end: 4 }, Span { start: 4, end: 5 })
+  var memory = memory_with(words, faults.map(fault => fault_from(fault)))
+  var model = copy memory
+
+  misread = misread_words(transparent, middle, edit model).filter(address => watched.has(address))
+  expected: Verdict = match misread.keys() {
+    [] => :passed
+    [address] => :suspect(address)
+    else => :mismatch
+  }
+
+  expect test_slice(transparent, middle, watched, edit memory) == expected
+  expect memory.words == model.words
+}
