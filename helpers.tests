@@ -1,6 +1,6 @@
 // What the tests of several modules share.
 
-import ./march { Memory, Op, Sweep }
+import ./march { Memory, Op, Span, Sweep }
 import ./simulated { Fault, SimulatedMemory }
 
 pub type Event = read(Size, u32) | wrote(Size, u32)
@@ -54,3 +54,11 @@ fn op_for(move: Move, edit is_one: Bool) -> Op {
   if move is :flip { is_one = not is_one }
   if is_one { :w1 } else { :w0 }
 }
+
+pub fn span(start: Size, end: Size) -> Span { Span { start, end } }
+
+// An address in a memory of 24 words, or its end. There are few, so that ranges often meet.
+pub type Boundary = Int where 0 <= it <= 24
+pub type Ends = (Boundary, Boundary)
+
+pub fn span_between(ends: Ends) -> Span { span(min(ends.0, ends.1), max(ends.0, ends.1)) }

@@ -1,0 +1,58 @@
+// Decides which words each slice covers.
+
+import ./memory { Span }
+
+// Goes through the runs of unreserved words in overlapping slices, and then starts again. A slice
+// stays inside one run.
+pub type Schedule {
+  runs: List<Span>,
+  width: Size,
+  overlap: Size,
+  run_index: Size,
+  pub readonly slice: Span,
+} where overlap < width, run_index < runs.size
+
+// Each slice has at most `width` words, and shares `overlap` of them with the next in its run.
+// Returns none if every word is reserved.
+pub fn Schedule.of(region: Span, reserved: [Span], width: Size, overlap: Size) -> Schedule? {
+  require overlap < width
+
+  runs = free_runs(region, reserved)
+  first = try runs.first()
+  Schedule { slice: slice_from(first.start, first, width), runs, width, overlap, run_index: 0 }
+}
+
+// Moves on to the next slice. Returns true if that ended a round, so that it's back at the first.
+pub fn Schedule.advance(edit self) -> Bool {
+  run = @runs[@run_index]
+  if @slice.end < run.end {
+    @slice = slice_from(@slice.end - @overlap, run, @width)
+    return false
+  }
+
+  ends_round = @run_index == @runs.size - 1
+  @run_index = if ends_round { 0 } else { @run_index + 1 }
+  next = @runs[@run_index]
+  @slice = slice_from(next.start, next, @width)
+  ends_round
+}
+
+fn slice_from(start: Size, run: Span, width: Size) -> Span {
+  Span { start, end: min(start + width, run.end) }
+}
+
+// The parts of the region that no reserved range covers, in order. The ranges may be unsorted,
+// empty, overlapping or outside the region.
+fn free_runs(region: Span, reserved: [Span]) -> List<Span> {
+  var runs = List<Span>(), start = region.start
+  for range in reserved.sorted_by(range => range.start) {
+    // An empty range mustn't split a run, or the words on its two sides would share no slice.
+    if range.start == range.end { continue }
+    end = min(range.start, region.end)
+    if start < end { runs.push(Span { start, end }) }
+    start = max(start, range.end)
+  }
+
+  if start < region.end { runs.push(Span { start, end: region.end }) }
+  runs
+}
