@@ -1,6 +1,6 @@
 // What the tests of several modules share.
 
-import ./march { Memory, Op, Span, Sweep }
+import ./march { Memory, Op, Report, Span, Sweep, Tester }
 import ./simulated { Fault, SimulatedMemory }
 
 pub type Event = read(Size, u32) | wrote(Size, u32)
@@ -62,3 +62,29 @@ pub type Boundary = Int where 0 <= it <= 24
 pub type Ends = (Boundary, Boundary)
 
 pub fn span_between(ends: Ends) -> Span { span(min(ends.0, ends.1), max(ends.0, ends.1)) }
+
+pub fn Event.address(self) -> Size {
+  match self {
+    :read(address, _) | :wrote(address, _) => address
+  }
+}
+
+// The reports of the rest of this round.
+pub fn finish_round(edit tester: Tester, edit memory: any Memory) -> List<Report> {
+  var reports = List<Report>()
+  loop {
+    report = tester.step(edit memory)
+    reports.push(report)
+    if report.ends_round { return reports }
+  }
+}
+
+// The words that were named, in order and without repeats.
+pub fn suspects(reports: [Report]) -> List<Size> {
+  var found = List<Size>()
+  for report in reports {
+    if report.verdict is :suspect(address) { found.push_unique(address) }
+  }
+
+  found.sorted()
+}

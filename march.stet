@@ -1,19 +1,79 @@
 // Tests live memory without erasing it, and without a copy of it.
+//
+// Convert a march test with `TransparentTest.convert`, make a `Tester` of it, and call `step`
+// whenever there's time for one slice.
 
 pub module
 
 import ./memory
+import ./schedule { Schedule }
+import ./slices { test_slice }
 import ./sweeps
 import ./transparent
-
-pub type Access = transparent.Access
-
-pub type RelativeSweep = transparent.RelativeSweep
 
 pub trait Memory = memory.Memory
 pub type Span = memory.Span
 pub type Op = sweeps.Op
 pub type Sweep = sweeps.Sweep
 pub type TransparentTest = transparent.TransparentTest
+pub type RelativeSweep = transparent.RelativeSweep
+pub type Access = transparent.Access
 pub type IfUnrestored = transparent.IfUnrestored
 pub type BadTest = transparent.BadTest
+pub type Verdict = slices.Verdict
+
+pub data Settings {
+  // The words to test.
+  region: Span,
+  // The most reads and writes that one step may make, together.
+  budget: Size,
+  // How many words each slice shares with the next. Two words that are at most this far apart are
+  // tested together, which is what it takes to see one disturb the other.
+  overlap: Size = 1,
+  // Words that must never be read or written, such as a DMA buffer or the tester's own stack.
+  reserved: List<Span> = [],
+}
+
+pub type BadSettings =
+  // The budget has to cover one more word than the overlap, at this many accesses for each.
+  | budget_too_small(Size)
+  | nothing_to_test
+
+BadSettings is Shown {
+  fn text(self) -> Text {
+    match self {
+      :budget_too_small(cost) => {
+        "the budget has to cover one more word than the overlap, at {cost} accesses for each"
+      }
+      :nothing_to_test => "the region has no words that aren't reserved"
+    }
+  }
+}
+
+// What one step found.
+pub data Report {
+  // The words that the verdict is about.
+  words: Span,
+  verdict: Verdict,
+  // Whether every free word has now had its turn, so that the next step starts again.
+  ends_round: Bool,
+}
+
+// Works through a region one slice at a time, for as long as it's stepped.
+pub type Tester { march: TransparentTest, schedule: Schedule }
+
+pub fn Tester.new(take march: TransparentTest, settings: Settings) -> Tester fails BadSettings {
+  width = settings.budget / march.accesses_per_word
+  if width <= settings.overlap { fail :budget_too_small(march.accesses_per_word) }
+  plan = Schedule.of(settings.region, settings.reserved, width, settings.overlap)
+    else fail :nothing_to_test
+  Tester { march, schedule: plan }
+}
+
+// Tests one slice. Nothing else may use that slice's words until it returns, so firmware masks its
+// interrupts around the call. Between calls, the memory is the caller's to change.
+pub fn Tester.step(edit self, edit ram: any Memory) -> Report {
+  words = @schedule.slice
+  verdict = test_slice(@march, words, words, edit ram)
+  Report { words, verdict, ends_round: @schedule.advance() }
+}
