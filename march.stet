@@ -52,7 +52,7 @@ BadSettings is Shown {
 
 // What one step found.
 pub data Report {
-  // The words that the verdict is about.
+  // The words that the verdict is about: a whole slice, or part of one that's being narrowed.
   words: Span,
   verdict: Verdict,
   // Whether every free word has now had its turn, so that the next step starts again.
@@ -60,20 +60,48 @@ pub data Report {
 }
 
 // Works through a region one slice at a time, for as long as it's stepped.
-pub type Tester { march: TransparentTest, schedule: Schedule }
+pub type Tester {
+  march: TransparentTest,
+  schedule: Schedule,
+  // The part of the slice that the next step judges. The words before it have had their verdicts.
+  watched: Span,
+}
 
 pub fn Tester.new(take march: TransparentTest, settings: Settings) -> Tester fails BadSettings {
   width = settings.budget / march.accesses_per_word
   if width <= settings.overlap { fail :budget_too_small(march.accesses_per_word) }
   plan = Schedule.of(settings.region, settings.reserved, width, settings.overlap)
     else fail :nothing_to_test
-  Tester { march, schedule: plan }
+  Tester { march, watched: plan.slice, schedule: plan }
 }
 
 // Tests one slice. Nothing else may use that slice's words until it returns, so firmware masks its
 // interrupts around the call. Between calls, the memory is the caller's to change.
+//
+// After a `:mismatch`, the next steps repeat the slice and judge smaller parts of it, until each of
+// its words has passed or been named. They still sweep the whole slice, so that a word which
+// disturbs another goes on doing so.
 pub fn Tester.step(edit self, edit ram: any Memory) -> Report {
-  words = @schedule.slice
-  verdict = test_slice(@march, words, words, edit ram)
-  Report { words, verdict, ends_round: @schedule.advance() }
+  words = @watched
+  verdict = test_slice(@march, @schedule.slice, words, edit ram)
+  Report { words, verdict, ends_round: @move_on(verdict) }
+}
+
+// Chooses what the next step watches. Returns true if the round has ended.
+fn Tester.move_on(edit self, verdict: Verdict) -> Bool {
+  Span { start, end } = @watched
+  if verdict is :mismatch {
+    @watched = Span { start, end: start + (end - start).ceil_div(2) }
+    return false
+  }
+
+  // Doubling crosses a healthy stretch in a few steps, with no stack of the halves that are left.
+  if end < @schedule.slice.end {
+    @watched = Span { start: end, end: min(end + 2 * (end - start), @schedule.slice.end) }
+    return false
+  }
+
+  ends_round = @schedule.advance()
+  @watched = @schedule.slice
+  ends_round
 }

@@ -2,7 +2,7 @@ import ./classics
 import ./helpers {
   Ends, MarchPlan, Recorder, finish_round, march_from, memory_with, span, span_between, suspects,
 }
-import ./simulated { Cell, SimulatedMemory }
+import ./simulated { Cell, Edge, SimulatedMemory }
 
 // March C- takes 10 accesses for each word.
 fn c_minus(settings: Settings) -> Tester {
@@ -90,4 +90,55 @@ test "steps on faulty memory keep to the budget and to the free words" (
     expect recorder.events.all(event => is_free(settings, event.address()))
     if report.ends_round { break }
   }
+}
+
+test "a mismatch is reported at once, and then narrowed to its words" {
+  var memory = memory_with([0; 8], [stuck(1), stuck(3)])
+  var tester = c_minus(Settings { region: span(0, 8), budget: 80 })
+  expect finish_round(edit tester, edit memory) == [
+    Report { words: span(0, 8), verdict: :mismatch, ends_round: false },
+    Report { words: span(0, 4), verdict: :mismatch, ends_round: false },
+    Report { words: span(0, 2), verdict: :suspect(1), ends_round: false },
+    Report { words: span(2, 6), verdict: :suspect(3), ends_round: false },
+    Report { words: span(6, 8), verdict: :passed, ends_round: true },
+  ]
+}
+
+test "a round names exactly the free words that are stuck" (
+  setup: Setup,
+  words: [u32; 24],
+  broken: List<Address>,
+) {
+  march = TransparentTest.convert(march_from(setup.plan))
+  settings = setup.settings(march)
+  var tester = Tester(march, settings)
+  var memory = memory_with(words, broken.map(address => stuck(address)))
+  before = copy memory.words
+  expect suspects(finish_round(edit tester, edit memory))
+    == Set.of(broken).keys().filter(address => is_free(settings, address)).sorted()
+  expect memory.words == before
+}
+
+test "narrowing finds words that a far one disturbs" {
+  rise = Edge { cell: Cell { address: 15, bit: 0 }, to: true }
+  var memory = memory_with([0; 16], [])
+  for address in [2, 3] { memory.inject(:inverts(rise, Cell { address, bit: 9 })) }
+  var tester = c_minus(Settings { region: span(0, 16), budget: 160 })
+  expect suspects(finish_round(edit tester, edit memory)) == [2, 3]
+}
+
+test "a slice that's all bad takes about two steps for each word" {
+  var memory = memory_with([0; 100], List.filled_by(100, address => stuck(address)))
+  var tester = c_minus(Settings { region: span(0, 100), budget: 1000 })
+  reports = finish_round(edit tester, edit memory)
+  expect suspects(reports).size == 100
+  expect reports.size <= 2 * 100 + 7
+}
+
+test "a mismatch that doesn't come back is still reported, and accuses no word" {
+  var tester = c_minus(Settings { region: span(0, 8), budget: 80 })
+  var faulty = memory_with([0; 8], [stuck(1), stuck(6)]), recovered = memory_with([0; 8], [])
+  expect tester.step(edit faulty).verdict == :mismatch
+  expect finish_round(edit tester, edit recovered).all(report => report.verdict == :passed)
+  expect tester.step(edit recovered).words == span(0, 8)
 }

@@ -8,7 +8,7 @@ pub type Verdict =
   | passed
   // This word read back wrong, and the others didn't.
   | suspect(Size)
-  // More than one word read back wrong.
+  // More than one word read back wrong, so these need narrowing.
   | mismatch
 
 // Tests all of a slice, and judges the words in `watched`, which is all of it or a part.
