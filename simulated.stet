@@ -23,6 +23,8 @@ pub type Fault =
   | forces(Edge, Cell, Bool)
   // A read returns the right value, and then flips the cell.
   | flips_after_read(Cell)
+  // A write of the value that the cell already holds flips it.
+  | flips_on_rewrite(Cell)
   // The first address reaches the word at the second.
   | aliased(Size, Size)
 
@@ -44,7 +46,7 @@ pub fn SimulatedMemory.inject(edit self, fault: Fault) {
 
 fn highest_address(fault: Fault) -> Size {
   match fault {
-    :stuck(cell, _) | :flips_after_read(cell) => cell.address
+    :stuck(cell, _) | :flips_after_read(cell) | :flips_on_rewrite(cell) => cell.address
     :blocked(edge) => edge.cell.address
     :inverts(edge, victim) | :forces(edge, victim, _) => max(edge.cell.address, victim.address)
     :aliased(from, to) => max(from, to)
@@ -84,8 +86,13 @@ fn SimulatedMemory.faulty_write(edit self, address: Size, word: u32) {
   before = @words[address]
   @words[address] = word
   for fault in @faults {
-    if fault is :blocked(edge) and edge.is_made(address, before, word) {
-      edge.cell.set(edit @words, not edge.to)
+    match fault {
+      :blocked(edge) if edge.is_made(address, before, word) =>
+        edge.cell.set(edit @words, not edge.to)
+      :flips_on_rewrite(cell) if cell.address == address and not cell.is_set_in(before ^ word) => {
+        cell.flip(edit @words)
+      }
+      else => {}
     }
   }
 

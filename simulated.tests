@@ -57,6 +57,14 @@ test "a read can flip a cell after it has answered" {
   expect memory.read(1) == 0x10
 }
 
+test "a write that shouldn't change a cell can flip it" {
+  var memory = zeros_with(:flips_on_rewrite(victim))
+  memory.write(1, 0x01)
+  expect memory.words == [0, 0x11]
+  memory.write(1, 0x01)
+  expect memory.words == [0, 0x01]
+}
+
 test "an aliased address reaches another word" {
   var memory = zeros_with(:aliased(0, 1))
   memory.write(0, 7)

@@ -77,7 +77,7 @@ fn misread_words(
 type Address = Int where 0 <= it < 6
 data Spot { address: Address, is_top_bit: Bool }
 data FaultPlan { kind: Kind, spot: Spot, other: Spot, edge_to: Bool, value: Bool }
-type Kind = stuck | blocked | inverts | forces | flips_after_read | aliased
+type Kind = stuck | blocked | inverts | forces | flips_after_read | flips_on_rewrite | aliased
 
 fn fault_from(plan: FaultPlan) -> Fault {
   cell = Cell { address: plan.spot.address, bit: if plan.spot.is_top_bit { 31 } else { 0 } }
@@ -89,6 +89,7 @@ fn fault_from(plan: FaultPlan) -> Fault {
     :inverts => :inverts(edge, other)
     :forces => :forces(edge, other, plan.value)
     :flips_after_read => :flips_after_read(cell)
+    :flips_on_rewrite => :flips_on_rewrite(cell)
     :aliased => :aliased(cell.address, other.address)
   }
 }
