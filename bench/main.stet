@@ -1,0 +1,48 @@
+// Times rounds of the classic tests over a plain list of words, which is also how a caller supplies
+// a memory of its own.
+
+import ../classics
+import ../march { Memory, Settings, Span, Sweep, Tester, TransparentTest }
+
+// Each case tests this many words in all, in as many rounds as that takes.
+const words_to_test = 1 << 26
+
+type Ram { words: List<u32> }
+
+Ram is Memory {
+  fn read(edit self, address: Size) -> u32 { @words[address] }
+  fn write(edit self, address: Size, word: u32) { @words[address] = word }
+}
+
+fn contents(address: Int) -> u32 { u32.wrap(address * 0x9e37_79b9) }
+
+fn time_rounds(name: Str, sweeps: [Sweep], size: Size, budget: Size) {
+  var ram = Ram { words: List.filled_by(size, address => contents(address)) }
+  var tester = Tester(TransparentTest.convert(sweeps), Settings {
+    region: Span { start: 0, end: size },
+    budget,
+  })
+
+  start = Clock.monotonic()
+  var rounds_left = words_to_test / size
+  while rounds_left > 0 {
+    report = tester.step(edit ram)
+    if report.verdict is not :passed { panic("healthy memory failed") }
+    if report.ends_round { rounds_left -= 1 }
+  }
+
+  nanoseconds = (Clock.monotonic() - start).float_seconds() * 1e9 / F64(words_to_test)
+  for address, word in ram.words {
+    if word != contents(address) { panic("healthy memory changed") }
+  }
+
+  Console.print("{name}, {size} words, budget {budget}: {nanoseconds.to_fixed(1)} ns a word")
+}
+
+fn main() {
+  time_rounds("MATS+", classics.mats_plus, 1 << 14, 640)
+  time_rounds("March C-", classics.march_c_minus, 1 << 14, 160)
+  time_rounds("March C-", classics.march_c_minus, 1 << 14, 640)
+  time_rounds("March SS", classics.march_ss, 1 << 14, 640)
+  time_rounds("March C-", classics.march_c_minus, 1 << 26, 640)
+}
