@@ -51,15 +51,49 @@ fn run_sweep(
   edit signature: Signature,
   edit memory: any Memory,
 ) {
-  for done in 0..slice.size() {
-    address = if sweep.is_descending { slice.end - 1 - done } else { slice.start + done }
-    visit(sweep.accesses, address, watched.has(address), edit signature, edit memory)
+  // Most sweeps are a read, or a read and a write. Each gets a loop with no inner loop.
+  accesses = sweep.accesses
+  if accesses.size == 1 {
+    visit_all([accesses[0]], sweep.is_descending, slice, watched, edit signature, edit memory)
+  } else if accesses.size == 2 and accesses[1].is_write {
+    write = Access { is_write: true, is_flipped: accesses[1].is_flipped }
+    visit_all(
+      [accesses[0], write],
+      sweep.is_descending,
+      slice,
+      watched,
+      edit signature,
+      edit memory,
+    )
+  } else {
+    visit_all(accesses, sweep.is_descending, slice, watched, edit signature, edit memory)
+  }
+}
+
+inline fn visit_all(
+  accesses: [Access],
+  is_descending: Bool,
+  slice: Span,
+  watched: Span,
+  edit signature: Signature,
+  edit memory: any Memory,
+) {
+  require accesses.size >= 1
+
+  if is_descending {
+    for address in reverse slice.start..slice.end {
+      visit(accesses, address, watched.has(address), edit signature, edit memory)
+    }
+  } else {
+    for address in slice.start..slice.end {
+      visit(accesses, address, watched.has(address), edit signature, edit memory)
+    }
   }
 }
 
 // Makes one sweep's accesses to one word. Each read is flipped back before it's signed, so healthy
 // memory only ever signs its original values.
-fn visit(
+inline fn visit(
   accesses: [Access],
   address: Size,
   is_watched: Bool,
