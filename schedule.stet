@@ -6,16 +6,34 @@ import ./memory { Span }
 // stays inside one run.
 pub type Schedule {
   runs: List<Span>,
-  width: Size,
+  pub readonly width: Size,
   overlap: Size,
   run_index: Size,
   pub readonly slice: Span,
 } where overlap < width, run_index < runs.size
+  claim every run in @runs { run.start < run.end }
+  claim @runs[@run_index].start <= @slice.start < @slice.end
+  claim @slice.end == min(@slice.start + @width, @runs[@run_index].end)
+
+// Whether some slice may have this word.
+pub spec fn Schedule.covers(self, address: Int) -> Bool { is_in_any(@runs, address) }
+
+pub spec fn is_in_any(spans: [Span], address: Int) -> Bool {
+  any span in spans { span.start <= address < span.end }
+}
+
+pub spec fn is_free(region: Span, reserved: [Span], address: Int) -> Bool {
+  region.start <= address < region.end and not is_in_any(reserved, address)
+}
 
 // Each slice has at most `width` words, and shares `overlap` of them with the next in its run.
 // Returns none if every word is reserved.
 pub fn Schedule.of(region: Span, reserved: [Span], width: Size, overlap: Size) -> Schedule? {
   require overlap < width
+  claim if result is some(schedule) { schedule.width == width }
+  claim every address: Size {
+    is_free(region, reserved, address) == (result is some(schedule) and schedule.covers(address))
+  }
 
   runs = free_runs(region, reserved)
   first = try runs.first()
@@ -24,6 +42,8 @@ pub fn Schedule.of(region: Span, reserved: [Span], width: Size, overlap: Size) -
 
 // Moves on to the next slice. Returns true if that ended a round, so that it's back at the first.
 pub fn Schedule.advance(edit self) -> Bool {
+  claim @runs == old @runs and @width == old @width
+
   run = @runs[@run_index]
   if @slice.end < run.end {
     @slice = slice_from(@slice.end - @overlap, run, @width)
@@ -44,8 +64,21 @@ fn slice_from(start: Size, run: Span, width: Size) -> Span {
 // The parts of the region that no reserved range covers, in order. The ranges may be unsorted,
 // empty, overlapping or outside the region.
 fn free_runs(region: Span, reserved: [Span]) -> List<Span> {
+  claim every run in result { run.start < run.end }
+  claim every address: Size {
+    is_in_any(result, address) == is_free(region, reserved, address)
+  }
+
+  ranges = reserved.sorted_by(range => range.start)
   var runs = List<Span>(), start = region.start
-  for range in reserved.sorted_by(range => range.start) {
+  for at, range in ranges {
+    invariant every run in runs { run.start < run.end }
+    invariant start >= region.start
+      and every done in ranges[..at] { done.start == done.end or done.end <= start }
+    invariant every address: Size {
+      is_in_any(runs, address) == (address < start and is_free(region, ranges, address))
+    }
+
     // An empty range mustn't split a run, or the words on its two sides would share no slice.
     if range.start == range.end { continue }
     end = min(range.start, region.end)

@@ -8,6 +8,7 @@ pub data Access { is_write: Bool, is_flipped: Bool }
 // It always begins with a read, since that's the only way to learn what to write without a copy.
 pub type RelativeSweep { pub readonly is_descending: Bool, pub readonly accesses: List<Access> }
   where accesses.size >= 1
+  claim is_consistent(@accesses)
 
 // A march test that leaves healthy memory as it found it. Only `convert` makes one.
 pub type TransparentTest {
@@ -17,6 +18,10 @@ pub type TransparentTest {
   // All that one word takes from a slice's budget, including the read that makes the prediction.
   pub readonly accesses_per_word: Size,
 } where accesses_per_word >= 1
+  // Each sweep expects what the one before it left, and the last leaves the original data.
+  claim is_chained(@sweeps) and not is_flipped_after(@sweeps)
+  claim @reads_per_word == @sweeps.sum(sweep => read_count(sweep.accesses))
+  claim @accesses_per_word == 1 + @sweeps.sum(sweep => sweep.accesses.size)
 
 // What to do with a test whose last write leaves the data flipped.
 pub type IfUnrestored = add_sweep | reject
@@ -70,11 +75,15 @@ pub fn TransparentTest.convert(
 }
 
 fn relative_sweeps(march: [Sweep]) -> List<RelativeSweep> fails BadTest {
+  claim if succeeds { is_chained(result) }
+
   opening = march.first() else fail :no_sweeps
   first = opening.ops().first() else fail :empty_sweep(0)
 
   var sweeps = List<RelativeSweep>()
   for at, sweep in march {
+    invariant is_chained(sweeps)
+
     if sweep.ops().is_empty() { fail :empty_sweep(at) }
 
     // An opening write only sets the memory up, and the live data stands in for that.
@@ -92,10 +101,21 @@ fn relative_sweeps(march: [Sweep]) -> List<RelativeSweep> fails BadTest {
 // Returns none if a read expects a value that the word wouldn't hold.
 fn relative_accesses(ops: [Op], original_is_one: Bool, starts_flipped: Bool) -> List<Access>? {
   require ops.size >= 1
+  claim if result is some(accesses) {
+    is_consistent(accesses) and accesses[0].is_flipped == starts_flipped
+  }
 
   var accesses = List<Access>(), is_flipped = starts_flipped
   if ops[0].is_write { accesses.push(read_of(is_flipped)) }
-  for op in ops {
+  for at, op in ops {
+    invariant if accesses.is_empty() {
+      at == 0 and not ops[0].is_write and is_flipped == starts_flipped
+    } else {
+      is_consistent(accesses)
+        and accesses[0].is_flipped == starts_flipped
+        and accesses[accesses.size - 1].is_flipped == is_flipped
+    }
+
     access = Access { is_write: op.is_write, is_flipped: op.is_one != original_is_one }
     if not access.is_write and access.is_flipped != is_flipped { return none }
     accesses.push(access)
@@ -114,6 +134,7 @@ fn read_of(is_flipped: Bool) -> Access { Access { is_write: false, is_flipped } 
 
 fn ascending(take accesses: List<Access>) -> RelativeSweep {
   require accesses.size >= 1
+  proved require is_consistent(accesses)
 
   RelativeSweep { is_descending: false, accesses }
 }
@@ -131,3 +152,25 @@ fn sweep_text(sweep: RelativeSweep) -> Text {
 fn access_text(access: Access) -> Text {
   "{if access.is_write { "w" } else { "r" }}{if access.is_flipped { "~a" } else { "a" }}"
 }
+
+// The claims are written in terms of these definitions, which are never compiled.
+
+// The first access is a read, and each later read expects what the access before it left.
+pub spec fn is_consistent(accesses: [Access]) -> Bool {
+  accesses.size >= 1 and not accesses[0].is_write and every i in 1..accesses.size {
+    accesses[i].is_write or accesses[i].is_flipped == accesses[i - 1].is_flipped
+  }
+}
+
+pub spec fn is_flipped_after(sweeps: [RelativeSweep]) -> Bool {
+  last = sweeps.last() else return false
+  last.accesses[last.accesses.size - 1].is_flipped
+}
+
+pub spec fn is_chained(sweeps: [RelativeSweep]) -> Bool {
+  every i in 0..sweeps.size {
+    sweeps[i].accesses[0].is_flipped == is_flipped_after(sweeps[..i])
+  }
+}
+
+pub spec fn read_count(accesses: [Access]) -> Int { accesses.count(access => not access.is_write) }
