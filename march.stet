@@ -6,7 +6,7 @@
 pub module
 
 import ./memory
-import ./schedule { Schedule }
+import ./schedule { Schedule, is_free }
 import ./slices { test_slice }
 import ./sweeps
 import ./transparent
@@ -62,17 +62,24 @@ pub data Report {
 // Works through a region one slice at a time, for as long as it's stepped.
 pub type Tester {
   march: TransparentTest,
+  pub readonly settings: Settings,
   schedule: Schedule,
   // The part of the slice that the next step judges. The words before it have had their verdicts.
   watched: Span,
 }
+  claim @schedule.width * @march.accesses_per_word <= @settings.budget
+  claim every address: Size {
+    @schedule.covers(address) == is_free(@settings.region, @settings.reserved, address)
+  }
+  claim @schedule.slice.start <= @watched.start < @watched.end <= @schedule.slice.end
 
-pub fn Tester.new(take march: TransparentTest, settings: Settings) -> Tester fails BadSettings {
+pub fn Tester.new(take march: TransparentTest, take settings: Settings) -> Tester
+    fails BadSettings {
   width = settings.budget / march.accesses_per_word
   if width <= settings.overlap { fail :budget_too_small(march.accesses_per_word) }
   plan = Schedule.of(settings.region, settings.reserved, width, settings.overlap)
     else fail :nothing_to_test
-  Tester { march, watched: plan.slice, schedule: plan }
+  Tester { march, settings, watched: plan.slice, schedule: plan }
 }
 
 // Tests one slice. Nothing else may use that slice's words until it returns, so firmware masks its
@@ -82,6 +89,10 @@ pub fn Tester.new(take march: TransparentTest, settings: Settings) -> Tester fai
 // its words has passed or been named. They still sweep the whole slice, so that a word which
 // disturbs another goes on doing so.
 pub fn Tester.step(edit self, edit ram: any Memory) -> Report {
+  claim memory.is_preserved(old ram, ram)
+  claim ram.access_count() <= (old ram).access_count() + old @settings.budget
+  claim @settings == old @settings
+
   words = @watched
   verdict = test_slice(@march, @schedule.slice, words, edit ram)
   Report { words, verdict, ends_round: @move_on(verdict) }

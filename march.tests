@@ -55,7 +55,7 @@ fn Setup.settings(self, march: TransparentTest) -> Settings {
   }
 }
 
-fn is_free(settings: Settings, address: Int) -> Bool {
+fn may_test(settings: Settings, address: Int) -> Bool {
   settings.region.has(address) and not settings.reserved.any(range => range.has(address))
 }
 
@@ -87,7 +87,7 @@ test "steps on faulty memory keep to the budget and to the free words" (
     recorder.events.clear()
     report = tester.step(edit recorder)
     expect recorder.events.size <= settings.budget
-    expect recorder.events.all(event => is_free(settings, event.address()))
+    expect recorder.events.all(event => may_test(settings, event.address()))
     if report.ends_round { break }
   }
 }
@@ -115,7 +115,7 @@ test "a round names exactly the free words that are stuck" (
   var memory = memory_with(words, broken.map(address => stuck(address)))
   before = copy memory.words
   expect suspects(finish_round(edit tester, edit memory))
-    == Set.of(broken).keys().filter(address => is_free(settings, address)).sorted()
+    == Set.of(broken).keys().filter(address => may_test(settings, address)).sorted()
   expect memory.words == before
 }
 

@@ -4,7 +4,50 @@
 pub trait Memory {
   // It takes `edit self` because reading faulty memory can change it.
   read(edit self, address: Size) -> u32
+    claim @access_count() <= (old self).access_count() + 1
+    claim if (old self).is_healthy() {
+      @is_healthy()
+        and result == (old self).word_at(address)
+        and every other: Size { @word_at(other) == (old self).word_at(other) }
+    }
+
   write(edit self, address: Size, word: u32)
+    claim @access_count() <= (old self).access_count() + 1
+    claim if (old self).is_healthy() {
+      @is_healthy() and @word_at(address) == word and every other: Size {
+        other == address or @word_at(other) == (old self).word_at(other)
+      }
+    }
+
+  // Only proofs use the rest. A memory that leaves them out has nothing to prove.
+  spec is_healthy(self) -> Bool { false }
+  spec word_at(self, _address: Size) -> u32 { 0 }
+  spec access_count(self) -> Int { 0 }
+}
+
+// Whether a memory that was healthy still is, with the same words.
+pub spec fn is_preserved<M: Memory>(before: M, after: M) -> Bool {
+  if before.is_healthy() {
+    after.is_healthy() and every address: Size { after.word_at(address) == before.word_at(address) }
+  } else {
+    true
+  }
+}
+
+// The same, but with the words from `start` up to `end` complemented if `flips` is true.
+pub spec fn is_flipped<M: Memory>(before: M, after: M, start: Int, end: Int, flips: Bool) -> Bool {
+  if before.is_healthy() {
+    after.is_healthy() and every address: Size {
+      after.word_at(address)
+        == if flips and start <= address < end {
+          ~before.word_at(address)
+        } else {
+          before.word_at(address)
+        }
+    }
+  } else {
+    true
+  }
 }
 
 // The addresses from `start` up to `end`, which isn't included.

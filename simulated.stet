@@ -62,6 +62,9 @@ pub SimulatedMemory is Memory {
   fn write(edit self, address: Size, word: u32) {
     if @faults.is_empty() { @words[address] = word } else { @faulty_write(@decoded(address), word) }
   }
+
+  spec fn is_healthy(self) -> Bool { @faults.is_empty() }
+  spec fn word_at(self, address: Size) -> u32 { @words.get(address) else 0 }
 }
 
 fn SimulatedMemory.decoded(self, address: Size) -> Size {

@@ -1,8 +1,8 @@
 // Runs a transparent test over one slice of memory. Nothing else in the package touches memory.
 
-import ./memory { Memory, Span }
+import ./memory { Memory, Span, is_flipped, is_preserved }
 import ./signature { Signature }
-import ./transparent { Access, RelativeSweep, TransparentTest }
+import ./transparent { Access, RelativeSweep, TransparentTest, is_consistent, is_flipped_after }
 
 pub type Verdict =
   | passed
@@ -18,11 +18,23 @@ pub fn test_slice(
   watched: Span,
   edit memory: any Memory,
 ) -> Verdict {
+  claim is_preserved(old memory, memory)
+  claim memory.access_count()
+    <= (old memory).access_count() + slice.size() * transparent.accesses_per_word
+
   predicted = predict(slice, watched, edit memory).repeated(transparent.reads_per_word)
 
   // A fault never stops the sweeps early, since that would leave the healthy words flipped.
   var actual = Signature.empty()
-  for sweep in transparent.sweeps { run_sweep(sweep, slice, watched, edit actual, edit memory) }
+  for at, sweep in transparent.sweeps {
+    spec done = transparent.sweeps[..at]
+
+    invariant is_flipped(old memory, memory, slice.start, slice.end, is_flipped_after(done))
+    invariant memory.access_count()
+      <= (old memory).access_count() + slice.size() * (1 + done.sum(sweep => sweep.accesses.size))
+
+    run_sweep(sweep, slice, watched, edit actual, edit memory)
+  }
 
   if actual == predicted { return :passed }
   if actual.lone_suspect(predicted, watched) is some(address) {
@@ -35,8 +47,14 @@ pub fn test_slice(
 // The read-only pass. It reads the words that aren't watched too, so that a slice makes the same
 // accesses, and sets off the same faults, whichever part of it is watched.
 fn predict(slice: Span, watched: Span, edit memory: any Memory) -> Signature {
+  claim is_preserved(old memory, memory)
+  claim memory.access_count() <= (old memory).access_count() + slice.size()
+
   var signature = Signature.empty()
   for address in slice.start..slice.end {
+    invariant is_preserved(old memory, memory)
+    invariant memory.access_count() <= (old memory).access_count() + address - slice.start
+
     word = memory.read(address)
     if watched.has(address) { signature.add(address, word) }
   }
@@ -51,6 +69,9 @@ fn run_sweep(
   edit signature: Signature,
   edit memory: any Memory,
 ) {
+  claim is_flipped(old memory, memory, slice.start, slice.end, net_flips(sweep.accesses))
+  claim memory.access_count() <= (old memory).access_count() + slice.size() * sweep.accesses.size
+
   // Most sweeps are a read, or a read and a write. Each gets a loop with no inner loop.
   accesses = sweep.accesses
   if accesses.size == 1 {
@@ -79,13 +100,24 @@ inline fn visit_all(
   edit memory: any Memory,
 ) {
   require accesses.size >= 1
+  proved require is_consistent(accesses)
+  claim is_flipped(old memory, memory, slice.start, slice.end, net_flips(accesses))
+  claim memory.access_count() <= (old memory).access_count() + slice.size() * accesses.size
 
   if is_descending {
     for address in reverse slice.start..slice.end {
+      invariant is_flipped(old memory, memory, address, slice.end, net_flips(accesses))
+      invariant memory.access_count()
+        <= (old memory).access_count() + (slice.end - address) * accesses.size
+
       visit(accesses, address, watched.has(address), edit signature, edit memory)
     }
   } else {
     for address in slice.start..slice.end {
+      invariant is_flipped(old memory, memory, slice.start, address, net_flips(accesses))
+      invariant memory.access_count()
+        <= (old memory).access_count() + (address - slice.start) * accesses.size
+
       visit(accesses, address, watched.has(address), edit signature, edit memory)
     }
   }
@@ -101,19 +133,32 @@ inline fn visit(
   edit memory: any Memory,
 ) {
   require accesses.size >= 1
+  proved require is_consistent(accesses)
+  claim is_flipped(old memory, memory, address, address + 1, net_flips(accesses))
+  claim memory.access_count() <= (old memory).access_count() + accesses.size
 
-  original = memory.read(address) ^ mask(accesses[0])
+  original = flip_for(accesses[0], memory.read(address))
   if is_watched { signature.add(address, original) }
-  for access in accesses[1..] {
+  for at, access in accesses[1..] {
+    invariant is_flipped(old memory, memory, address, address + 1, net_flips(accesses[..at + 1]))
+    invariant memory.access_count() <= (old memory).access_count() + 1 + at
+
     if access.is_write {
-      memory.write(address, original ^ mask(access))
+      memory.write(address, flip_for(access, original))
     } else {
-      word = memory.read(address) ^ mask(access)
+      word = flip_for(access, memory.read(address))
       if is_watched { signature.add(address, word) }
     }
   }
 }
 
-fn mask(access: Access) -> u32 {
-  if access.is_flipped { 0xffff_ffff } else { 0 }
+fn flip_for(access: Access, word: u32) -> u32 {
+  if access.is_flipped { ~word } else { word }
+}
+
+// Whether these accesses leave a healthy word the other way up.
+spec fn net_flips(accesses: [Access]) -> Bool {
+  require accesses.size >= 1
+
+  accesses[0].is_flipped != accesses[accesses.size - 1].is_flipped
 }

@@ -1,0 +1,50 @@
+// The package's promises, stated of particular memories. Users can't import this file.
+
+import ./march { Memory, Tester }
+import ./simulated { SimulatedMemory }
+
+// However many steps run, healthy memory holds exactly what it did.
+pub fn run_on_healthy_memory(edit tester: Tester, take words: List<u32>, steps: Size) -> List<u32> {
+  claim result == words
+
+  var ram = SimulatedMemory(words)
+  for _ in 0..steps { _ = tester.step(edit ram) }
+  ram.words
+}
+
+// A proof knows nothing of what this port returns, so it stands for memory with any faults at all.
+pub port Bus {
+  access(address: Size) -> u32
+}
+
+type CountedBus { accesses: Int = 0 }
+
+CountedBus is Memory {
+  fn read(edit self, address: Size) -> u32 {
+    @accesses += 1
+    Bus.access(address)
+  }
+
+  fn write(edit self, address: Size, _word: u32) {
+    @accesses += 1
+    _ = Bus.access(address)
+  }
+
+  spec fn access_count(self) -> Int { @accesses }
+}
+
+// Whatever the memory answers, a step keeps to its budget and to the words that it was given.
+// Returns the number of reads and writes.
+pub fn step_on_any_memory(edit tester: Tester) -> Int {
+  spec settings = old tester.settings
+
+  claim result <= settings.budget
+  claim before Bus.access(address) {
+    settings.region.start <= address < settings.region.end
+      and every range in settings.reserved { address < range.start or address >= range.end }
+  }
+
+  var bus = CountedBus {}
+  _ = tester.step(edit bus)
+  bus.accesses
+}
