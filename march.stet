@@ -75,6 +75,8 @@ pub type Tester {
 
 pub fn Tester.new(take march: TransparentTest, take settings: Settings) -> Tester
     fails BadSettings {
+  claim if succeeds { result.settings == settings }
+
   width = settings.budget / march.accesses_per_word
   if width <= settings.overlap { fail :budget_too_small(march.accesses_per_word) }
   plan = Schedule.of(settings.region, settings.reserved, width, settings.overlap)
@@ -90,7 +92,8 @@ pub fn Tester.new(take march: TransparentTest, take settings: Settings) -> Teste
 // disturbs another goes on doing so.
 pub fn Tester.step(edit self, edit ram: any Memory) -> Report {
   claim memory.is_preserved(old ram, ram)
-  claim ram.access_count() <= (old ram).access_count() + old @settings.budget
+  claim if (old ram).is_healthy() { result.verdict is :passed }
+  claim memory.accesses_between(old ram, ram) <= old @settings.budget
   claim @settings == old @settings
 
   words = @watched

@@ -25,6 +25,10 @@ pub trait Memory {
   spec access_count(self) -> Int { 0 }
 }
 
+pub spec fn accesses_between<M: Memory>(before: M, after: M) -> Int {
+  after.access_count() - before.access_count()
+}
+
 // Whether a memory that was healthy still is, with the same words.
 pub spec fn is_preserved<M: Memory>(before: M, after: M) -> Bool {
   if before.is_healthy() {

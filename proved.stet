@@ -3,12 +3,19 @@
 import ./march { Memory, Tester }
 import ./simulated { SimulatedMemory }
 
-// However many steps run, healthy memory holds exactly what it did.
-pub fn run_on_healthy_memory(edit tester: Tester, take words: List<u32>, steps: Size) -> List<u32> {
-  claim result == words
+// However many steps run, healthy memory passes them all, and holds exactly what it did.
+pub fn run_on_healthy_memory(
+  edit tester: Tester,
+  take words: List<u32>,
+  steps: Size,
+) -> List<u32>? {
+  claim result == some(words)
 
   var ram = SimulatedMemory(words)
-  for _ in 0..steps { _ = tester.step(edit ram) }
+  for _ in 0..steps {
+    if tester.step(edit ram).verdict is not :passed { return none }
+  }
+
   ram.words
 }
 

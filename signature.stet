@@ -8,21 +8,40 @@ import ./memory { Span }
 
 // `weighted` counts each hash as many times as its address. If the reads of just one word go wrong,
 // it moves that many times as far as `total` does, which gives the word away. Both sums wrap.
-pub type Signature { total: u64 = 0, weighted: u64 = 0 }
+pub type Signature { total: u64, weighted: u64, pub readonly exact: ProofOnly<Sums> }
+  claim @total == @exact.total.floor_mod(1 << 64)
+  claim @weighted == @exact.weighted.floor_mod(1 << 64)
 
-pub Signature is Equal
+pub fn Signature.empty() -> Signature {
+  claim result.exact == Sums {}
 
-pub fn Signature.empty() -> Signature { Signature {} }
+  Signature { total: 0, weighted: 0, exact: proof_only(Sums {}) }
+}
+
+pub fn Signature.matches(self, other: Signature) -> Bool {
+  claim if @exact == other.exact { result }
+
+  @total == other.total and @weighted == other.weighted
+}
 
 pub fn Signature.add(edit self, address: Size, word: u32) {
+  claim @exact == (old @exact).plus(1, sums_of(address, word))
+
   hash = hash_of(address, word)
   @total = @total +% hash
   @weighted = @weighted +% hash *% u64(address)
+  @exact = proof_only(@exact.plus(1, sums_of(address, word)))
 }
 
 // The signature of making each of these reads a number of times.
 pub fn Signature.repeated(self, times: Size) -> Signature {
-  Signature { total: @total *% u64(times), weighted: @weighted *% u64(times) }
+  claim result.exact == Sums {}.plus(times, @exact)
+
+  Signature {
+    total: @total *% u64(times),
+    weighted: @weighted *% u64(times),
+    exact: proof_only(Sums {}.plus(times, @exact)),
+  }
 }
 
 // Finds the word that would account for the whole difference between two signatures, if one would.
@@ -42,4 +61,16 @@ fn hash_of(address: Size, word: u32) -> u64 {
   var hash = ((u64(address) <<% 32) | u64(word)) *% 0xbf58_476d_1ce4_e5b9
   hash = (hash ^ (hash >> 32)) *% 0x94d0_49bb_1331_11eb
   hash ^ (hash >> 32)
+}
+
+// What a signature's sums would be if they didn't wrap. Only proofs use them.
+pub spec data Sums { total: Int = 0, weighted: Int = 0 }
+
+pub spec fn Sums.plus(self, times: Int, other: Sums) -> Sums {
+  Sums { total: @total + times * other.total, weighted: @weighted + times * other.weighted }
+}
+
+pub spec fn sums_of(address: Size, word: u32) -> Sums {
+  opaque
+  Sums { total: hash_of(address, word), weighted: Int(hash_of(address, word)) * address }
 }

@@ -11,7 +11,7 @@ test "one pass predicts several, in any order" (words: List<u32>) {
     signature.add(address, word)
   }
 
-  expect signature == signature_of(words).repeated(3)
+  expect signature.matches(signature_of(words).repeated(3))
 }
 
 test "one wrong word is noticed and named" (words: [u32; 8], error: u32, start: u32) {
@@ -20,7 +20,7 @@ test "one wrong word is noticed and named" (words: [u32; 8], error: u32, start: 
   wrong[at] ^= max(error, 1)
   predicted = signature_of(words, start)
   actual = signature_of(wrong, start)
-  expect actual != predicted
+  expect not actual.matches(predicted)
   expect actual.lone_suspect(predicted, Span { start, end: Int(start) + 8 }) == Int(start) + at
 }
 
@@ -33,10 +33,12 @@ test "no two wrong bits in different words cancel, or pass for one word" {
       var wrong = copy words
       for bit in [first, second] { wrong[bit / 32] ^= u32(1) << (bit % 32) }
       actual = signature_of(wrong)
-      expect actual != predicted
+      expect not actual.matches(predicted)
       expect actual.lone_suspect(predicted, Span { start: 0, end: 4 }) is none
     }
   }
 }
 
-test "words that trade places are noticed" { expect signature_of([1, 2]) != signature_of([2, 1]) }
+test "words that trade places are noticed" {
+  expect not signature_of([1, 2]).matches(signature_of([2, 1]))
+}

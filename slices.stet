@@ -1,8 +1,12 @@
 // Runs a transparent test over one slice of memory. Nothing else in the package touches memory.
 
-import ./memory { Memory, Span, is_flipped, is_preserved }
-import ./signature { Signature }
-import ./transparent { Access, RelativeSweep, TransparentTest, is_consistent, is_flipped_after }
+part slices_proofs
+
+import ./memory { Memory, Span, accesses_between, is_flipped, is_preserved }
+import ./signature { Signature, Sums, sums_of }
+import ./transparent {
+  Access, RelativeSweep, TransparentTest, is_consistent, is_flipped_after, read_count,
+}
 
 pub type Verdict =
   | passed
@@ -19,9 +23,10 @@ pub fn test_slice(
   edit memory: any Memory,
 ) -> Verdict {
   claim is_preserved(old memory, memory)
-  claim memory.access_count()
-    <= (old memory).access_count() + slice.size() * transparent.accesses_per_word
+  claim if (old memory).is_healthy() { result is :passed }
+  claim accesses_between(old memory, memory) <= slice.size() * transparent.accesses_per_word
 
+  spec one_pass = pass_sums(memory, false, watched, slice.start, slice.end)
   predicted = predict(slice, watched, edit memory).repeated(transparent.reads_per_word)
 
   // A fault never stops the sweeps early, since that would leave the healthy words flipped.
@@ -30,13 +35,17 @@ pub fn test_slice(
     spec done = transparent.sweeps[..at]
 
     invariant is_flipped(old memory, memory, slice.start, slice.end, is_flipped_after(done))
-    invariant memory.access_count()
-      <= (old memory).access_count() + slice.size() * (1 + done.sum(sweep => sweep.accesses.size))
+    invariant accesses_between(old memory, memory)
+      <= slice.size() * (1 + done.sum(sweep => sweep.accesses.size))
+    invariant if (old memory).is_healthy() {
+      actual.exact == Sums {}.plus(done.sum(sweep => read_count(sweep.accesses)), one_pass)
+    }
 
+    proof sums_ignore_flips(old memory, memory, is_flipped_after(done), watched, slice, slice.end)
     run_sweep(sweep, slice, watched, edit actual, edit memory)
   }
 
-  if actual == predicted { return :passed }
+  if actual.matches(predicted) { return :passed }
   if actual.lone_suspect(predicted, watched) is some(address) {
     :suspect(address)
   } else {
@@ -48,12 +57,18 @@ pub fn test_slice(
 // accesses, and sets off the same faults, whichever part of it is watched.
 fn predict(slice: Span, watched: Span, edit memory: any Memory) -> Signature {
   claim is_preserved(old memory, memory)
-  claim memory.access_count() <= (old memory).access_count() + slice.size()
+  claim accesses_between(old memory, memory) <= slice.size()
+  claim if (old memory).is_healthy() {
+    result.exact == pass_sums(old memory, false, watched, slice.start, slice.end)
+  }
 
   var signature = Signature.empty()
   for address in slice.start..slice.end {
     invariant is_preserved(old memory, memory)
-    invariant memory.access_count() <= (old memory).access_count() + address - slice.start
+    invariant accesses_between(old memory, memory) <= address - slice.start
+    invariant if (old memory).is_healthy() {
+      signature.exact == pass_sums(old memory, false, watched, slice.start, address)
+    }
 
     word = memory.read(address)
     if watched.has(address) { signature.add(address, word) }
@@ -70,7 +85,16 @@ fn run_sweep(
   edit memory: any Memory,
 ) {
   claim is_flipped(old memory, memory, slice.start, slice.end, net_flips(sweep.accesses))
-  claim memory.access_count() <= (old memory).access_count() + slice.size() * sweep.accesses.size
+  claim accesses_between(old memory, memory) <= slice.size() * sweep.accesses.size
+  claim is_signed(
+    old signature,
+    signature,
+    old memory,
+    sweep.accesses,
+    watched,
+    slice.start,
+    slice.end,
+  )
 
   // Most sweeps are a read, or a read and a write. Each gets a loop with no inner loop.
   accesses = sweep.accesses
@@ -102,23 +126,41 @@ inline fn visit_all(
   require accesses.size >= 1
   proved require is_consistent(accesses)
   claim is_flipped(old memory, memory, slice.start, slice.end, net_flips(accesses))
-  claim memory.access_count() <= (old memory).access_count() + slice.size() * accesses.size
+  claim accesses_between(old memory, memory) <= slice.size() * accesses.size
+  claim is_signed(old signature, signature, old memory, accesses, watched, slice.start, slice.end)
 
   if is_descending {
     for address in reverse slice.start..slice.end {
       invariant is_flipped(old memory, memory, address, slice.end, net_flips(accesses))
-      invariant memory.access_count()
-        <= (old memory).access_count() + (slice.end - address) * accesses.size
+      invariant accesses_between(old memory, memory) <= (slice.end - address) * accesses.size
+      invariant is_signed(
+        old signature,
+        signature,
+        old memory,
+        accesses,
+        watched,
+        address,
+        slice.end,
+      )
 
-      visit(accesses, address, watched.has(address), edit signature, edit memory)
+      proof sums_from_front(old memory, accesses[0].is_flipped, watched, address, slice.end)
+      visit(accesses, address, watched, edit signature, edit memory)
     }
   } else {
     for address in slice.start..slice.end {
       invariant is_flipped(old memory, memory, slice.start, address, net_flips(accesses))
-      invariant memory.access_count()
-        <= (old memory).access_count() + (address - slice.start) * accesses.size
+      invariant accesses_between(old memory, memory) <= (address - slice.start) * accesses.size
+      invariant is_signed(
+        old signature,
+        signature,
+        old memory,
+        accesses,
+        watched,
+        slice.start,
+        address,
+      )
 
-      visit(accesses, address, watched.has(address), edit signature, edit memory)
+      visit(accesses, address, watched, edit signature, edit memory)
     }
   }
 }
@@ -128,20 +170,33 @@ inline fn visit_all(
 inline fn visit(
   accesses: [Access],
   address: Size,
-  is_watched: Bool,
+  watched: Span,
   edit signature: Signature,
   edit memory: any Memory,
 ) {
   require accesses.size >= 1
   proved require is_consistent(accesses)
   claim is_flipped(old memory, memory, address, address + 1, net_flips(accesses))
-  claim memory.access_count() <= (old memory).access_count() + accesses.size
+  claim accesses_between(old memory, memory) <= accesses.size
+  claim if (old memory).is_healthy() {
+    signature.exact == (old signature.exact).plus(
+      read_count(accesses),
+      word_sums(old memory, accesses[0].is_flipped, watched, address),
+    )
+  }
 
+  is_watched = watched.has(address)
   original = flip_for(accesses[0], memory.read(address))
   if is_watched { signature.add(address, original) }
   for at, access in accesses[1..] {
     invariant is_flipped(old memory, memory, address, address + 1, net_flips(accesses[..at + 1]))
-    invariant memory.access_count() <= (old memory).access_count() + 1 + at
+    invariant accesses_between(old memory, memory) <= 1 + at
+    invariant if (old memory).is_healthy() {
+      signature.exact == (old signature.exact).plus(
+        read_count(accesses[..at + 1]),
+        word_sums(old memory, accesses[0].is_flipped, watched, address),
+      )
+    }
 
     if access.is_write {
       memory.write(address, flip_for(access, original))
@@ -154,11 +209,4 @@ inline fn visit(
 
 fn flip_for(access: Access, word: u32) -> u32 {
   if access.is_flipped { ~word } else { word }
-}
-
-// Whether these accesses leave a healthy word the other way up.
-spec fn net_flips(accesses: [Access]) -> Bool {
-  require accesses.size >= 1
-
-  accesses[0].is_flipped != accesses[accesses.size - 1].is_flipped
 }
