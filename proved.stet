@@ -55,3 +55,21 @@ pub fn step_on_any_memory(edit tester: Tester) -> Int {
   _ = tester.step(edit bus)
   bus.accesses
 }
+
+// Sixteen words that answer every address, so that the memory itself can't panic or allocate.
+pub data Ring { words: [u32; 16] }
+
+Ring is Memory {
+  fn read(edit self, address: Size) -> u32 { @words[address % 16] }
+  fn write(edit self, address: Size, word: u32) { @words[address % 16] = word }
+}
+
+// A step can be repeated for years: it always returns, and it leaves the heap alone.
+pub fn step_for_years(edit tester: Tester, edit ring: Ring) {
+  claim never panics
+  claim terminates
+  claim never allocates
+  claim never frees
+
+  _ = tester.step(edit ring)
+}
