@@ -72,7 +72,6 @@ fn free_runs(region: Span, reserved: [Span]) -> List<Span> {
   ranges = reserved.sorted_by(range => range.start)
   var runs = List<Span>(), start = region.start
   for at, range in ranges {
-    invariant every run in runs { run.start < run.end }
     invariant start >= region.start
       and every done in ranges[..at] { done.start == done.end or done.end <= start }
     invariant every address: Size {

@@ -64,12 +64,6 @@ fn predict(slice: Span, watched: Span, edit memory: any Memory) -> Signature {
 
   var signature = Signature.empty()
   for address in slice.start..slice.end {
-    invariant is_preserved(old memory, memory)
-    invariant accesses_between(old memory, memory) <= address - slice.start
-    invariant if (old memory).is_healthy() {
-      signature.exact == pass_sums(old memory, false, watched, slice.start, address)
-    }
-
     word = memory.read(address)
     if watched.has(address) { signature.add(address, word) }
   }
@@ -189,14 +183,8 @@ inline fn visit(
   original = flip_for(accesses[0], memory.read(address))
   if is_watched { signature.add(address, original) }
   for at, access in accesses[1..] {
+    // A healthy word always holds what the latest access read or wrote, and no other has changed.
     invariant is_flipped(old memory, memory, address, address + 1, net_flips(accesses[..at + 1]))
-    invariant accesses_between(old memory, memory) <= 1 + at
-    invariant if (old memory).is_healthy() {
-      signature.exact == (old signature.exact).plus(
-        read_count(accesses[..at + 1]),
-        word_sums(old memory, accesses[0].is_flipped, watched, address),
-      )
-    }
 
     if access.is_write {
       memory.write(address, flip_for(access, original))

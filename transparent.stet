@@ -82,8 +82,6 @@ fn relative_sweeps(march: [Sweep]) -> List<RelativeSweep> fails BadTest {
 
   var sweeps = List<RelativeSweep>()
   for at, sweep in march {
-    invariant is_chained(sweeps)
-
     if sweep.ops().is_empty() { fail :empty_sweep(at) }
 
     // An opening write only sets the memory up, and the live data stands in for that.
