@@ -114,3 +114,26 @@ test "signatures judge faulty memory as a copy of it would" (
   expect test_slice(transparent, middle, watched, edit memory) == expected
   expect memory.words == model.words
 }
+
+// Healthy memory, except that one read returns a wrong bit.
+type Glitch { memory: SimulatedMemory, reads_before: Int, misread: Size? = none }
+
+Glitch is Memory {
+  fn read(edit self, address: Size) -> u32 {
+    @reads_before -= 1
+    if @reads_before != -1 { return @memory.read(address) }
+    @misread = address
+    @memory.read(address) ^ 0x100
+  }
+
+  fn write(edit self, address: Size, word: u32) { @memory.write(address, word) }
+}
+
+test "a word that's misread just once is named, whichever read that is" (words: [u32; 6]) {
+  transparent = TransparentTest.convert(each(classics.mats_plus, classics.march_ss))
+  for reads_before in 0..middle.size() * (1 + transparent.reads_per_word) {
+    var glitch = Glitch { memory: SimulatedMemory(words), reads_before }
+    verdict = test_slice(transparent, middle, middle, edit glitch)
+    expect verdict is :suspect(address) and glitch.misread == address
+  }
+}
