@@ -13,3 +13,14 @@
 5. Healthy memory is never reported as faulty.
 6. Every word that isn't reserved is tested in every round, and one with a stuck bit is named.
 7. It can run for years: a slice allocates nothing, keeps no copy of the memory, and counts nothing that could overflow.
+
+## Other rules
+- The value in a test's first operation stands for each word's own contents. That operation may be a read, for a test that leaves out its opening write.
+- A sweep that begins with a write gets a read before it, and a test whose last sweep writes gets a sweep that reads the data back. Both count against the budget.
+- A sweep that may run in either order runs upward.
+- A test is rejected if it has no sweeps, has an empty one, or never reads flipped data, since it then couldn't find a stuck bit.
+- Settings are rejected if the budget doesn't cover one more word than the overlap, or if no word is free. The overlap is 1 unless it's given, and may be 0.
+- Reserved ranges may be unsorted, empty, overlapping or outside the region. They're fixed when the tester is made, and a slice never spans one.
+- The tester remembers no findings. A faulty word is named again in each round, and once for each slice that has it.
+- Narrowing holds the round up until the slice is done, which takes about two steps a word at worst.
+- The tester doesn't know the memory's size. `SimulatedMemory` panics if the region goes past its end, and does so in the read-only pass, with nothing flipped.

@@ -1,2 +1,65 @@
 # march
-A transparent march test, which checks live memory by flipping and restoring it. SPEC.md describes it.
+Tests live memory without erasing it, and without room for a backup. Give it a march test, and it converts the test to flip and restore whatever the memory already holds. Each step takes one short slice, predicts a 16-byte signature in a read-only pass, runs the sweeps, and compares. A mismatch is narrowed to the words that read back wrong.
+
+Add it with `stet add DIR firmware/march`, where DIR is this folder.
+
+```stet
+import firmware/march { Settings, Span, Tester, TransparentTest }
+import firmware/march/classics
+import firmware/march/simulated { Cell, SimulatedMemory }
+
+fn main() {
+  var ram = SimulatedMemory(List.filled(256, u32(21)))
+  ram.inject(:stuck(Cell { address: 41, bit: 5 }, true))
+
+  settings = Settings {
+    region: Span { start: 0, end: 256 },
+    reserved: [Span { start: 128, end: 160 }],  // These words are never read or written.
+    budget: 160,  // A step makes at most this many reads and writes.
+    overlap: 4,  // Each slice shares this many words with the next.
+  }
+
+  var tester = Tester(TransparentTest.convert(classics.march_c_minus), settings)
+  loop {
+    // Nothing else may use the memory during a step. Between steps, it's yours.
+    report = tester.step(edit ram)
+    match report.verdict {
+      :passed => {}
+      :suspect(address) => Console.print("word {address} is suspect")
+      :mismatch => Console.print("several words in {report.words} are wrong")
+    }
+
+    if report.ends_round { break }
+  }
+}
+```
+That prints `word 41 is suspect`. Firmware would call `step` on each idle tick, for good, as the thermostat in demo/ does: `stet build demo/main.stet -o tmp/demo && tmp/demo`.
+
+## Using it
+**Tests.** `classics` has MATS+, March C- and March SS, or you can write a list of sweeps. `TransparentTest.convert([:either([:w0]), :down([:r0, :w1])])` prints as `down(ra, w~a); up(r~a, wa); up(ra)`, where `a` is a word's own value. Its opening write is gone, and it has gained one sweep to restore the data and one to read it back. Pass `:reject` as a second argument to have a test that doesn't restore the data rejected instead.
+
+**Slices.** A slice has `budget / accesses_per_word` words. That's 6 accesses for MATS+, 10 for March C- and 22 for March SS.
+
+**Verdicts.** If one word of a slice reads back wrong, the signatures name it at once, even if it only happens once. If several do, the step reports `:mismatch`, and the next steps repeat the slice, within the same budget, to name each of them. Act on a `:mismatch` too, since a fault that doesn't come back can't be narrowed.
+
+**Your own memory.** Give a type `read` and `write` with `MyRam is Memory { … }`, as bench/main.stet does. Words have 32 bits, and addresses count words. On a device, reserve the stack and the tester's own data, and mask interrupts around each step.
+
+## What it can't do
+- A word that disturbs another is only seen if they share a slice. They're sure to if they're at most `overlap` apart, with no reserved word between them.
+- All of a word's bits flip together, so a bit that disturbs another in the same word may only be seen while the word holds certain values.
+- There's no copy, so faulty memory may lose data: in a suspect word, or in one outside the slice that a faulty word disturbs.
+- Wrong reads can cancel in a signature, by rare chance. The signature isn't meant to resist an attacker.
+
+## What's proved
+- After any number of steps, a healthy `SimulatedMemory` holds exactly what it held before, and every step has passed it. That's for any test that `convert` accepts, and any settings.
+- Whatever a memory answers, a step makes no more reads and writes than its budget, and none of a word that's reserved or outside the region.
+- Every converted test ends with the data as it began.
+- A step ends, doesn't panic and doesn't allocate. That's proved with a plain array as the memory, so it doesn't cover your own `read` and `write`.
+
+proved.stet states these, apart from the third, which is on `TransparentTest`.
+
+## What's only tested
+Finding faults is only tested, and so are which tests are accepted, that the prediction writes nothing, and that each round reaches every free word. The classic tests are tried on each kind of simulated fault that they should find, in a memory of six words. Generated tests and faults are compared with a plain version that keeps a copy of the slice.
+
+## Speed
+On one x86-64 core, bench/main.stet takes about 5 ns a word for MATS+, 8 ns for March C- and 27 ns for March SS. March C- covers 256 MiB in about half a second.
