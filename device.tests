@@ -1,0 +1,89 @@
+// Runs the tester at a device's scale: high addresses, thousands of words and wide slices.
+
+import ./classics
+import ./helpers { Event, Recorder, finish_round, memory_with, span, suspects }
+import ./march { Memory, Report, Settings, Span, Tester, TransparentTest }
+import ./simulated { Cell, Fault }
+
+// A simulated memory whose first word is at `base`. Its faults and events count from that word.
+data Mapped { base: Size, chip: Recorder }
+
+Mapped is Memory {
+  fn read(edit self, address: Size) -> u32 { @chip.read(address - @base) }
+  fn write(edit self, address: Size, word: u32) { @chip.write(address - @base, word) }
+}
+
+const size = 6000
+
+// The last two cross 2^32, where the hash drops the address's top bits, and reach the very top.
+const bases: List<Size> = [0, 0x2000_0000, (1 << 32) - 3000, (1 << 56) - size]
+
+fn contents(offset: Int) -> u32 { u32.wrap(offset * 0x9e37_79b9) }
+
+fn mapped_at(base: Size, stuck_offsets: [Size]) -> Mapped {
+  faults = stuck_offsets.map(address => Fault.stuck(Cell { address, bit: address % 32 }, true))
+  Mapped { base, chip: Recorder { memory: memory_with(List.filled_by(size, contents), faults) } }
+}
+
+// March C- in slices of this many words.
+fn tester_at(base: Size, width: Size) -> Tester {
+  settings = Settings { region: span(base, base + size), budget: 10 * width }
+  Tester(TransparentTest.convert(classics.march_c_minus), settings)
+}
+
+// What March C- does to these words when they're healthy, written out by hand.
+fn c_minus_events(offsets: Span) -> List<Event> {
+  up = List.filled_by(offsets.size(), at => offsets.start + at)
+  var reads = List<Event>(), sweeps = List<Event>()
+  for at in up { reads.push(:read(at, contents(at))) }
+  for order in [up, up.reversed()] {
+    for at in order {
+      sweeps.extend([:read(at, contents(at)), :wrote(at, ~contents(at))])
+    }
+
+    for at in order {
+      sweeps.extend([:read(at, ~contents(at)), :wrote(at, contents(at))])
+    }
+  }
+
+  reads + sweeps + reads
+}
+
+test "each step sweeps just the words that it reports on, and a round reports on them all" {
+  base = each(bases)
+  width = each(16, 2500, size)
+  var tester = tester_at(base, width), memory = mapped_at(base, [])
+  var start = 0
+  loop {
+    memory.chip.events.clear()
+    end = min(start + width, size)
+    expect tester.step(edit memory)
+      == Report { words: span(base + start, base + end), verdict: :passed, ends_round: end == size }
+    expect memory.chip.events == c_minus_events(span(start, end))
+    if end == size { break }
+    start = end - 1
+  }
+}
+
+test "a round names each stuck word among thousands, and keeps the data" {
+  base = each(bases)
+  broken: List<Size> = [0, 1023, 1024, 2999, 3000, 4500, size - 1]
+  var tester = tester_at(base, each(16, 500)), memory = mapped_at(base, broken)
+  before = copy memory.chip.memory.words
+  expect suspects(finish_round(edit tester, edit memory)) == broken.map(offset => base + offset)
+  expect memory.chip.memory.words == before
+}
+
+test "one step names a lone bad word anywhere in a wide slice" {
+  base = each(bases)
+  offset = each(0, 128, 3000, size - 1)
+  var tester = tester_at(base, size), memory = mapped_at(base, [offset])
+  expect tester.step(edit memory)
+    == Report { words: span(base, base + size), verdict: :suspect(base + offset), ends_round: true }
+}
+
+test "no budget is too large" {
+  width = each(size + 1, 1 << 32, (1 << 56) / 10)
+  var tester = tester_at(0x2000_0000, width), memory = mapped_at(0x2000_0000, [])
+  expect tester.step(edit memory).words.size() == size
+}
