@@ -40,7 +40,7 @@ That prints `word 41 is suspect`. Firmware would call `step` on each idle tick, 
 
 **Slices.** A slice has `budget / accesses_per_word` words. That's 6 accesses for MATS+, 10 for March C- and 22 for March SS.
 
-**Verdicts.** If one word of a slice reads back wrong, the signatures name it at once, even if it only happens once. If several do, the step reports `:mismatch`, and the next steps repeat the slice, within the same budget, to name each of them. Act on a `:mismatch` too, since a fault that doesn't come back can't be narrowed.
+**Verdicts.** If one word of a slice reads back wrong, the signatures name it at once, even if it only happens once. If several do, or by rare chance the signatures fit more than one address, the step reports `:mismatch`, and the next steps repeat the slice, within the same budget, to name each of them. Act on a `:mismatch` too, since a fault that doesn't come back can't be narrowed.
 
 **Your own memory.** Give a type `read` and `write` with `MyRam is Memory { … }`, as bench/main.stet does. Words have 32 bits, and addresses count words. On a device, reserve the stack and the tester's own data, and mask interrupts around each step.
 

@@ -87,3 +87,21 @@ test "no budget is too large" {
   var tester = tester_at(0x2000_0000, width), memory = mapped_at(0x2000_0000, [])
   expect tester.step(edit memory).words.size() == size
 }
+
+// A search found these two values, whose hashes at this address differ by 3 * 2^60. Read wrong
+// twice, the word leaves the same signature as it would eight words away.
+test "a bad word whose signature fits several addresses isn't blamed on a healthy one" {
+  address = 0x9c5a_793f
+  held = u32(0xa818_0a31)
+  misread = u32(0xbcc3_12a6)
+
+  var memory = mapped_at(address - 20, [])
+  memory.write(address, held)
+  for bit in 0..32 {
+    if (((held ^ misread) >> bit) & 1) == 0 { continue }
+    memory.chip.memory.inject(:stuck(Cell { address: 20, bit }, ((held >> bit) & 1) == 1))
+  }
+
+  var tester = tester_at(address - 20, 32)
+  expect suspects(finish_round(edit tester, edit memory)) == [address]
+}

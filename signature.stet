@@ -44,15 +44,19 @@ pub fn Signature.repeated(self, times: Size) -> Signature {
   }
 }
 
-// Finds the word that would account for the whole difference between two signatures, if one would.
+// Finds the word that would account for the whole difference between two signatures, if just one
+// would. The sums wrap, so by rare chance several do, and then any of them may be healthy.
 pub fn Signature.lone_suspect(self, predicted: Signature, words: Span) -> Size? {
   total_error = @total -% predicted.total
   weighted_error = @weighted -% predicted.weighted
+  var suspect: Size? = none
   for address in words.start..words.end {
-    if total_error *% u64(address) == weighted_error { return address }
+    if total_error *% u64(address) != weighted_error { continue }
+    if suspect is not none { return none }
+    suspect = address
   }
 
-  none
+  suspect
 }
 
 // Each step can be undone, so two values at one address never share a hash. Multiplying and

@@ -12,7 +12,8 @@ pub type Verdict =
   | passed
   // This word read back wrong, and the others didn't.
   | suspect(Size)
-  // More than one word read back wrong, so these need narrowing.
+  // These words need narrowing: several read back wrong or, by rare chance, one that the signatures
+  // can't place.
   | mismatch
 
 // Tests all of a slice, and judges the words in `watched`, which is all of it or a part.
