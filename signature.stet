@@ -19,7 +19,7 @@ pub fn Signature.empty() -> Signature {
 }
 
 pub fn Signature.matches(self, other: Signature) -> Bool {
-  claim if @exact == other.exact { result }
+  claim result == other.exact.error_in(@exact).is_hidden()
 
   @total == other.total and @weighted == other.weighted
 }
@@ -47,12 +47,31 @@ pub fn Signature.repeated(self, times: Size) -> Signature {
 // Finds the word that would account for the whole difference between two signatures, if just one
 // would. The sums wrap, so by rare chance several do, and then any of them may be healthy.
 pub fn Signature.lone_suspect(self, predicted: Signature, words: Span) -> Size? {
+  spec error = predicted.exact.error_in(@exact)
+
+  claim match result {
+    some(address) => error.fits_only(address, words.start, words.end)
+    none => every address in words.start..words.end {
+      not error.fits_only(address, words.start, words.end)
+    }
+  }
+
   total_error = @total -% predicted.total
   weighted_error = @weighted -% predicted.weighted
   var suspect: Size? = none
   for address in words.start..words.end {
+    invariant match suspect {
+      some(found) => error.fits_only(found, words.start, address)
+      none => every other in words.start..address { not error.fits(other) }
+    }
+
+    prove error.fits(address) == (total_error *% u64(address) == weighted_error)
     if total_error *% u64(address) != weighted_error { continue }
-    if suspect is not none { return none }
+    if suspect is some(earlier) {
+      prove error.fits(earlier) and error.fits(address)
+      return none
+    }
+
     suspect = address
   }
 
@@ -73,6 +92,22 @@ pub spec data Sums { total: Int = 0, weighted: Int = 0 }
 pub spec fn Sums.plus(self, times: Int, other: Sums) -> Sums {
   Sums { total: @total + times * other.total, weighted: @weighted + times * other.weighted }
 }
+
+// How far the actual sums are from these.
+pub spec fn Sums.error_in(self, actual: Sums) -> Sums { actual.plus(-1, self) }
+
+// Whether an error is nothing once the sums have wrapped.
+pub spec fn Sums.is_hidden(self) -> Bool { wraps_to_zero(@total) and wraps_to_zero(@weighted) }
+
+// Whether wrong reads of just this word would account for an error.
+pub spec fn Sums.fits(self, address: Int) -> Bool { wraps_to_zero(@total * address - @weighted) }
+
+// Whether it fits this word, and no other from `start` up to `end`.
+pub spec fn Sums.fits_only(self, address: Int, start: Int, end: Int) -> Bool {
+  start <= address < end and every other in start..end { @fits(other) == (other == address) }
+}
+
+pub spec fn wraps_to_zero(sum: Int) -> Bool { sum.floor_mod(1 << 64) == 0 }
 
 pub spec fn sums_of(address: Size, word: u32) -> Sums {
   opaque

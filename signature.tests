@@ -42,3 +42,12 @@ test "no two wrong bits in different words cancel, or pass for one word" {
 test "words that trade places are noticed" {
   expect not signature_of([1, 2]).matches(signature_of([2, 1]))
 }
+
+// The hash drops an address's top bits, so only `weighted` tells these two apart.
+test "words that trade places 2^32 apart are noticed" {
+  var predicted = signature_of([1]), actual = signature_of([2])
+  predicted.add(1 << 32, 2)
+  actual.add(1 << 32, 1)
+  expect actual.total == predicted.total
+  expect not actual.matches(predicted)
+}
