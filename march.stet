@@ -67,7 +67,11 @@ pub type Tester {
   // The part of the slice that the next step judges. The words before it have had their verdicts.
   watched: Span,
 }
-  claim @schedule.width * @march.accesses_per_word <= @settings.budget
+  // Slices are as wide as the budget allows.
+  claim 0
+    <= @settings.budget - @schedule.width * @march.accesses_per_word
+    < @march.accesses_per_word
+  claim @schedule.overlap == @settings.overlap
   claim every address: Size {
     @schedule.covers(address) == is_free(@settings.region, @settings.reserved, address)
   }
@@ -75,7 +79,18 @@ pub type Tester {
 
 pub fn Tester.new(take march: TransparentTest, take settings: Settings) -> Tester
     fails BadSettings {
-  claim if succeeds { result.settings == settings }
+  claim if succeeds {
+    result.settings == settings and identical(result.march, march)
+  }
+
+  // Settings are only rejected for the two reasons, so no budget is too large.
+  claim if settings.budget < (settings.overlap + 1) * march.accesses_per_word {
+    fails :budget_too_small(cost) and cost == march.accesses_per_word
+  } else if any address: Size { is_free(settings.region, settings.reserved, address) } {
+    succeeds
+  } else {
+    fails :nothing_to_test
+  }
 
   width = settings.budget / march.accesses_per_word
   if width <= settings.overlap { fail :budget_too_small(march.accesses_per_word) }

@@ -7,7 +7,7 @@ import ./memory { Span }
 pub type Schedule {
   runs: List<Span>,
   pub readonly width: Size,
-  overlap: Size,
+  pub readonly overlap: Size,
   run_index: Size,
   pub readonly slice: Span,
 } where overlap < width, run_index < runs.size
@@ -30,7 +30,7 @@ pub spec fn is_free(region: Span, reserved: [Span], address: Int) -> Bool {
 // Returns none if every word is reserved.
 pub fn Schedule.of(region: Span, reserved: [Span], width: Size, overlap: Size) -> Schedule? {
   require overlap < width
-  claim if result is some(schedule) { schedule.width == width }
+  claim if result is some(schedule) { schedule.width == width and schedule.overlap == overlap }
   claim every address: Size {
     is_free(region, reserved, address) == (result is some(schedule) and schedule.covers(address))
   }
@@ -42,7 +42,7 @@ pub fn Schedule.of(region: Span, reserved: [Span], width: Size, overlap: Size) -
 
 // Moves on to the next slice. Returns true if that ended a round, so that it's back at the first.
 pub fn Schedule.advance(edit self) -> Bool {
-  claim @runs == old @runs and @width == old @width
+  claim @runs == old @runs and @width == old @width and @overlap == old @overlap
 
   run = @runs[@run_index]
   if @slice.end < run.end {
