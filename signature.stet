@@ -107,9 +107,15 @@ pub spec fn Sums.fits_only(self, address: Int, start: Int, end: Int) -> Bool {
   start <= address < end and every other in start..end { @fits(other) == (other == address) }
 }
 
+// Whether these could be the sums of reads of just one word.
+pub spec fn Sums.is_all_at(self, address: Int) -> Bool { @weighted == @total * address }
+
 pub spec fn wraps_to_zero(sum: Int) -> Bool { sum.floor_mod(1 << 64) == 0 }
 
 pub spec fn sums_of(address: Size, word: u32) -> Sums {
   opaque
+
+  claim result.is_all_at(address)
+
   Sums { total: hash_of(address, word), weighted: Int(hash_of(address, word)) * address }
 }

@@ -26,6 +26,10 @@ pub fn test_slice(
   claim is_preserved(old memory, memory)
   claim if (old memory).is_healthy() { result is :passed }
   claim accesses_between(old memory, memory) <= slice.size() * transparent.accesses_per_word
+  claim if result is :suspect(address) { watched.start <= address < watched.end }
+
+  // Whatever the memory answers, one word gets a verdict. That's why narrowing ends.
+  claim if watched.end == watched.start + 1 { result is not :mismatch }
 
   spec one_pass = pass_sums(memory, false, watched, slice.start, slice.end)
   predicted = predict(slice, watched, edit memory).repeated(transparent.reads_per_word)
@@ -41,6 +45,8 @@ pub fn test_slice(
     invariant if (old memory).is_healthy() {
       actual.exact == Sums {}.plus(done.sum(sweep => read_count(sweep.accesses)), one_pass)
     }
+
+    invariant is_placed(actual, watched)
 
     proof sums_ignore_flips(old memory, memory, is_flipped_after(done), watched, slice, slice.end)
     run_sweep(sweep, slice, watched, edit actual, edit memory)
@@ -62,6 +68,8 @@ fn predict(slice: Span, watched: Span, edit memory: any Memory) -> Signature {
   claim if (old memory).is_healthy() {
     result.exact == pass_sums(old memory, false, watched, slice.start, slice.end)
   }
+
+  claim is_placed(result, watched)
 
   var signature = Signature.empty()
   for address in slice.start..slice.end {
@@ -90,6 +98,7 @@ fn run_sweep(
     slice.start,
     slice.end,
   )
+  claim if is_placed(old signature, watched) { is_placed(signature, watched) }
 
   // Most sweeps are a read, or a read and a write. Each gets a loop with no inner loop.
   accesses = sweep.accesses
@@ -123,6 +132,7 @@ inline fn visit_all(
   claim is_flipped(old memory, memory, slice.start, slice.end, net_flips(accesses))
   claim accesses_between(old memory, memory) <= slice.size() * accesses.size
   claim is_signed(old signature, signature, old memory, accesses, watched, slice.start, slice.end)
+  claim if is_placed(old signature, watched) { is_placed(signature, watched) }
 
   if is_descending {
     for address in reverse slice.start..slice.end {
@@ -179,6 +189,8 @@ inline fn visit(
       word_sums(old memory, accesses[0].is_flipped, watched, address),
     )
   }
+
+  claim if is_placed(old signature, watched) { is_placed(signature, watched) }
 
   is_watched = watched.has(address)
   original = flip_for(accesses[0], memory.read(address))

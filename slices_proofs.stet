@@ -50,6 +50,11 @@ spec fn is_signed<M: Memory>(
   not memory.is_healthy() or after.exact == before.exact.plus(read_count(accesses), one_pass)
 }
 
+// If only one word is watched, whether a signature points at it.
+spec fn is_placed(signature: Signature, watched: Span) -> Bool {
+  watched.end != watched.start + 1 or signature.exact.is_all_at(watched.start)
+}
+
 // A descending sweep adds up to what an ascending one does.
 proof fn sums_from_front<M: Memory>(
   memory: M,
