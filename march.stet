@@ -59,6 +59,11 @@ pub data Report {
   ends_round: Bool,
 }
 
+// Whether the report passes this word or names it.
+pub spec fn Report.settles(self, address: Int) -> Bool {
+  @words.start <= address < @words.end and @verdict is not :mismatch
+}
+
 // Works through a region one slice at a time, for as long as it's stepped.
 pub type Tester {
   march: TransparentTest,
@@ -76,6 +81,25 @@ pub type Tester {
     @schedule.covers(address) == is_free(@settings.region, @settings.reserved, address)
   }
   claim @schedule.slice.start <= @watched.start < @watched.end <= @schedule.slice.end
+
+// Whether this word is free, and this round hasn't got past it yet.
+pub spec fn Tester.is_due(self, address: Int) -> Bool {
+  is_free(@settings.region, @settings.reserved, address) and address >= @watched.start
+}
+
+pub spec fn Tester.is_starting_round(self) -> Bool {
+  every address: Size {
+    @is_due(address) == is_free(@settings.region, @settings.reserved, address)
+  }
+}
+
+// A number that each step of a round makes smaller.
+pub spec fn Tester.work_left(self) -> Int {
+  claim result > 0
+
+  later_slices = @settings.region.end - @schedule.slice.start - 1
+  later_slices * 3 * @schedule.width + 2 * (@schedule.slice.end - @watched.start) + @watched.size()
+}
 
 pub fn Tester.new(take march: TransparentTest, take settings: Settings) -> Tester
     fails BadSettings {
@@ -110,6 +134,15 @@ pub fn Tester.step(edit self, edit ram: any Memory) -> Report {
   claim if (old ram).is_healthy() { result.verdict is :passed }
   claim memory.accesses_between(old ram, ram) <= old @settings.budget
   claim @settings == old @settings
+  claim if result.verdict is :suspect(address) { result.words.start <= address < result.words.end }
+
+  // A round ends, and a word stays due until it has been passed or named.
+  claim if result.ends_round { @is_starting_round() } else { @work_left() < (old self).work_left() }
+  claim every address: Size {
+    if (old self).is_due(address) and not result.settles(address) {
+      @is_due(address) and not result.ends_round
+    }
+  }
 
   words = @watched
   verdict = test_slice(@march, @schedule.slice, words, edit ram)

@@ -1,6 +1,7 @@
 // The package's promises, stated of particular memories. Users can't import this file.
 
 import ./march { Memory, Tester }
+import ./schedule { is_free }
 import ./simulated { SimulatedMemory }
 
 // However many steps run, healthy memory passes them all, and holds exactly what it did.
@@ -54,6 +55,29 @@ pub fn step_on_any_memory(edit tester: Tester) -> Int {
   var bus = CountedBus {}
   _ = tester.step(edit bus)
   bus.accesses
+}
+
+// Whatever the memory answers, a round ends, and leaves the tester at the start of the next, as
+// `Tester.new` does. Returns whether one of its steps passed or named this word.
+pub fn round_on_any_memory(edit tester: Tester, address: Size) -> Bool {
+  spec settings = old tester.settings
+
+  claim terminates
+  claim tester.is_starting_round()
+  claim if (old tester).is_starting_round()
+      and is_free(settings.region, settings.reserved, address) {
+    result
+  }
+
+  var bus = CountedBus {}, has_verdict = false
+  loop {
+    decreases tester.work_left()
+    invariant has_verdict or not (old tester).is_due(address) or tester.is_due(address)
+
+    report = tester.step(edit bus)
+    if report.words.has(address) and report.verdict is not :mismatch { has_verdict = true }
+    if report.ends_round { return has_verdict }
+  }
 }
 
 // Sixteen words that answer every address, so that the memory itself can't panic or allocate.

@@ -12,6 +12,7 @@ pub type Schedule {
   pub readonly slice: Span,
 } where overlap < width, run_index < runs.size
   claim every run in @runs { run.start < run.end }
+  claim is_ascending(@runs)
   claim @runs[@run_index].start <= @slice.start < @slice.end
   claim @slice.end == min(@slice.start + @width, @runs[@run_index].end)
 
@@ -22,6 +23,17 @@ pub spec fn is_in_any(spans: [Span], address: Int) -> Bool {
   any span in spans { span.start <= address < span.end }
 }
 
+spec fn is_ascending(spans: [Span]) -> Bool {
+  every later in 0..spans.size {
+    every earlier in 0..later { spans[earlier].end < spans[later].start }
+  }
+}
+
+// Whether no slice has a word from `start` up to `end`.
+pub spec fn Schedule.skips(self, start: Int, end: Int) -> Bool {
+  every address: Size { not (start <= address < end and @covers(address)) }
+}
+
 pub spec fn is_free(region: Span, reserved: [Span], address: Int) -> Bool {
   region.start <= address < region.end and not is_in_any(reserved, address)
 }
@@ -30,7 +42,12 @@ pub spec fn is_free(region: Span, reserved: [Span], address: Int) -> Bool {
 // Returns none if every word is reserved.
 pub fn Schedule.of(region: Span, reserved: [Span], width: Size, overlap: Size) -> Schedule? {
   require overlap < width
-  claim if result is some(schedule) { schedule.width == width and schedule.overlap == overlap }
+  claim if result is some(schedule) {
+    schedule.width == width
+      and schedule.overlap == overlap
+      and schedule.skips(0, schedule.slice.start)
+  }
+
   claim every address: Size {
     is_free(region, reserved, address) == (result is some(schedule) and schedule.covers(address))
   }
@@ -43,6 +60,13 @@ pub fn Schedule.of(region: Span, reserved: [Span], width: Size, overlap: Size) -
 // Moves on to the next slice. Returns true if that ended a round, so that it's back at the first.
 pub fn Schedule.advance(edit self) -> Bool {
   claim @runs == old @runs and @width == old @width and @overlap == old @overlap
+
+  // It only moves forward within a round, and passes over no word.
+  claim if result {
+    @skips(old @slice.end, 1 << 56) and @skips(0, @slice.start)
+  } else {
+    @slice.start > old @slice.start and @skips(old @slice.end, @slice.start)
+  }
 
   run = @runs[@run_index]
   if @slice.end < run.end {
@@ -65,6 +89,7 @@ fn slice_from(start: Size, run: Span, width: Size) -> Span {
 // empty, overlapping or outside the region.
 fn free_runs(region: Span, reserved: [Span]) -> List<Span> {
   claim every run in result { run.start < run.end }
+  claim is_ascending(result)
   claim every address: Size {
     is_in_any(result, address) == is_free(region, reserved, address)
   }
@@ -74,6 +99,7 @@ fn free_runs(region: Span, reserved: [Span]) -> List<Span> {
   for at, range in ranges {
     invariant start >= region.start
       and every done in ranges[..at] { done.start == done.end or done.end <= start }
+    invariant is_ascending(runs) and every run in runs { run.start < run.end < start }
     invariant every address: Size {
       is_in_any(runs, address) == (address < start and is_free(region, ranges, address))
     }
