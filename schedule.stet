@@ -68,6 +68,12 @@ pub fn Schedule.advance(edit self) -> Bool {
     @slice.start > old @slice.start and @skips(old @slice.end, @slice.start)
   }
 
+  // Unless a reserved word or the region's end comes next, the slice was a full one, and the next
+  // shares its last words.
+  claim if @covers(old @slice.end) {
+    not result and (old @slice).size() == @width and @slice.start == old @slice.end - @overlap
+  }
+
   run = @runs[@run_index]
   if @slice.end < run.end {
     @slice = slice_from(@slice.end - @overlap, run, @width)
