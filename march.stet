@@ -9,6 +9,7 @@ import ./memory
 import ./schedule { Schedule, is_free }
 import ./slices { test_slice }
 import ./sweeps
+import ./touches { slice_touches }
 import ./transparent
 
 pub trait Memory = memory.Memory
@@ -66,7 +67,7 @@ pub spec fn Report.settles(self, address: Int) -> Bool {
 
 // Works through a region one slice at a time, for as long as it's stepped.
 pub type Tester {
-  march: TransparentTest,
+  pub readonly march: TransparentTest,
   pub readonly settings: Settings,
   schedule: Schedule,
   // The part of the slice that the next step judges. The words before it have had their verdicts.
@@ -81,6 +82,9 @@ pub type Tester {
     @schedule.covers(address) == is_free(@settings.region, @settings.reserved, address)
   }
   claim @schedule.slice.start <= @watched.start < @watched.end <= @schedule.slice.end
+
+// The words that the next step sweeps.
+pub spec fn Tester.next_slice(self) -> Span { @schedule.slice }
 
 // Whether this word is free, and this round hasn't got past it yet.
 pub spec fn Tester.is_due(self, address: Int) -> Bool {
@@ -130,10 +134,16 @@ pub fn Tester.new(take march: TransparentTest, take settings: Settings) -> Teste
 // its words has passed or been named. They still sweep the whole slice, so that a word which
 // disturbs another goes on doing so.
 pub fn Tester.step(edit self, edit ram: any Memory) -> Report {
+  spec slice = (old self).next_slice()
+
   claim memory.is_preserved(old ram, ram)
   claim if (old ram).is_healthy() { result.verdict is :passed }
   claim memory.accesses_between(old ram, ram) <= old @settings.budget
-  claim @settings == old @settings
+  claim @settings == old @settings and identical(@march, old @march)
+
+  // It runs the whole test on a slice, and reports on some of those words.
+  claim memory.has_logged(old ram, ram, slice_touches(@march.sweeps, slice))
+  claim slice.start <= result.words.start < result.words.end <= slice.end
   claim if result.verdict is :suspect(address) { result.words.start <= address < result.words.end }
 
   // A round ends, and a word stays due until it has been passed or named.

@@ -5,6 +5,7 @@ pub trait Memory {
   // It takes `edit self` because reading faulty memory can change it.
   read(edit self, address: Size) -> u32
     claim @access_count() <= (old self).access_count() + 1
+    claim has_logged(old self, self, [Touch { address, is_write: false }])
     claim if (old self).is_healthy() {
       @is_healthy()
         and result == (old self).word_at(address)
@@ -13,6 +14,7 @@ pub trait Memory {
 
   write(edit self, address: Size, word: u32)
     claim @access_count() <= (old self).access_count() + 1
+    claim has_logged(old self, self, [Touch { address, is_write: true }])
     claim if (old self).is_healthy() {
       @is_healthy() and @word_at(address) == word and every other: Size {
         other == address or @word_at(other) == (old self).word_at(other)
@@ -23,6 +25,16 @@ pub trait Memory {
   spec is_healthy(self) -> Bool { false }
   spec word_at(self, _address: Size) -> u32 { 0 }
   spec access_count(self) -> Int { 0 }
+  spec keeps_log(self) -> Bool { false }
+  spec log(self) -> [Touch] { [] }
+}
+
+// One read or write, in a memory's log.
+pub spec data Touch { address: Int, is_write: Bool }
+
+// Whether a memory that keeps a log has had just these accesses.
+pub spec fn has_logged<M: Memory>(before: M, after: M, touches: [Touch]) -> Bool {
+  not before.keeps_log() or (after.keeps_log() and after.log() == before.log() + touches)
 }
 
 pub spec fn accesses_between<M: Memory>(before: M, after: M) -> Int {

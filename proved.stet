@@ -1,8 +1,10 @@
 // The package's promises, stated of particular memories. Users can't import this file.
 
 import ./march { Memory, Tester }
+import ./memory { Touch }
 import ./schedule { is_free }
 import ./simulated { SimulatedMemory }
+import ./touches { slice_touches }
 
 // However many steps run, healthy memory passes them all, and holds exactly what it did.
 pub fn run_on_healthy_memory(
@@ -25,20 +27,24 @@ pub port Bus {
   access(address: Size) -> u32
 }
 
-type CountedBus { accesses: Int = 0 }
+type CountedBus { accesses: Int = 0, touches: ProofOnly<List<Touch>> = proof_only([]) }
 
 CountedBus is Memory {
   fn read(edit self, address: Size) -> u32 {
     @accesses += 1
+    @touches = proof_only(@touches + [Touch { address, is_write: false }])
     Bus.access(address)
   }
 
   fn write(edit self, address: Size, _word: u32) {
     @accesses += 1
+    @touches = proof_only(@touches + [Touch { address, is_write: true }])
     _ = Bus.access(address)
   }
 
   spec fn access_count(self) -> Int { @accesses }
+  spec fn keeps_log(self) -> Bool { true }
+  spec fn log(self) -> [Touch] { @touches }
 }
 
 // Whatever the memory answers, a step keeps to its budget and to the words that it was given.
@@ -55,6 +61,20 @@ pub fn step_on_any_memory(edit tester: Tester) -> Int {
   var bus = CountedBus {}
   _ = tester.step(edit bus)
   bus.accesses
+}
+
+// Whatever the memory answers, a step reads each word of a slice, then makes all of the test's
+// accesses to them in order, and makes no others. The words that it reports on are in that slice.
+pub fn step_runs_the_test(edit tester: Tester) -> ProofOnly<Bool> {
+  claim result
+
+  spec slice = tester.next_slice()
+  var bus = CountedBus {}
+  words = tester.step(edit bus).words
+  proof_only(
+    bus.touches == slice_touches(tester.march.sweeps, slice)
+      and slice.start <= words.start < words.end <= slice.end
+  )
 }
 
 // Whatever the memory answers, a round ends, and leaves the tester at the start of the next, as

@@ -2,8 +2,9 @@
 
 part slices_proofs
 
-import ./memory { Memory, Span, accesses_between, is_flipped, is_preserved }
+import ./memory { Memory, Span, accesses_between, has_logged, is_flipped, is_preserved }
 import ./signature { Signature, Sums, sums_of }
+import ./touches { prediction_touches, slice_touches, sweep_touches, word_touches }
 import ./transparent {
   Access, RelativeSweep, TransparentTest, is_consistent, is_flipped_after, read_count,
 }
@@ -26,6 +27,7 @@ pub fn test_slice(
   claim is_preserved(old memory, memory)
   claim if (old memory).is_healthy() { result is :passed }
   claim accesses_between(old memory, memory) <= slice.size() * transparent.accesses_per_word
+  claim has_logged(old memory, memory, slice_touches(transparent.sweeps, slice))
   claim if result is :suspect(address) { watched.start <= address < watched.end }
 
   // Whatever the memory answers, one word gets a verdict. That's why narrowing ends.
@@ -47,12 +49,14 @@ pub fn test_slice(
     }
 
     invariant is_placed(actual, watched)
+    invariant has_logged(old memory, memory, slice_touches(done, slice))
 
     proof sums_ignore_flips(old memory, memory, is_flipped_after(done), watched, slice, slice.end)
     run_sweep(sweep, slice, watched, edit actual, edit memory)
   }
 
   if actual.matches(predicted) { return :passed }
+  proof one_word_fits(predicted, actual, watched)
   if actual.lone_suspect(predicted, watched) is some(address) {
     :suspect(address)
   } else {
@@ -70,6 +74,7 @@ fn predict(slice: Span, watched: Span, edit memory: any Memory) -> Signature {
   }
 
   claim is_placed(result, watched)
+  claim has_logged(old memory, memory, prediction_touches(slice.start, slice.end))
 
   var signature = Signature.empty()
   for address in slice.start..slice.end {
@@ -99,6 +104,11 @@ fn run_sweep(
     slice.end,
   )
   claim if is_placed(old signature, watched) { is_placed(signature, watched) }
+  claim has_logged(
+    old memory,
+    memory,
+    sweep_touches(sweep.accesses, sweep.is_descending, slice.start, slice.end),
+  )
 
   // Most sweeps are a read, or a read and a write. Each gets a loop with no inner loop.
   accesses = sweep.accesses
@@ -133,6 +143,11 @@ inline fn visit_all(
   claim accesses_between(old memory, memory) <= slice.size() * accesses.size
   claim is_signed(old signature, signature, old memory, accesses, watched, slice.start, slice.end)
   claim if is_placed(old signature, watched) { is_placed(signature, watched) }
+  claim has_logged(
+    old memory,
+    memory,
+    sweep_touches(accesses, is_descending, slice.start, slice.end),
+  )
 
   if is_descending {
     for address in reverse slice.start..slice.end {
@@ -147,6 +162,7 @@ inline fn visit_all(
         address,
         slice.end,
       )
+      invariant has_logged(old memory, memory, sweep_touches(accesses, true, address, slice.end))
 
       proof sums_from_front(old memory, accesses[0].is_flipped, watched, address, slice.end)
       visit(accesses, address, watched, edit signature, edit memory)
@@ -164,6 +180,7 @@ inline fn visit_all(
         slice.start,
         address,
       )
+      invariant has_logged(old memory, memory, sweep_touches(accesses, false, slice.start, address))
 
       visit(accesses, address, watched, edit signature, edit memory)
     }
@@ -191,6 +208,7 @@ inline fn visit(
   }
 
   claim if is_placed(old signature, watched) { is_placed(signature, watched) }
+  claim has_logged(old memory, memory, word_touches(accesses, address))
 
   is_watched = watched.has(address)
   original = flip_for(accesses[0], memory.read(address))
@@ -198,6 +216,7 @@ inline fn visit(
   for at, access in accesses[1..] {
     // A healthy word always holds what the latest access read or wrote, and no other has changed.
     invariant is_flipped(old memory, memory, address, address + 1, net_flips(accesses[..at + 1]))
+    invariant has_logged(old memory, memory, word_touches(accesses[..at + 1], address))
 
     if access.is_write {
       memory.write(address, flip_for(access, original))

@@ -92,3 +92,10 @@ proof fn sums_ignore_flips<M: Memory>(
     sums_ignore_flips(before, after, flipped, watched, slice, end - 1)
   }
 }
+
+proof fn one_word_fits(predicted: Signature, actual: Signature, watched: Span) {
+  require is_placed(predicted, watched), is_placed(actual, watched)
+  claim if watched.end == watched.start + 1 {
+    predicted.exact.error_in(actual.exact).fits_only(watched.start, watched.start, watched.end)
+  }
+}
