@@ -4,6 +4,8 @@
 // predict all the sweeps, whichever way they run, where a shift register would need a dry run of
 // each sweep.
 
+part signature_proofs
+
 import ./memory { Span }
 
 // `weighted` counts each hash as many times as its address. If the reads of just one word go wrong,
