@@ -33,7 +33,7 @@ pub data SweepPlan { is_descending: Bool, first: Move, rest: List<Move> }
 pub type MarchPlan = List<SweepPlan> where it.size <= 5
 
 // Any plan gives a test that converts, since the last sweep reads both values.
-pub fn march_from(plan: MarchPlan, starts_from_ones: Bool = false) -> List<Sweep> {
+pub fn march_from(plan: [SweepPlan], starts_from_ones: Bool = false) -> List<Sweep> {
   var is_one = starts_from_ones
   var march: List<Sweep> = [:either([op_for(:rewrite, edit is_one)])]
   for sweep in plan {

@@ -20,6 +20,8 @@ pub type TransparentTest {
 } where accesses_per_word >= 1
   // Each sweep expects what the one before it left, and the last leaves the original data.
   claim is_chained(@sweeps) and not is_flipped_after(@sweeps)
+  // Without this, it would pass a word whose bits are stuck.
+  claim flipped_reads(@sweeps) >= 1
   claim @reads_per_word == @sweeps.sum(sweep => read_count(sweep.accesses))
   claim @accesses_per_word == 1 + @sweeps.sum(sweep => sweep.accesses.size)
 
@@ -172,3 +174,11 @@ pub spec fn is_chained(sweeps: [RelativeSweep]) -> Bool {
 }
 
 pub spec fn read_count(accesses: [Access]) -> Int { accesses.count(access => not access.is_write) }
+
+pub spec fn flipped_read_count(accesses: [Access]) -> Int {
+  accesses.count(access => not access.is_write and access.is_flipped)
+}
+
+pub spec fn flipped_reads(sweeps: [RelativeSweep]) -> Int {
+  sweeps.sum(sweep => flipped_read_count(sweep.accesses))
+}

@@ -1,4 +1,5 @@
 import ./classics
+import ./helpers { SweepPlan, march_from }
 
 fn converted(march: List<Sweep>) -> Text { "{TransparentTest.convert(march)}" }
 
@@ -52,4 +53,83 @@ test "each rejection says what's wrong" {
   expect "{BadTest.impossible_read(1)}" == "sweep 1 reads a value that the memory wouldn't hold"
   expect "{BadTest.leaves_data_flipped}" == "the test leaves the data flipped"
   expect "{BadTest.never_reads_flipped_data}".starts_with("the test never reads flipped data")
+}
+
+// The rules in NOTES.md, applied to the printed form. It returns a rejection's message.
+fn plain_conversion(march: [Sweep], if_unrestored: IfUnrestored) -> Text {
+  if march.is_empty() { return "{BadTest.no_sweeps}" }
+  var lines = List<Text>(), original = "", held = "a"
+  for at, sweep in march {
+    if sweep.ops().is_empty() { return "{BadTest.empty_sweep(at)}" }
+    var words = List<Text>()
+    for op in sweep.ops() {
+      (kind, digit) = (op.name[..1], op.name[1..])
+      if original == "" {
+        original = digit
+        if kind == "w" { continue }
+      }
+
+      value = if digit == original { "a" } else { "~a" }
+      if kind == "r" and value != held { return "{BadTest.impossible_read(at)}" }
+      if kind == "w" and words.is_empty() { words.push("r{held}") }
+      words.push("{kind}{value}")
+      held = value
+    }
+
+    order = if sweep is :down(_) { "down" } else { "up" }
+    if not words.is_empty() { lines.push("{order}({words.join(", ")})") }
+  }
+
+  if held != "a" {
+    if if_unrestored is :reject { return "{BadTest.leaves_data_flipped}" }
+    lines.push("up(r~a, wa)")
+  }
+
+  if not lines.any(line => line.contains("r~a")) { return "{BadTest.never_reads_flipped_data}" }
+  if lines[lines.size - 1].contains("wa") or lines[lines.size - 1].contains("w~a") {
+    lines.push("up(ra)")
+  }
+
+  lines.join("; ")
+}
+
+fn conversion(march: [Sweep], if_unrestored: IfUnrestored) -> Text {
+  transparent = TransparentTest.convert(march, if_unrestored) catch e { return "{e}" }
+  "{transparent}"
+}
+
+test "every pair of short sweeps is converted or rejected as the rules say" {
+  var choices: List<List<Op>> = [[]]
+  for at in 0..1 + 4 + 16 {
+    for op in Op.all { choices.push(choices[at] + [op]) }
+  }
+
+  if_unrestored = each(IfUnrestored.all)
+  for first in choices {
+    for second in choices {
+      march: List<Sweep> = [:either(first), :down(second)]
+      expect conversion(march, if_unrestored) == plain_conversion(march, if_unrestored)
+    }
+  }
+}
+
+test "a long test keeps all of its sweeps, with their orders and operations" (
+  plan: List<SweepPlan>,
+  from_ones: Bool,
+  extra: List<Sweep>,
+) {
+  march = march_from(plan, from_ones) + extra.first_items(each(0, 1))
+  if_unrestored = each(IfUnrestored.all)
+  expect conversion(march, if_unrestored) == plain_conversion(march, if_unrestored)
+}
+
+test "a test may have hundreds of sweeps, and a sweep hundreds of operations" {
+  var march = List<Sweep>(), ops = List<Op>()
+  for _ in 0..300 {
+    march.extend([:up([:r0, :w1]), :down([:r1, :w0])])
+    ops.extend([:r0, :w1, :r1, :w0])
+  }
+
+  march.push(:down(ops))
+  expect converted(march) == plain_conversion(march, :reject)
 }
