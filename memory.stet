@@ -6,8 +6,8 @@ pub trait Memory {
   read(edit self, address: Size) -> u32
     claim @access_count() <= (old self).access_count() + 1
     claim has_logged(old self, self, [Touch { address, is_write: false }])
-    claim if (old self).is_healthy() {
-      @is_healthy()
+    claim if is_steady(old self) {
+      keeps_faults(old self, self)
         and result == (old self).word_at(address)
         and every other: Size { @word_at(other) == (old self).word_at(other) }
     }
@@ -15,18 +15,41 @@ pub trait Memory {
   write(edit self, address: Size, word: u32)
     claim @access_count() <= (old self).access_count() + 1
     claim has_logged(old self, self, [Touch { address, is_write: true }])
-    claim if (old self).is_healthy() {
-      @is_healthy() and @word_at(address) == word and every other: Size {
-        other == address or @word_at(other) == (old self).word_at(other)
-      }
+    claim if is_steady(old self) {
+      keeps_faults(old self, self)
+        and @word_at(address)
+          == after_write((old self).word_at(address), word, stuck_at(old self, address))
+        and every other: Size {
+          other == address or @word_at(other) == (old self).word_at(other)
+        }
     }
 
   // Only proofs use the rest. A memory that leaves them out has nothing to prove.
   spec is_healthy(self) -> Bool { false }
   spec word_at(self, _address: Size) -> u32 { 0 }
+  spec only_sticks(self) -> Bool { false }  // It has no faults but those of `stuck_bits`.
+  spec stuck_bits(self, _address: Size) -> u32 { 0 }
   spec access_count(self) -> Int { 0 }
   spec keeps_log(self) -> Bool { false }
   spec log(self) -> [Touch] { [] }
+}
+
+// Whether each word holds what was last written to it, apart from any stuck bits.
+pub spec fn is_steady<M: Memory>(memory: M) -> Bool { memory.is_healthy() or memory.only_sticks() }
+
+pub spec fn stuck_at<M: Memory>(memory: M, address: Size) -> u32 {
+  if memory.is_healthy() { 0 } else { memory.stuck_bits(address) }
+}
+
+pub spec fn after_write(held: u32, word: u32, stuck: u32) -> u32 {
+  (held & stuck) | (word & ~stuck)
+}
+
+// Whether a steady memory still is, with the same stuck bits.
+pub spec fn keeps_faults<M: Memory>(before: M, after: M) -> Bool {
+  is_steady(after)
+    and (after.is_healthy() or not before.is_healthy())
+    and every address: Size { stuck_at(after, address) == stuck_at(before, address) }
 }
 
 // One read or write, in a memory's log.
@@ -41,10 +64,11 @@ pub spec fn accesses_between<M: Memory>(before: M, after: M) -> Int {
   after.access_count() - before.access_count()
 }
 
-// Whether a memory that was healthy still is, with the same words.
+// Whether a memory that was healthy or steady still is, with the same words.
 pub spec fn is_preserved<M: Memory>(before: M, after: M) -> Bool {
-  if before.is_healthy() {
-    after.is_healthy() and every address: Size { after.word_at(address) == before.word_at(address) }
+  if is_steady(before) {
+    keeps_faults(before, after)
+      and every address: Size { after.word_at(address) == before.word_at(address) }
   } else {
     true
   }
@@ -52,11 +76,11 @@ pub spec fn is_preserved<M: Memory>(before: M, after: M) -> Bool {
 
 // The same, but with the words from `start` up to `end` complemented if `flips` is true.
 pub spec fn is_flipped<M: Memory>(before: M, after: M, start: Int, end: Int, flips: Bool) -> Bool {
-  if before.is_healthy() {
-    after.is_healthy() and every address: Size {
+  if is_steady(before) {
+    keeps_faults(before, after) and every address: Size {
       after.word_at(address)
         == if flips and start <= address < end {
-          ~before.word_at(address)
+          flipped_word(before, address)
         } else {
           before.word_at(address)
         }
@@ -64,6 +88,11 @@ pub spec fn is_flipped<M: Memory>(before: M, after: M, start: Int, end: Int, fli
   } else {
     true
   }
+}
+
+// What a word holds once its complement has been written.
+pub spec fn flipped_word<M: Memory>(memory: M, address: Size) -> u32 {
+  memory.word_at(address) ^ ~stuck_at(memory, address)
 }
 
 // The addresses from `start` up to `end`, which isn't included.

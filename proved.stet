@@ -22,6 +22,31 @@ pub fn run_on_healthy_memory(
   ram.words
 }
 
+// A word in which some bits may be stuck at the values that they hold.
+pub data StickyWord { value: u32, stuck: u32 }
+
+pub data StickyRam { words: List<StickyWord> }
+
+StickyRam is Memory {
+  fn read(edit self, address: Size) -> u32 { @words[address].value }
+
+  fn write(edit self, address: Size, word: u32) {
+    StickyWord { value, stuck } = @words[address]
+    @words[address].value = (value & stuck) | (word & ~stuck)
+  }
+
+  spec fn only_sticks(self) -> Bool { true }
+  spec fn word_at(self, address: Size) -> u32 { @words.get(address)?.value else 0 }
+  spec fn stuck_bits(self, address: Size) -> u32 { @words.get(address)?.stuck else 0 }
+}
+
+// However many bits are stuck, a step loses no data.
+pub fn step_on_stuck_bits(edit tester: Tester, edit ram: StickyRam) {
+  claim every address: Size { ram.word_at(address) == (old ram).word_at(address) }
+
+  _ = tester.step(edit ram)
+}
+
 // A proof knows nothing of what this port returns, so it stands for memory with any faults at all.
 pub port Bus {
   access(address: Size) -> u32

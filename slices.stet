@@ -2,11 +2,15 @@
 
 part slices_proofs
 
-import ./memory { Memory, Span, accesses_between, has_logged, is_flipped, is_preserved }
+import ./memory {
+  Memory, Span, accesses_between, has_logged, is_flipped, is_preserved, flipped_word, is_steady,
+  after_write, stuck_at,
+}
 import ./signature { Signature, Sums, sums_of }
 import ./touches { prediction_touches, slice_touches, sweep_touches, word_touches }
 import ./transparent {
   Access, RelativeSweep, TransparentTest, is_consistent, is_flipped_after, read_count,
+  flipped_read_count, flipped_reads,
 }
 
 pub type Verdict =
@@ -33,7 +37,8 @@ pub fn test_slice(
   // Whatever the memory answers, one word gets a verdict. That's why narrowing ends.
   claim if watched.end == watched.start + 1 { result is not :mismatch }
 
-  spec one_pass = pass_sums(memory, false, watched, slice.start, slice.end)
+  spec plain = pass_sums(memory, plain_read(false), watched, slice.start, slice.end)
+  spec flipped = pass_sums(memory, flipped_read(false), watched, slice.start, slice.end)
   predicted = predict(slice, watched, edit memory).repeated(transparent.reads_per_word)
 
   // A fault never stops the sweeps early, since that would leave the healthy words flipped.
@@ -44,17 +49,39 @@ pub fn test_slice(
     invariant is_flipped(old memory, memory, slice.start, slice.end, is_flipped_after(done))
     invariant accesses_between(old memory, memory)
       <= slice.size() * (1 + done.sum(sweep => sweep.accesses.size))
-    invariant if (old memory).is_healthy() {
-      actual.exact == Sums {}.plus(done.sum(sweep => read_count(sweep.accesses)), one_pass)
+    invariant if is_steady(old memory) {
+      actual.exact == after_reads(
+        Sums {},
+        done.sum(sweep => read_count(sweep.accesses)),
+        flipped_reads(done),
+        plain,
+        flipped,
+      )
     }
 
     invariant is_placed(actual, watched)
     invariant has_logged(old memory, memory, slice_touches(done, slice))
 
-    proof sums_ignore_flips(old memory, memory, is_flipped_after(done), watched, slice, slice.end)
+    proof sums_ignore_flips(
+      old memory,
+      memory,
+      plain_read(is_flipped_after(done)),
+      watched,
+      slice,
+      slice.end,
+    )
+    proof sums_ignore_flips(
+      old memory,
+      memory,
+      flipped_read(is_flipped_after(done)),
+      watched,
+      slice,
+      slice.end,
+    )
     run_sweep(sweep, slice, watched, edit actual, edit memory)
   }
 
+  proof healthy_sums_agree(old memory, watched, slice.start, slice.end)
   if actual.matches(predicted) { return :passed }
   proof one_word_fits(predicted, actual, watched)
   if actual.lone_suspect(predicted, watched) is some(address) {
@@ -69,8 +96,8 @@ pub fn test_slice(
 fn predict(slice: Span, watched: Span, edit memory: any Memory) -> Signature {
   claim is_preserved(old memory, memory)
   claim accesses_between(old memory, memory) <= slice.size()
-  claim if (old memory).is_healthy() {
-    result.exact == pass_sums(old memory, false, watched, slice.start, slice.end)
+  claim if is_steady(old memory) {
+    result.exact == pass_sums(old memory, plain_read(false), watched, slice.start, slice.end)
   }
 
   claim is_placed(result, watched)
@@ -164,7 +191,20 @@ inline fn visit_all(
       )
       invariant has_logged(old memory, memory, sweep_touches(accesses, true, address, slice.end))
 
-      proof sums_from_front(old memory, accesses[0].is_flipped, watched, address, slice.end)
+      proof sums_from_front(
+        old memory,
+        plain_read(accesses[0].is_flipped),
+        watched,
+        address,
+        slice.end,
+      )
+      proof sums_from_front(
+        old memory,
+        flipped_read(accesses[0].is_flipped),
+        watched,
+        address,
+        slice.end,
+      )
       visit(accesses, address, watched, edit signature, edit memory)
     }
   } else {
@@ -182,6 +222,7 @@ inline fn visit_all(
       )
       invariant has_logged(old memory, memory, sweep_touches(accesses, false, slice.start, address))
 
+      proof pass_grows(old signature.exact, old memory, accesses, watched, slice.start, address)
       visit(accesses, address, watched, edit signature, edit memory)
     }
   }
@@ -200,23 +241,26 @@ inline fn visit(
   proved require is_consistent(accesses)
   claim is_flipped(old memory, memory, address, address + 1, net_flips(accesses))
   claim accesses_between(old memory, memory) <= accesses.size
-  claim if (old memory).is_healthy() {
-    signature.exact == (old signature.exact).plus(
-      read_count(accesses),
-      word_sums(old memory, accesses[0].is_flipped, watched, address),
-    )
+  claim if is_steady(old memory) {
+    signature.exact == signed_word(old signature.exact, old memory, accesses, watched, address)
   }
 
   claim if is_placed(old signature, watched) { is_placed(signature, watched) }
   claim has_logged(old memory, memory, word_touches(accesses, address))
 
+  proof writes_toggle(memory.word_at(address), stuck_at(memory, address))
   is_watched = watched.has(address)
   original = flip_for(accesses[0], memory.read(address))
   if is_watched { signature.add(address, original) }
   for at, access in accesses[1..] {
-    // A healthy word always holds what the latest access read or wrote, and no other has changed.
-    invariant is_flipped(old memory, memory, address, address + 1, net_flips(accesses[..at + 1]))
-    invariant has_logged(old memory, memory, word_touches(accesses[..at + 1], address))
+    spec done = accesses[..at + 1]
+
+    // A steady word always holds what the latest access read or wrote, and no other has changed.
+    invariant is_flipped(old memory, memory, address, address + 1, net_flips(done))
+    invariant has_logged(old memory, memory, word_touches(done, address))
+    invariant if is_steady(old memory) {
+      signature.exact == signed_word(old signature.exact, old memory, done, watched, address)
+    }
 
     if access.is_write {
       memory.write(address, flip_for(access, original))

@@ -9,32 +9,76 @@ spec fn net_flips(accesses: [Access]) -> Bool {
   accesses[0].is_flipped != accesses[accesses.size - 1].is_flipped
 }
 
-// What one read of a word adds to a signature, while the memory is flipped or isn't.
-spec fn word_sums<M: Memory>(memory: M, flipped: Bool, watched: Span, address: Size) -> Sums {
-  word = memory.word_at(address)
+// Which way up a steady memory is now, and which way up it will be when it's read.
+spec data View { is_flipped: Bool, reads_flipped: Bool }
+
+// What one read of a word adds to a signature. A stuck bit is wrong when it should have flipped.
+spec fn word_sums<M: Memory>(memory: M, view: View, watched: Span, address: Size) -> Sums {
+  word = if view.is_flipped { flipped_word(memory, address) } else { memory.word_at(address) }
   if watched.has(address) {
-    sums_of(address, if flipped { ~word } else { word })
+    sums_of(address, if view.reads_flipped { word ^ stuck_at(memory, address) } else { word })
   } else {
     Sums {}
   }
 }
 
 // What one read of each word from `start` up to `end` adds.
-spec fn pass_sums<M: Memory>(
+spec fn pass_sums<M: Memory>(memory: M, view: View, watched: Span, start: Size, end: Size) -> Sums {
+  decreases end
+
+  if end <= start { return Sums {} }
+  pass_sums(memory, view, watched, start, end - 1)
+    .plus(1, word_sums(memory, view, watched, end - 1))
+}
+
+spec fn plain_read(is_flipped: Bool) -> View { View { is_flipped, reads_flipped: false } }
+spec fn flipped_read(is_flipped: Bool) -> View { View { is_flipped, reads_flipped: true } }
+
+// The sums after some more reads, of which `flips` are of flipped data.
+spec fn after_reads(before: Sums, reads: Int, flips: Int, plain: Sums, flipped: Sums) -> Sums {
+  before.plus(reads, plain).plus(flips, plain.error_in(flipped))
+}
+
+// The sums after a sweep has made its accesses to one word of a steady memory.
+spec fn signed_word<M: Memory>(
+  before: Sums,
   memory: M,
-  flipped: Bool,
+  accesses: [Access],
+  watched: Span,
+  address: Size,
+) -> Sums {
+  require accesses.size >= 1
+
+  after_reads(
+    before,
+    read_count(accesses),
+    flipped_read_count(accesses),
+    word_sums(memory, plain_read(accesses[0].is_flipped), watched, address),
+    word_sums(memory, flipped_read(accesses[0].is_flipped), watched, address),
+  )
+}
+
+// The same for each word from `start` up to `end`.
+spec fn signed_pass<M: Memory>(
+  before: Sums,
+  memory: M,
+  accesses: [Access],
   watched: Span,
   start: Size,
   end: Size,
 ) -> Sums {
-  decreases end
+  require accesses.size >= 1
 
-  if end <= start { return Sums {} }
-  pass_sums(memory, flipped, watched, start, end - 1)
-    .plus(1, word_sums(memory, flipped, watched, end - 1))
+  after_reads(
+    before,
+    read_count(accesses),
+    flipped_read_count(accesses),
+    pass_sums(memory, plain_read(accesses[0].is_flipped), watched, start, end),
+    pass_sums(memory, flipped_read(accesses[0].is_flipped), watched, start, end),
+  )
 }
 
-// Whether a signature has gained one pass over healthy memory for each read among the accesses.
+// Whether a signature has gained one pass over steady memory for each read among the accesses.
 spec fn is_signed<M: Memory>(
   before: Signature,
   after: Signature,
@@ -46,8 +90,8 @@ spec fn is_signed<M: Memory>(
 ) -> Bool {
   require accesses.size >= 1
 
-  one_pass = pass_sums(memory, accesses[0].is_flipped, watched, start, end)
-  not memory.is_healthy() or after.exact == before.exact.plus(read_count(accesses), one_pass)
+  not is_steady(memory)
+    or after.exact == signed_pass(before.exact, memory, accesses, watched, start, end)
 }
 
 // If only one word is watched, whether a signature points at it.
@@ -56,41 +100,74 @@ spec fn is_placed(signature: Signature, watched: Span) -> Bool {
 }
 
 // A descending sweep adds up to what an ascending one does.
-proof fn sums_from_front<M: Memory>(
-  memory: M,
-  flipped: Bool,
-  watched: Span,
-  start: Size,
-  end: Size,
-) {
+proof fn sums_from_front<M: Memory>(memory: M, view: View, watched: Span, start: Size, end: Size) {
   require start < end
   decreases end
-  claim pass_sums(memory, flipped, watched, start, end)
-    == pass_sums(memory, flipped, watched, start + 1, end)
-      .plus(1, word_sums(memory, flipped, watched, start))
+  claim pass_sums(memory, view, watched, start, end)
+    == pass_sums(memory, view, watched, start + 1, end)
+      .plus(1, word_sums(memory, view, watched, start))
 
-  if start + 1 < end { sums_from_front(memory, flipped, watched, start, end - 1) }
+  if start + 1 < end { sums_from_front(memory, view, watched, start, end - 1) }
 }
 
 // A sweep over flipped memory signs what one over the original did.
 proof fn sums_ignore_flips<M: Memory>(
   before: M,
   after: M,
-  flipped: Bool,
+  view: View,
   watched: Span,
   slice: Span,
   end: Size,
 ) {
-  require end <= slice.end, is_flipped(before, after, slice.start, slice.end, flipped)
+  require end <= slice.end, is_flipped(before, after, slice.start, slice.end, view.is_flipped)
   decreases end
-  claim if before.is_healthy() {
-    pass_sums(after, flipped, watched, slice.start, end)
-      == pass_sums(before, false, watched, slice.start, end)
+  claim if is_steady(before) {
+    pass_sums(after, view, watched, slice.start, end)
+      == pass_sums(before, View { ..view, is_flipped: false }, watched, slice.start, end)
   }
 
   if slice.start < end {
-    sums_ignore_flips(before, after, flipped, watched, slice, end - 1)
+    sums_ignore_flips(before, after, view, watched, slice, end - 1)
   }
+}
+
+// Flipping healthy memory changes nothing that's signed.
+proof fn healthy_sums_agree<M: Memory>(memory: M, watched: Span, start: Size, end: Size) {
+  decreases end
+  claim if memory.is_healthy() {
+    pass_sums(memory, plain_read(false), watched, start, end)
+      == pass_sums(memory, flipped_read(false), watched, start, end)
+  }
+
+  if start < end { healthy_sums_agree(memory, watched, start, end - 1) }
+}
+
+// One more word's reads make a pass one word longer.
+proof fn pass_grows<M: Memory>(
+  before: Sums,
+  memory: M,
+  accesses: [Access],
+  watched: Span,
+  start: Size,
+  address: Size,
+) {
+  require accesses.size >= 1, start <= address < (1 << 56)
+  claim signed_word(
+    signed_pass(before, memory, accesses, watched, start, address),
+    memory,
+    accesses,
+    watched,
+    address,
+  ) == signed_pass(before, memory, accesses, watched, start, address + 1)
+}
+
+// Writing a word or its complement only ever leaves one of two values.
+proof fn writes_toggle(word: u32, stuck: u32) {
+  spec other = word ^ ~stuck
+
+  claim after_write(word, word, stuck) == word and after_write(other, word, stuck) == word
+  claim after_write(word, ~word, stuck) == other and after_write(other, ~word, stuck) == other
+  claim ~other == (word ^ stuck) and (other ^ stuck) == ~word
 }
 
 proof fn one_word_fits(predicted: Signature, actual: Signature, watched: Span) {
