@@ -11,6 +11,7 @@ import ./slices { test_slice }
 import ./sweeps
 import ./touches { slice_touches }
 import ./transparent
+import ./verdicts { is_right_about }
 
 pub trait Memory = memory.Memory
 pub type Span = memory.Span
@@ -21,7 +22,7 @@ pub type RelativeSweep = transparent.RelativeSweep
 pub type Access = transparent.Access
 pub type IfUnrestored = transparent.IfUnrestored
 pub type BadTest = transparent.BadTest
-pub type Verdict = slices.Verdict
+pub type Verdict = verdicts.Verdict
 
 pub data Settings {
   // The words to test.
@@ -144,6 +145,10 @@ pub fn Tester.step(edit self, edit ram: any Memory) -> Report {
   // It runs the whole test on a slice, and reports on some of those words.
   claim memory.has_logged(old ram, ram, slice_touches(@march.sweeps, slice))
   claim slice.start <= result.words.start < result.words.end <= slice.end
+  claim every bad: Size {
+    is_right_about(result.verdict, result.words, @march, old ram, bad)
+  }
+
   claim if result.verdict is :suspect(address) { result.words.start <= address < result.words.end }
 
   // A round ends, and a word stays due until it has been passed or named.

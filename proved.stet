@@ -1,10 +1,13 @@
 // The package's promises, stated of particular memories. Users can't import this file.
 
 import ./march { Memory, Tester }
-import ./memory { Touch }
+import ./memory { Touch, is_preserved }
 import ./schedule { is_free }
-import ./simulated { SimulatedMemory }
+import ./signature { wrong_bit_shows }
+import ./simulated { Bit, SimulatedMemory }
 import ./touches { slice_touches }
+import ./transparent { flipped_reads }
+import ./verdicts { is_right_about }
 
 // However many steps run, healthy memory passes them all, and holds exactly what it did.
 pub fn run_on_healthy_memory(
@@ -45,6 +48,37 @@ pub fn step_on_stuck_bits(edit tester: Tester, edit ram: StickyRam) {
   claim every address: Size { ram.word_at(address) == (old ram).word_at(address) }
 
   _ = tester.step(edit ram)
+}
+
+// If one bit of a free word is stuck, a round names that word and no other, whatever the memory
+// holds. Returns the word that was named, or none if no word was, or several were.
+pub fn round_on_stuck_bit(edit tester: Tester, edit ram: StickyRam, bad: Size, bit: Bit) -> Size? {
+  proved require tester.is_starting_round() and tester.is_due(bad)
+  proved require tester.march.accesses_per_word <= 256
+  proved require every address: Size {
+    ram.stuck_bits(address) == if address == bad { u32(1) << bit } else { 0 }
+  }
+
+  claim terminates
+  claim result == bad
+
+  var named: Size? = none
+  loop {
+    decreases tester.work_left()
+    invariant named == bad or (named is none and tester.is_due(bad))
+    invariant identical(tester.march, old tester.march) and is_preserved(old ram, ram)
+
+    spec before = ram
+    proof wrong_bit_shows(bad, ram.word_at(bad), bit, flipped_reads(tester.march.sweeps))
+    report = tester.step(edit ram)
+    prove is_right_about(report.verdict, report.words, tester.march, before, bad)
+    if report.verdict is :suspect(address) {
+      if named is some(earlier) and earlier != address { return none }
+      named = address
+    }
+
+    if report.ends_round { return named }
+  }
 }
 
 // A proof knows nothing of what this port returns, so it stands for memory with any faults at all.

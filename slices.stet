@@ -12,14 +12,7 @@ import ./transparent {
   Access, RelativeSweep, TransparentTest, is_consistent, is_flipped_after, read_count,
   flipped_read_count, flipped_reads,
 }
-
-pub type Verdict =
-  | passed
-  // This word read back wrong, and the others didn't.
-  | suspect(Size)
-  // These words need narrowing: several read back wrong or, by rare chance, one that the signatures
-  // can't place.
-  | mismatch
+import ./verdicts { Verdict, has_one_bad_word, is_right_about, stuck_error }
 
 // Tests all of a slice, and judges the words in `watched`, which is all of it or a part.
 pub fn test_slice(
@@ -28,10 +21,15 @@ pub fn test_slice(
   watched: Span,
   edit memory: any Memory,
 ) -> Verdict {
+  proved require slice.start <= watched.start and watched.end <= slice.end
   claim is_preserved(old memory, memory)
   claim if (old memory).is_healthy() { result is :passed }
   claim accesses_between(old memory, memory) <= slice.size() * transparent.accesses_per_word
   claim has_logged(old memory, memory, slice_touches(transparent.sweeps, slice))
+  claim every bad: Size {
+    is_right_about(result, watched, transparent, old memory, bad)
+  }
+
   claim if result is :suspect(address) { watched.start <= address < watched.end }
 
   // Whatever the memory answers, one word gets a verdict. That's why narrowing ends.
@@ -82,6 +80,19 @@ pub fn test_slice(
   }
 
   proof healthy_sums_agree(old memory, watched, slice.start, slice.end)
+  spec error = predicted.exact.error_in(actual.exact)
+  prove every bad: Size {
+    if has_one_bad_word(old memory, watched, bad) {
+      error.fits(bad)
+        and error == Sums {}.plus(
+          flipped_reads(transparent.sweeps),
+          watched_error(old memory, watched, bad),
+        )
+    }
+  } by {
+    error_of_pass(old memory, watched, bad, slice.start, slice.end)
+  }
+
   if actual.matches(predicted) { return :passed }
   proof one_word_fits(predicted, actual, watched)
   if actual.lone_suspect(predicted, watched) is some(address) {

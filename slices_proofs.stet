@@ -142,6 +142,22 @@ proof fn healthy_sums_agree<M: Memory>(memory: M, watched: Span, start: Size, en
   if start < end { healthy_sums_agree(memory, watched, start, end - 1) }
 }
 
+spec fn watched_error<M: Memory>(memory: M, watched: Span, bad: Size) -> Sums {
+  if watched.has(bad) { stuck_error(memory, bad) } else { Sums {} }
+}
+
+// Only a word with stuck bits makes a flipped pass differ from a plain one.
+proof fn error_of_pass<M: Memory>(memory: M, watched: Span, bad: Size, start: Size, end: Size) {
+  decreases end
+  claim if has_one_bad_word(memory, watched, bad) {
+    pass_sums(memory, plain_read(false), watched, start, end)
+        .error_in(pass_sums(memory, flipped_read(false), watched, start, end))
+      == if start <= bad < end { watched_error(memory, watched, bad) } else { Sums {} }
+  }
+
+  if start < end { error_of_pass(memory, watched, bad, start, end - 1) }
+}
+
 // One more word's reads make a pass one word longer.
 proof fn pass_grows<M: Memory>(
   before: Sums,

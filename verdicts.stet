@@ -1,0 +1,47 @@
+// What a slice's test can find, and what that has to be when one word has stuck bits.
+
+import ./memory { Memory, Span, is_steady, stuck_at }
+import ./signature { Sums, sums_of }
+import ./transparent { TransparentTest, flipped_reads }
+
+pub type Verdict =
+  | passed
+  // This word read back wrong, and the others didn't.
+  | suspect(Size)
+  // These words need narrowing: several read back wrong or, by rare chance, one that the signatures
+  // can't place.
+  | mismatch
+
+// Whether a memory's only faults are stuck bits, and none of these words but `bad` has any.
+pub spec fn has_one_bad_word<M: Memory>(memory: M, words: Span, bad: Size) -> Bool {
+  is_steady(memory)
+    and every address in words.start..words.end { address == bad or stuck_at(memory, address) == 0 }
+}
+
+// How far one flipped read of a word moves a signature.
+pub spec fn stuck_error<M: Memory>(memory: M, address: Size) -> Sums {
+  word = memory.word_at(address)
+  sums_of(address, word).error_in(sums_of(address, word ^ stuck_at(memory, address)))
+}
+
+// If only `bad` may have stuck bits, it's named at once, unless its error is hidden or fits another
+// word too. No other word is blamed.
+pub spec fn is_right_about<M: Memory>(
+  verdict: Verdict,
+  words: Span,
+  march: TransparentTest,
+  memory: M,
+  bad: Size,
+) -> Bool {
+  if not has_one_bad_word(memory, words, bad) { return true }
+  if not (words.start <= bad < words.end) or stuck_at(memory, bad) == 0 {
+    return verdict is :passed
+  }
+
+  error = Sums {}.plus(flipped_reads(march.sweeps), stuck_error(memory, bad))
+  match verdict {
+    :passed => error.is_hidden()
+    :suspect(address) => address == bad
+    :mismatch => not error.fits_only(bad, words.start, words.end)
+  }
+}
