@@ -108,6 +108,7 @@ pub spec fn Tester.work_left(self) -> Int {
 
 pub fn Tester.new(take march: TransparentTest, take settings: Settings) -> Tester
     fails BadSettings {
+  claim never panics
   claim if succeeds {
     result.settings == settings and identical(result.march, march)
   }
