@@ -3,7 +3,7 @@
 import ./classics
 import ./helpers { Event, Recorder, finish_round, memory_with, span, suspects }
 import ./march { Memory, Report, Settings, Span, Tester, TransparentTest }
-import ./simulated { Cell, Fault }
+import ./simulated { Cell, Edge, Fault }
 
 // A simulated memory whose first word is at `base`. Its faults and events count from that word.
 data Mapped { base: Size, chip: Recorder }
@@ -104,4 +104,25 @@ test "a bad word whose signature fits several addresses isn't blamed on a health
 
   var tester = tester_at(address - 20, 32)
   expect suspects(finish_round(edit tester, edit memory)) == [address]
+}
+
+test "two bad words in a wide slice are narrowed in a few dozen steps" {
+  base = each(bases)
+  var tester = tester_at(base, size), memory = mapped_at(base, [700, 701])
+  reports = finish_round(edit tester, edit memory)
+  expect suspects(reports) == [base + 700, base + 701]
+  expect reports.size <= 3 * 13  // It takes 13 halvings to get from 6000 words to one.
+}
+
+test "a word is named if one that disturbs it is a whole overlap away, at a slice's edge" {
+  base = each(bases)
+  lower = each(199, 200)  // The slices are 0..300, 200..500 and so on.
+  (source, victim) = each((lower, lower + 100), (lower + 100, lower))
+  var memory = mapped_at(base, [])
+  rise = Edge { cell: Cell { address: source, bit: 0 }, to: true }
+  memory.chip.memory.inject(:inverts(rise, Cell { address: victim, bit: 9 }))
+
+  settings = Settings { region: span(base, base + size), budget: 3000, overlap: 100 }
+  var tester = Tester(TransparentTest.convert(classics.march_c_minus), settings)
+  expect suspects(finish_round(edit tester, edit memory)) == [base + victim]
 }

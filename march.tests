@@ -142,3 +142,24 @@ test "a mismatch that doesn't come back is still reported, and accuses no word" 
   expect finish_round(edit tester, edit recovered).all(report => report.verdict == :passed)
   expect tester.step(edit recovered).words == span(0, 8)
 }
+
+test "any set of stuck words in a slice is named once each, in about two steps a word" {
+  for pattern in 0..1 << 10 {
+    broken = List
+      .filled_by(10, address => Size(address))
+      .filter(address => ((pattern >> address) & 1) == 1)
+    var memory = memory_with([0; 10], broken.map(address => stuck(address)))
+    var tester = c_minus(Settings { region: span(0, 10), budget: 100 })
+    reports = finish_round(edit tester, edit memory)
+    expect suspects(reports) == broken
+    expect reports.count(report => report.verdict is :suspect(_)) == broken.size
+    expect reports.size <= 2 * 10 + 4
+  }
+}
+
+test "a stuck word that two slices share is named by both" {
+  var memory = memory_with([0; 7], [stuck(3)])
+  var tester = c_minus(Settings { region: span(0, 7), budget: 40 })
+  expect finish_round(edit tester, edit memory).map(report => report.verdict)
+    == [:suspect(3), :suspect(3)]
+}
