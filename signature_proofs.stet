@@ -20,6 +20,7 @@ pub proof fn wrong_bit_shows(address: Size, word: u32, bit: Int, times: Int) {
     near_inputs_differ(right_input, wrong_input, bit)
   }
 
+  // This ties the lemmas to `hash_of`, so it's what fails if the hash is changed.
   error = Int(mixed(wrong_input)) - mixed(right_input)
   prove error == sums_of(address, word).error_in(sums_of(address, wrong)).total
   if wraps_to_zero(times * error) { low_bits_were_zero(times, error, 57, 7) }
@@ -49,7 +50,6 @@ proof fn near_inputs_differ(high: u64, low: u64, bit: Int) {
   gap_before_fold(a *% second_factor, b *% second_factor)
   gap_before_factor(a, b, size)
 
-  prove low_bits(Int(high *% first_factor) - (low *% first_factor) - first_factor * (1 << bit)) == 0
   fold_is_near(high *% first_factor)
   fold_is_near(low *% first_factor)
   gaps_are_far_apart(size, bit)
@@ -92,9 +92,7 @@ proof fn fold_is_near(value: u64) { claim (Int(folded(value)) - value).abs() < (
 proof fn gaps_are_far_apart(size: Int, bit: Int) {
   require -128 < size < 128, 0 <= bit < 32
   claim low_bits(size * (1 << 25) * second_inverse - first_factor * (1 << bit) + (1 << 33))
-      >= (1 << 34) by {
-    cases bit
-  }
+    >= (1 << 34)
 }
 
 proof fn no_gap_is_both(after: Int, before: Int, backward: Int, forward: Int) {
@@ -113,11 +111,9 @@ proof fn low_bits_were_zero(times: Int, value: Int, bits: Int, spare: Int) {
 
   if bits == 0 { return }
   if times % 2 == 0 {
-    prove times * value == 2 * (times / 2 * value)
     low_bits_were_zero(times / 2, value, bits, spare - 1)
   } else {
     prove value % 2 == 0
-    prove times * value == 2 * (times * (value / 2))
     low_bits_were_zero(times, value / 2, bits - 1, spare)
   }
 }
