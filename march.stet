@@ -92,6 +92,7 @@ pub spec fn Tester.is_due(self, address: Int) -> Bool {
   is_free(@settings.region, @settings.reserved, address) and address >= @watched.start
 }
 
+// Whether every free word is due.
 pub spec fn Tester.is_starting_round(self) -> Bool {
   every address: Size {
     @is_due(address) == is_free(@settings.region, @settings.reserved, address)
@@ -110,7 +111,7 @@ pub fn Tester.new(take march: TransparentTest, take settings: Settings) -> Teste
     fails BadSettings {
   claim never panics
   claim if succeeds {
-    result.settings == settings and identical(result.march, march)
+    result.settings == settings and identical(result.march, march) and result.is_starting_round()
   }
 
   // Settings are only rejected for the two reasons, so no budget is too large.
