@@ -3,14 +3,14 @@
 part slices_proofs
 
 import ./memory {
-  Memory, Span, accesses_between, has_logged, is_flipped, is_preserved, flipped_word, is_steady,
-  after_write, stuck_at,
+  Memory, Span, accesses_between, after_write, flipped_word, has_logged, is_flipped, is_preserved,
+  is_steady, stuck_at,
 }
 import ./signature { Signature, Sums, sums_of }
 import ./touches { prediction_touches, slice_touches, sweep_touches, word_touches }
 import ./transparent {
-  Access, RelativeSweep, TransparentTest, is_consistent, is_flipped_after, read_count,
-  flipped_read_count, flipped_reads,
+  Access, RelativeSweep, TransparentTest, flipped_read_count, flipped_reads, is_consistent,
+  is_flipped_after, read_count,
 }
 import ./verdicts { Verdict, has_one_bad_word, is_right_about, stuck_error }
 
@@ -21,13 +21,16 @@ pub fn test_slice(
   watched: Span,
   edit memory: any Memory,
 ) -> Verdict {
-  proved require slice.start <= watched.start and watched.end <= slice.end
+  spec is_inside = slice.start <= watched.start and watched.end <= slice.end
+
   claim is_preserved(old memory, memory)
   claim if (old memory).is_healthy() { result is :passed }
   claim accesses_between(old memory, memory) <= slice.size() * transparent.accesses_per_word
   claim has_logged(old memory, memory, slice_touches(transparent.sweeps, slice))
   claim every bad: Size {
-    is_right_about(result, watched, transparent, old memory, bad)
+    if is_inside {
+      is_right_about(result, watched, transparent, old memory, bad)
+    }
   }
 
   claim if result is :suspect(address) { watched.start <= address < watched.end }
@@ -82,7 +85,7 @@ pub fn test_slice(
   proof healthy_sums_agree(old memory, watched, slice.start, slice.end)
   spec error = predicted.exact.error_in(actual.exact)
   prove every bad: Size {
-    if has_one_bad_word(old memory, watched, bad) {
+    if is_inside and has_one_bad_word(old memory, watched, bad) {
       error.fits(bad)
         and error == Sums {}.plus(
           flipped_reads(transparent.sweeps),
