@@ -30,8 +30,8 @@ pub trait Memory {
   spec only_sticks(self) -> Bool { false }  // It has no faults but those of `stuck_bits`.
   spec stuck_bits(self, _address: Size) -> u32 { 0 }
   spec access_count(self) -> Int { 0 }
-  spec keeps_log(self) -> Bool { false }
-  spec log(self) -> [Touch] { [] }
+  spec logs_touches(self) -> Bool { false }
+  spec touch_log(self) -> [Touch] { [] }
 }
 
 // Whether each word holds what was last written to it, apart from any stuck bits.
@@ -57,7 +57,8 @@ pub spec data Touch { address: Int, is_write: Bool }
 
 // Whether a memory that keeps a log has had just these accesses.
 pub spec fn has_logged<M: Memory>(before: M, after: M, touches: [Touch]) -> Bool {
-  not before.keeps_log() or (after.keeps_log() and after.log() == before.log() + touches)
+  not before.logs_touches()
+    or (after.logs_touches() and after.touch_log() == before.touch_log() + touches)
 }
 
 pub spec fn accesses_between<M: Memory>(before: M, after: M) -> Int {

@@ -102,8 +102,8 @@ CountedBus is Memory {
   }
 
   spec fn access_count(self) -> Int { @accesses }
-  spec fn keeps_log(self) -> Bool { true }
-  spec fn log(self) -> [Touch] { @touches }
+  spec fn logs_touches(self) -> Bool { true }
+  spec fn touch_log(self) -> [Touch] { @touches }
 }
 
 // Whatever the memory answers, a step keeps to its budget and to the words that it was given.
