@@ -48,18 +48,34 @@ That prints `word 41 is suspect`. Firmware would call `step` on each idle tick, 
 - A word that disturbs another is only seen if they share a slice. They're sure to if they're at most `overlap` apart, with no reserved word between them.
 - All of a word's bits flip together, so a bit that disturbs another in the same word may only be seen while the word holds certain values.
 - There's no copy, so faulty memory may lose data: in a suspect word, or in one outside the slice that a faulty word disturbs.
-- Wrong reads can cancel in a signature, by rare chance. The signature isn't meant to resist an attacker.
+- By rare chance, wrong reads can cancel in a signature, or those of several words can pass for another's. The signature isn't meant to resist an attacker.
 
 ## What's proved
-- After any number of steps, a healthy `SimulatedMemory` holds exactly what it held before, and every step has passed it. That's for any test that `convert` accepts, and any settings.
-- Whatever a memory answers, a step makes no more reads and writes than its budget, and none of a word that's reserved or outside the region.
-- Every converted test ends with the data as it began.
-- A step ends, doesn't panic and doesn't allocate. That's proved with a plain array as the memory, so it doesn't cover your own `read` and `write`.
+These hold for any test that `convert` accepts, and any settings that `Tester` accepts. proved.stet states them.
 
-proved.stet states these, apart from the third, which is on `TransparentTest`.
+**On healthy memory,** after any number of steps, a `SimulatedMemory` holds exactly what it held before, and every step has passed it.
+
+**Whatever a memory answers,** so long as its `read` and `write` return:
+- A step makes no more reads and writes than its budget, and none of a word that's reserved or outside the region.
+- A step reads each word of a slice, then makes all of the converted test's reads and writes to them in order, and makes no others. The words that it reports on are in that slice. This says which accesses it makes, and not which values it writes.
+- A round ends, and by then each free word has been in a report whose verdict isn't `:mismatch`.
+
+**If the only faults are stuck bits,** in a plain list of words that has a mask of them for each:
+- A step loses no data, however many bits are stuck.
+- If just one bit is stuck, and its word is free, a round names that word and no other, at any address and whatever the memory holds. That's for tests of up to 256 accesses a word, and a memory that nothing else writes during the round.
+- If just one of the words that a step judges has stuck bits, the step blames no other. It names that word at once, unless the wrong reads cancel in the signature or fit another address too. This one is on `Tester.step`.
+
+**With a plain array as the memory,** a step ends, doesn't panic and doesn't allocate. That doesn't cover your own `read` and `write`.
+
+Two more are claimed where their types are:
+- Every converted test reads flipped data, and ends with the data as it began.
+- Settings are rejected only if the budget doesn't cover one more word than the overlap, or if no word is free. A slice is as wide as the budget allows, unless it ends at a reserved word or at the region's end.
 
 ## What's only tested
-Finding faults is only tested, and so are which tests are accepted, that the prediction writes nothing, and that each round reaches every free word. The classic tests are tried on each kind of simulated fault that they should find, in a memory of six words. Generated tests and faults are compared with a plain version that keeps a copy of the slice.
+- **Finding other faults,** or several bad words at once. The classic tests are tried on each kind of simulated fault that they should find, in a memory of six words, and generated tests and faults are compared with a plain version that keeps a copy of the slice. March C- is also tried on stuck and disturbed words among 6000, at addresses up to 2^56.
+- **Which tests are accepted,** and that conversion keeps their sweeps. Both are compared with a plain version.
+- **That near words share a slice** in a round, and **how many steps narrowing takes.**
+- **The faults of `SimulatedMemory`.** No proof uses them.
 
 ## Speed
 On one x86-64 core, bench/main.stet takes about 5 ns a word for MATS+, 8 ns for March C- and 27 ns for March SS. March C- covers 256 MiB in about half a second.
