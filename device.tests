@@ -88,13 +88,9 @@ test "no budget is too large" {
   expect tester.step(edit memory).words.size() == size
 }
 
-// A search found these two values, whose hashes at this address differ by 3 * 2^60. Read wrong
-// twice, the word leaves the same signature as it would eight words away.
-test "a bad word whose signature fits several addresses isn't blamed on a healthy one" {
-  address = 0x9c5a_793f
-  held = u32(0xa818_0a31)
-  misread = u32(0xbcc3_12a6)
-
+// A memory whose word at `address` holds one value, and has the stuck bits that make its flipped
+// reads come back as another. It starts 20 words before that one.
+fn misreading(address: Size, held: u32, misread: u32) -> Mapped {
   var memory = mapped_at(address - 20, [])
   memory.write(address, held)
   for bit in 0..32 {
@@ -102,7 +98,32 @@ test "a bad word whose signature fits several addresses isn't blamed on a health
     memory.chip.memory.inject(:stuck(Cell { address: 20, bit }, ((held >> bit) & 1) == 1))
   }
 
-  var tester = tester_at(address - 20, 32)
+  memory
+}
+
+// A search found these two values, whose hashes at this address differ by 3 * 2^60. Read wrong
+// twice, the word leaves the same signature as it would eight words away.
+test "a bad word whose signature fits several addresses isn't blamed on a healthy one" {
+  address = 0x9c5a_793f
+  var memory = misreading(address, 0xa818_0a31, 0xbcc3_12a6)
+  var tester = tester_at(memory.base, 32)
+  expect suspects(finish_round(edit tester, edit memory)) == [address]
+}
+
+// These two hashes differ by a multiple of 2^62, and the textbook test PMOVI reads flipped data
+// four times.
+test "a bad word is named even if its errors add up to a multiple of 2^64" {
+  pmovi = TransparentTest.convert([
+    :down([:w0]),
+    :up([:r0, :w1, :r1]),
+    :up([:r1, :w0, :r0]),
+    :down([:r0, :w1, :r1]),
+    :down([:r1, :w0, :r0]),
+  ])
+
+  address = 0x1bc4_a3d6
+  var memory = misreading(address, 0xbcc9_c6da, 0xf37f_42d3)
+  var tester = Tester(pmovi, Settings { region: span(memory.base, memory.base + 40), budget: 200 })
   expect suspects(finish_round(edit tester, edit memory)) == [address]
 }
 
