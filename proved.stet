@@ -3,10 +3,8 @@
 import ./march { Memory, Tester }
 import ./memory { Touch, is_preserved }
 import ./schedule { is_free }
-import ./signature { wrong_bit_shows }
-import ./simulated { Bit, SimulatedMemory }
+import ./simulated { SimulatedMemory }
 import ./touches { slice_touches }
-import ./transparent { flipped_reads }
 import ./verdicts { is_right_about }
 
 // However many steps run, healthy memory passes them all, and holds exactly what it did.
@@ -50,14 +48,11 @@ pub fn step_on_stuck_bits(edit tester: Tester, edit ram: StickyRam) {
   _ = tester.step(edit ram)
 }
 
-// If one bit of a free word is stuck, a round names that word and no other, whatever the memory
-// holds. Returns the word that was named, or none if no word was, or several were.
-pub fn round_on_stuck_bit(edit tester: Tester, edit ram: StickyRam, bad: Size, bit: Bit) -> Size? {
+// If just one word has stuck bits, and it's free, a round names that word and no other, whatever
+// the memory holds. Returns the word that was named, or none if no word was, or several were.
+pub fn round_on_stuck_word(edit tester: Tester, edit ram: StickyRam, bad: Size) -> Size? {
   proved require tester.is_starting_round() and tester.is_due(bad)
-  proved require tester.march.accesses_per_word <= 256
-  proved require every address: Size {
-    ram.stuck_bits(address) == if address == bad { u32(1) << bit } else { 0 }
-  }
+  proved require every address: Size { (ram.stuck_bits(address) != 0) == (address == bad) }
 
   claim terminates
   claim result == bad
@@ -69,7 +64,6 @@ pub fn round_on_stuck_bit(edit tester: Tester, edit ram: StickyRam, bad: Size, b
     invariant identical(tester.march, old tester.march) and is_preserved(old ram, ram)
 
     spec before = ram
-    proof wrong_bit_shows(bad, ram.word_at(bad), bit, flipped_reads(tester.march.sweeps))
     report = tester.step(edit ram)
     prove is_right_about(report.verdict, report.words, tester.march, before, bad)
     if report.verdict is :suspect(address) {

@@ -24,8 +24,8 @@ pub spec fn stuck_error<M: Memory>(memory: M, address: Size) -> Sums {
   sums_of(address, word).error_in(sums_of(address, word ^ stuck_at(memory, address)))
 }
 
-// If only `bad` may have stuck bits, it's named at once, unless its error is hidden or fits another
-// word too. No other word is blamed.
+// If only `bad` may have stuck bits, it never passes, and it's named at once unless its error fits
+// another word too. No other word is blamed.
 pub spec fn is_right_about<M: Memory>(
   verdict: Verdict,
   words: Span,
@@ -40,7 +40,7 @@ pub spec fn is_right_about<M: Memory>(
 
   error = Sums {}.plus(flipped_reads(march.sweeps), stuck_error(memory, bad))
   match verdict {
-    :passed => error.is_hidden()
+    :passed => false
     :suspect(address) => address == bad
     :mismatch => not error.fits_only(bad, words.start, words.end)
   }
