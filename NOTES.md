@@ -4,7 +4,7 @@
 - **Rejected, or given a restoring sweep?** The spec allows either for a test that leaves the data flipped. It gets the sweep unless the caller asks for a rejection. A test whose reads contradict its own writes is always rejected.
 - **How wide is a word?** The spec doesn't say. A word is 32 bits, and an address counts words.
 - **What is a suspect word?** One that read back wrong. If one word disturbs another, the suspect is the one that was disturbed.
-- **Is a rare miss acceptable?** A short signature can't tell all wrong reads from right ones, so rule 6 can fail by rare chance if several bits are stuck, for as long as their words hold the same values. The spec asks for signatures in place of a copy, so this is accepted.
+- **Is a rare miss acceptable?** A short signature can't tell all wrong reads from right ones, so rule 6 can fail by rare chance if several words of one slice have stuck bits, for as long as they hold the same values. The spec asks for signatures in place of a copy, so this is accepted.
 
 ## Rules that must always hold
 1. Whenever my firmware gets control back, healthy memory holds exactly what it held before.

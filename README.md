@@ -1,5 +1,5 @@
 # march
-Tests live memory without erasing it, and without room for a backup. Give it a march test, and it converts the test to flip and restore whatever the memory already holds. Each step takes one short slice, predicts a 16-byte signature in a read-only pass, runs the sweeps, and compares. A mismatch is narrowed to the words that read back wrong.
+Tests live memory without erasing it, and without room for a backup. Give it a march test, and it converts the test to flip and restore whatever the memory already holds. Each step takes one short slice, predicts a 24-byte signature in a read-only pass, runs the sweeps, and compares. A mismatch is narrowed to the words that read back wrong.
 
 Add it with `stet add DIR firmware/march`, where DIR is this folder.
 
@@ -48,7 +48,7 @@ That prints `word 41 is suspect`. Firmware would call `step` on each idle tick, 
 - A word that disturbs another is only seen if they share a slice. They're sure to if they're at most `overlap` apart, with no reserved word between them.
 - All of a word's bits flip together, so a bit that disturbs another in the same word may only be seen while the word holds certain values.
 - There's no copy, so faulty memory may lose data: in a suspect word, or in one outside the slice that a faulty word disturbs.
-- By rare chance, wrong reads can cancel in a signature, or those of several words can pass for another's. The signature isn't meant to resist an attacker.
+- By rare chance, the wrong reads of several words can cancel in a signature or pass for another word's, and those of a word that's wrong in several ways can cancel. The signature isn't meant to resist an attacker.
 
 ## What's proved
 These hold for any test that `convert` accepts, and any settings that `Tester` accepts. proved.stet states them.
@@ -62,8 +62,8 @@ These hold for any test that `convert` accepts, and any settings that `Tester` a
 
 **If the only faults are stuck bits,** in a plain list of words that has a mask of them for each:
 - A step loses no data, however many bits are stuck.
-- If just one bit is stuck, and its word is free, a round names that word and no other, at any address and whatever the memory holds. That's for tests of up to 256 accesses a word, and a memory that nothing else writes during the round.
-- If just one of the words that a step judges has stuck bits, the step blames no other. It names that word at once, unless the wrong reads cancel in the signature or fit another address too. This one is on `Tester.step`.
+- If just one word has stuck bits, and it's free, a round names that word and no other, whichever bits they are, at any address and whatever the memory holds. That's for a memory that nothing else writes during the round.
+- If just one of the words that a step judges has stuck bits, the step doesn't pass it, and blames no other. It names that word at once, unless the wrong reads fit another address too. This one is on `Tester.step`.
 
 **With a plain array as the memory,** a step ends, doesn't panic and doesn't allocate. That doesn't cover your own `read` and `write`.
 

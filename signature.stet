@@ -1,4 +1,4 @@
-// A 16-byte summary of any number of reads.
+// A 24-byte summary of any number of reads.
 //
 // It's a sum of hashes, so the order of the reads doesn't matter. One read of each word can then
 // predict all the sweeps, whichever way they run, where a shift register would need a dry run of
@@ -9,9 +9,10 @@ part signature_proofs
 import ./memory { Span }
 
 // `weighted` counts each hash as many times as its address. If the reads of just one word go wrong,
-// it moves that many times as far as `total` does, which gives the word away. Both sums wrap.
-pub type Signature { total: u64, weighted: u64, pub readonly exact: ProofOnly<Sums> }
-  claim @total == @exact.total.floor_mod(1 << 64)
+// it moves that many times as far as `total` does, which gives the word away. Both sums wrap, but
+// `total` is wide enough that one word's error can't add up to nothing, however often it's read.
+pub type Signature { total: i128, weighted: u64, pub readonly exact: ProofOnly<Sums> }
+  claim wide_wraps_to_zero(@total - @exact.total)
   claim @weighted == @exact.weighted.floor_mod(1 << 64)
 
 pub fn Signature.empty() -> Signature {
@@ -30,7 +31,7 @@ pub fn Signature.add(edit self, address: Size, word: u32) {
   claim @exact == (old @exact).plus(1, sums_of(address, word))
 
   hash = hash_of(address, word)
-  @total = @total +% hash
+  @total = @total +% i128(hash)
   @weighted = @weighted +% hash *% u64(address)
   @exact = proof_only(@exact.plus(1, sums_of(address, word)))
 }
@@ -40,7 +41,7 @@ pub fn Signature.repeated(self, times: Size) -> Signature {
   claim result.exact == Sums {}.plus(times, @exact)
 
   Signature {
-    total: @total *% u64(times),
+    total: @total *% i128(times),
     weighted: @weighted *% u64(times),
     exact: proof_only(Sums {}.plus(times, @exact)),
   }
@@ -58,7 +59,7 @@ pub fn Signature.lone_suspect(self, predicted: Signature, words: Span) -> Size? 
     }
   }
 
-  total_error = @total -% predicted.total
+  total_error = u64.wrap(@total -% predicted.total)
   weighted_error = @weighted -% predicted.weighted
   var suspect: Size? = none
   for address in words.start..words.end {
@@ -99,7 +100,7 @@ pub spec fn Sums.plus(self, times: Int, other: Sums) -> Sums {
 pub spec fn Sums.error_in(self, actual: Sums) -> Sums { actual.plus(-1, self) }
 
 // Whether an error is nothing once the sums have wrapped.
-pub spec fn Sums.is_hidden(self) -> Bool { wraps_to_zero(@total) and wraps_to_zero(@weighted) }
+pub spec fn Sums.is_hidden(self) -> Bool { wide_wraps_to_zero(@total) and wraps_to_zero(@weighted) }
 
 // Whether wrong reads of just this word would account for an error.
 pub spec fn Sums.fits(self, address: Int) -> Bool { wraps_to_zero(@total * address - @weighted) }
@@ -113,6 +114,8 @@ pub spec fn Sums.fits_only(self, address: Int, start: Int, end: Int) -> Bool {
 pub spec fn Sums.is_all_at(self, address: Int) -> Bool { @weighted == @total * address }
 
 pub spec fn wraps_to_zero(sum: Int) -> Bool { sum.floor_mod(1 << 64) == 0 }
+
+spec fn wide_wraps_to_zero(sum: Int) -> Bool { sum.floor_mod((1 << 64) * (1 << 64)) == 0 }
 
 pub spec fn sums_of(address: Size, word: u32) -> Sums {
   opaque

@@ -6,7 +6,7 @@ import ./memory {
   Memory, Span, accesses_between, after_write, flipped_word, has_logged, is_flipped, is_preserved,
   is_steady, stuck_at,
 }
-import ./signature { Signature, Sums, sums_of }
+import ./signature { Signature, Sums, sums_of, wrong_bits_show }
 import ./touches { prediction_touches, slice_touches, sweep_touches, word_touches }
 import ./transparent {
   Access, RelativeSweep, TransparentTest, flipped_read_count, flipped_reads, is_consistent,
@@ -94,6 +94,24 @@ pub fn test_slice(
     }
   } by {
     error_of_pass(old memory, watched, bad, slice.start, slice.end)
+  }
+
+  prove every bad: Size {
+    if is_inside and has_one_bad_word(old memory, watched, bad) {
+      if watched.has(bad) and stuck_at(old memory, bad) != 0 {
+        not error.is_hidden()
+      } else {
+        error == Sums {}
+      }
+    }
+  } by {
+    flipped_reads_are_few(transparent.sweeps)
+    wrong_bits_show(
+      bad,
+      (old memory).word_at(bad),
+      stuck_at(old memory, bad),
+      flipped_reads(transparent.sweeps),
+    )
   }
 
   if actual.matches(predicted) { return :passed }

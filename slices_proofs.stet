@@ -158,6 +158,14 @@ proof fn error_of_pass<M: Memory>(memory: M, watched: Span, bad: Size, start: Si
   if start < end { error_of_pass(memory, watched, bad, start, end - 1) }
 }
 
+// A test reads flipped data too few times for one word's error to wrap.
+proof fn flipped_reads_are_few(sweeps: [RelativeSweep]) {
+  decreases sweeps.size
+  claim flipped_reads(sweeps) <= sweeps.sum(sweep => sweep.accesses.size)
+
+  if not sweeps.is_empty() { flipped_reads_are_few(sweeps[..sweeps.size - 1]) }
+}
+
 // One more word's reads make a pass one word longer.
 proof fn pass_grows<M: Memory>(
   before: Sums,
