@@ -59,6 +59,7 @@ These hold for any test that `convert` accepts, and any settings that `Tester` a
 - A step makes no more reads and writes than its budget, and none of a word that's reserved or outside the region.
 - A step reads each word of a slice, then makes all of the converted test's reads and writes to them in order, and makes no others. The words that it reports on are in that slice. This says which accesses it makes, and not which values it writes.
 - A round ends, and by then each free word has been in a report whose verdict isn't `:mismatch`.
+- Two free words that are at most `overlap` apart, with no reserved word between them, are judged together by one step of each round.
 
 **If the only faults are stuck bits,** in a plain list of words that has a mask of them for each:
 - A step loses no data, however many bits are stuck.
@@ -74,7 +75,7 @@ Two more are claimed where their types are:
 ## What's only tested
 - **Finding other faults,** or several bad words at once. The classic tests are tried on each kind of simulated fault that they should find, in a memory of six words, and generated tests and faults are compared with a plain version that keeps a copy of the slice. March C- is also tried on stuck and disturbed words among 6000, at addresses up to 2^56.
 - **Which tests are accepted,** and that conversion keeps their sweeps. Both are compared with a plain version.
-- **That near words share a slice** in a round, and **how many steps narrowing takes.**
+- **How many steps narrowing takes.**
 - **The faults of `SimulatedMemory`.** No proof uses them.
 
 ## Speed

@@ -92,9 +92,23 @@ pub spec fn Tester.is_due(self, address: Int) -> Bool {
   is_free(@settings.region, @settings.reserved, address) and address >= @watched.start
 }
 
-// Whether every free word is due.
+// Whether these two words are at most the overlap apart, and they and those between them are free.
+pub spec fn Settings.are_near(self, low: Size, high: Size) -> Bool {
+  low <= high <= low + @overlap and every address: Size {
+    address < low or address > high or is_free(@region, @reserved, address)
+  }
+}
+
+// Whether two words are near, and a step that judges both is still to come in this round.
+pub spec fn Tester.are_due_together(self, low: Size, high: Size) -> Bool {
+  @settings.are_near(low, high)
+    and low >= @schedule.slice.start
+    and (high >= @schedule.slice.end or @watched == @schedule.slice)
+}
+
+// Whether every free word is due, and the next step judges a whole slice.
 pub spec fn Tester.is_starting_round(self) -> Bool {
-  every address: Size {
+  @watched == @schedule.slice and every address: Size {
     @is_due(address) == is_free(@settings.region, @settings.reserved, address)
   }
 }
@@ -158,6 +172,14 @@ pub fn Tester.step(edit self, edit ram: any Memory) -> Report {
   claim every address: Size {
     if (old self).is_due(address) and not result.settles(address) {
       @is_due(address) and not result.ends_round
+    }
+  }
+
+  // Near words stay due until one step has judged both.
+  claim every low: Size, high: Size {
+    if (old self).are_due_together(low, high)
+        and not (result.words.start <= low and high < result.words.end) {
+      @are_due_together(low, high) and not result.ends_round
     }
   }
 

@@ -153,6 +153,23 @@ pub fn round_on_any_memory(edit tester: Tester, address: Size) -> Bool {
   }
 }
 
+// Whatever the memory answers, two words that are at most the overlap apart are tested together,
+// unless a reserved word is between them. Returns whether one of a round's steps judged both.
+pub fn round_on_near_words(edit tester: Tester, low: Size, high: Size) -> Bool {
+  claim if (old tester).is_starting_round() and (old tester).settings.are_near(low, high) { result }
+
+  var bus = CountedBus {}
+  loop {
+    invariant if (old tester).is_starting_round() and (old tester).settings.are_near(low, high) {
+      tester.are_due_together(low, high)
+    }
+
+    report = tester.step(edit bus)
+    if report.words.has(low) and report.words.has(high) { return true }
+    if report.ends_round { return false }
+  }
+}
+
 // Sixteen words that answer every address, so that the memory itself can't panic or allocate.
 pub data Ring { words: [u32; 16] }
 
