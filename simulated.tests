@@ -71,3 +71,11 @@ test "an aliased address reaches another word" {
   expect memory.words == [0, 7]
   expect memory.read(0) == 7
 }
+
+test "both of a fault's addresses count when it's checked against the memory's size" {
+  (first, second) = each((2, 7), (7, 2))
+  edge = Edge { cell: Cell { address: first, bit: 0 }, to: true }
+  other = Cell { address: second, bit: 0 }
+  fault = each(Fault.inverts(edge, other), :forces(edge, other, true), :aliased(first, second))
+  expect highest_address(fault) == 7
+}
