@@ -4,7 +4,11 @@
 - **Rejected, or given a restoring sweep?** The spec allows either for a test that leaves the data flipped. It gets the sweep unless the caller asks for a rejection. A test whose reads contradict its own writes is always rejected.
 - **How wide is a word?** The spec doesn't say. A word is 32 bits, and an address counts words.
 - **What is a suspect word?** One that read back wrong. If one word disturbs another, the suspect is the one that was disturbed.
-- **Is a rare miss acceptable?** A short signature can't tell all wrong reads from right ones, so rule 6 can fail by rare chance if several words of one slice have stuck bits, for as long as they hold the same values. The spec asks for signatures in place of a copy, so this is accepted.
+- **Is a rare miss acceptable?** A short signature can't tell all wrong reads from right ones, so rule 6 can fail by rare chance if several words of one slice have stuck bits, for as long as they hold the same values. The spec asks for signatures in place of a copy, so this is accepted. They can also pass for a healthy word: if bit 31 is stuck at 0 in words 40 and 42, which hold 0x2d713eb2 and 0x43553069, only word 41 is named. For that bit, about one pair of values in 2^47 does this. Confirming each suspect by more steps would end that, but a word that's misread just once could no longer be named.
+- **Should a slice's width have a limit?** The spec says "short", and only the budget limits it. Beyond 2^32 words, the wrong word can be named by more than chance, as README.md says. The alternative is to cap a slice there.
+- **Must faults between far words be found?** Two words that never share a slice are never compared, so a broken address line, or a word that disturbs one just past a reserved range, passes every round. Finding those takes slices that are made of several ranges.
+- **Must faults between the bits of one word be found?** Only the word's value and its complement are written, so some are missed until the firmware stores another value. Flipping by several masks would find more, at several times the accesses.
+- **Should narrowing sweep the words that it isn't judging?** It does, so that a word which disturbs another goes on doing so. If one of those is misread just then, the wrong value can be written back, and the slice's `:mismatch` is the only warning. Sweeping just the judged words would end that, and leave many disturbed words unnamed.
 
 ## Rules that must always hold
 1. Whenever my firmware gets control back, healthy memory holds exactly what it held before.

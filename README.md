@@ -40,15 +40,17 @@ That prints `word 41 is suspect`. Firmware would call `step` on each idle tick, 
 
 **Slices.** A slice has `budget / accesses_per_word` words. That's 6 accesses for MATS+, 10 for March C- and 22 for March SS.
 
-**Verdicts.** If one word of a slice reads back wrong, the signatures name it at once, even if it only happens once. If several do, or by rare chance the signatures fit more than one address, the step reports `:mismatch`, and the next steps repeat the slice, within the same budget, to name each of them. Act on a `:mismatch` too, since a fault that doesn't come back can't be narrowed.
+**Verdicts.** If one word of a slice reads back wrong, the signatures name it at once, even if it only happens once. If several do, or by rare chance the signatures fit more than one address, the step reports `:mismatch`, and the next steps repeat the slice, within the same budget, to name each of them. Those steps judge only the words in their reports, and ignore wrong reads in the rest of the slice. So act on a `:mismatch` too: a fault that doesn't come back can't be narrowed, and any word of that slice may have lost its data, even one that then passes.
 
 **Your own memory.** Give a type `read` and `write` with `MyRam is Memory { … }`, as bench/main.stet does. Words have 32 bits, and addresses count words. On a device, reserve the stack and the tester's own data, and mask interrupts around each step.
 
 ## What it can't do
 - A word that disturbs another is only seen if they share a slice. They're sure to if they're at most `overlap` apart, with no reserved word between them.
+- The same goes for two addresses that reach one word, so a broken address line is missed unless a slice holds both.
 - All of a word's bits flip together, so a bit that disturbs another in the same word may only be seen while the word holds certain values.
-- There's no copy, so faulty memory may lose data: in a suspect word, or in one outside the slice that a faulty word disturbs.
+- There's no copy, so faulty memory may lose data: in a suspect word, anywhere in a slice that had a `:mismatch`, or, with no report, in a word outside the slice that a faulty word disturbs.
 - By rare chance, the wrong reads of several words can cancel in a signature or pass for another word's, and those of a word that's wrong in several ways can cancel. The signature isn't meant to resist an attacker.
+- The hash uses an address's low 32 bits. In a slice of more than 2^32 words, two words that are that far apart, with the same value and fault, always pass for the one halfway between them.
 
 ## What's proved
 These hold for any test that `convert` accepts, and any settings that `Tester` accepts. proved.stet states them.
