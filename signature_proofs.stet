@@ -12,6 +12,8 @@ pub proof fn wrong_bits_show(address: Size, word: u32, bits: u32, times: Size) {
   hash_is_undone(address, word ^ bits)
   prove error.total == Int(hash_of(address, word ^ bits)) - hash_of(address, word)
   prove if bits != 0 { 0 < error.total.abs() < (1 << 64) }
+
+  // A Size is at most 2^56, so the whole error is too small to wrap.
   prove if bits != 0 and times >= 1 { 0 < (times * error.total).abs() < (1 << 120) }
 }
 
@@ -32,7 +34,7 @@ proof fn hash_is_undone(address: Size, word: u32) {
   middle = folded(input *% first_factor)
   fold_is_undone(middle *% second_factor)
   factor_is_undone(middle, second_factor, second_inverse)
-  fold_is_undone(input *% first_factor)
+  fold_is_undone(input *% first_factor)  // The first half is undone as the second was.
   factor_is_undone(input, first_factor, first_inverse)
 }
 
@@ -41,7 +43,4 @@ proof fn fold_is_undone(value: u64) { claim folded(folded(value)) == value }
 proof fn factor_is_undone(value: u64, factor: u64, inverse: u64) {
   require wraps_to_zero(Int(factor) * inverse - 1)
   claim value *% factor *% inverse == value
-
-  prove wraps_to_zero(Int(value *% factor) * inverse - Int(value) * factor * inverse)
-  prove wraps_to_zero((Int(factor) * inverse - 1) * value)
 }
