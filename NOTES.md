@@ -1,14 +1,7 @@
 # Notes
 
 ## Open questions about the spec
-- **Rejected, or given a restoring sweep?** The spec allows either for a test that leaves the data flipped. It gets the sweep unless the caller asks for a rejection. A test whose reads contradict its own writes is always rejected.
-- **How wide is a word?** The spec doesn't say. A word is 32 bits, and an address counts words.
-- **What is a suspect word?** One that read back wrong. If one word disturbs another, the suspect is the one that was disturbed.
-- **Is a rare miss acceptable?** A short signature can't tell all wrong reads from right ones, so rule 6 can fail by rare chance if several words of one slice have stuck bits, for as long as they hold the same values. The spec asks for signatures in place of a copy, so this is accepted. They can also pass for a healthy word: if bit 31 is stuck at 0 in words 40 and 42, which hold 0x2d713eb2 and 0x43553069, only word 41 is named. For that bit, about one pair of values in 2^47 does this. Confirming each suspect by more steps would end that, but a word that's misread just once could no longer be named.
-- **Should a slice's width have a limit?** The spec says "short", and only the budget limits it. Beyond 2^32 words, the wrong word can be named by more than chance, as README.md says. The alternative is to cap a slice there.
-- **Must faults between far words be found?** Two words that never share a slice are never compared, so a broken address line, or a word that disturbs one just past a reserved range, passes every round. Finding those takes slices that are made of several ranges.
-- **Must faults between the bits of one word be found?** Only the word's value and its complement are written, so some are missed until the firmware stores another value. Flipping by several masks would find more, at several times the accesses.
-- **Should narrowing sweep the words that it isn't judging?** It does, so that a word which disturbs another goes on doing so. If one of those is misread just then, the wrong value can be written back, and the slice's `:mismatch` is the only warning. Sweeping just the judged words would end that, and leave many disturbed words unnamed.
+None. The owner has settled the earlier ones, which are under "Decided" below.
 
 ## Rules that must always hold
 1. Whenever my firmware gets control back, healthy memory holds exactly what it held before.
@@ -18,8 +11,24 @@
 5. Healthy memory is never reported as faulty.
 6. Every word that isn't reserved is tested in every round, and one with a stuck bit is named.
 7. It can run for years: a slice allocates nothing, keeps no copy of the memory, and counts nothing that could overflow.
+8. Two free words that are a listed distance apart are judged together by one step of every round, and so is each line's pair if lines are checked.
+9. With lines checked and one dead line as the only fault, every round names a word of that line's pair, if it has one, barring a signature's rare chance.
+10. Every rule for a slice holds for a far step. So it leaves healthy memory exactly as it was, keeps to my budget, and touches no word that's reserved or outside my region.
+11. Making a tester and taking a step stay quick, and the tester stays small, however large the region is.
 
 ## Other rules
+### Decided
+README.md gives the limits that follow from these.
+- Far words are only compared if the caller asks, by checking lines or listing distances.
+- A test that leaves the data flipped gets a restoring sweep, unless the caller asks for a rejection. A test whose reads contradict its own writes is always rejected.
+- A word is 32 bits, and an address counts words.
+- A suspect word is one that read back wrong. If one word disturbs another, the suspect is the one that was disturbed.
+- A signature's rare miss is accepted, and a suspect isn't confirmed by more steps. So rule 6 can fail by rare chance if several words of one slice have stuck bits.
+- Only the budget limits a slice's width.
+- Only a word's value and its complement are written, so faults between the bits of one word needn't be found.
+- Narrowing sweeps the words that it isn't judging too, so that a word which disturbs another goes on doing so.
+
+### Tests and slices
 - The value in a test's first operation stands for each word's own contents. That operation may be a read, for a test that leaves out its opening write.
 - A sweep that begins with a write gets a read before it, and a test whose last sweep writes gets a sweep that reads the data back. Both count against the budget.
 - A sweep that may run in either order runs upward.
@@ -29,3 +38,13 @@
 - The tester remembers no findings. A faulty word is named again in each round, and once for each slice that has it.
 - Narrowing holds the round up until the slice is done, which takes about two steps a word at worst.
 - The tester doesn't know the memory's size. `SimulatedMemory` panics if the region goes past its end, and does so in the read-only pass, with nothing flipped.
+
+### Far steps
+- A round runs its slices, then the line steps, then the distance steps, and only then ends. A far step runs the whole converted test on just its own words, in address order, as if they were one slice.
+- Line k is bit k of an address. Its pair is the lowest two free words whose addresses differ in that bit alone. Each line that has a pair gets one step on those two words, lowest line first.
+- Each distance is taken once, smallest first. A free word's partner is the word that far above it, if that's free too, whatever is reserved between them. A distance with no partners adds no step.
+- Going upward, a distance's step takes the next consecutive words that have partners, up to half a full slice's width, rounded down, together with those partners. A word that's there in both roles is swept as one word.
+- A report says which line or distance its step tested, if any. It gives exactly the words judged, as one range, or two if there's a gap, and never names another word.
+- A far step's mismatch is narrowed as a slice of that many words is, counting only the step's own words, and sweeping all of them each time.
+- After the reasons above, and in this order, settings are rejected if a distance is 0; if lines are checked or a distance is listed, and the budget doesn't cover two words; or if lines are checked, and no sweep of the converted test ends with the data flipped.
+- A simulated dead line k takes that bit of every address as 0, before any alias applies. Injecting it needs a memory of more than 2^k words. An access beyond the last word still panics.

@@ -49,7 +49,7 @@ That prints `word 41 is suspect`. Firmware would call `step` on each idle tick, 
 - The same goes for two addresses that reach one word, so a broken address line is missed unless a slice holds both.
 - All of a word's bits flip together, so a bit that disturbs another in the same word may only be seen while the word holds certain values.
 - There's no copy, so faulty memory may lose data: in a suspect word, anywhere in a slice that had a `:mismatch`, or, with no report, in a word outside the slice that a faulty word disturbs.
-- By rare chance, the wrong reads of several words can cancel in a signature or pass for another word's, and those of a word that's wrong in several ways can cancel. The signature isn't meant to resist an attacker.
+- By rare chance, the wrong reads of several words can cancel in a signature or pass for another word's, and those of a word that's wrong in several ways can cancel. For example, if bit 31 is stuck at 0 in words 40 and 42, which hold 0x2d713eb2 and 0x43553069, only word 41 is named, for as long as they hold those values. For that bit, about one pair of values in 2^47 does this. The signature isn't meant to resist an attacker.
 - The hash uses an address's low 32 bits. In a slice of more than 2^32 words, two words that are that far apart, with the same value and fault, always pass for the one halfway between them.
 
 ## What's proved
