@@ -14,6 +14,7 @@ import ./transparent
 import ./verdicts { is_right_about }
 
 pub trait Memory = memory.Memory
+pub type Line = memory.Line
 pub type Span = memory.Span
 pub type Op = sweeps.Op
 pub type Sweep = sweeps.Sweep

@@ -96,6 +96,9 @@ pub spec fn flipped_word<M: Memory>(memory: M, address: Size) -> u32 {
   memory.word_at(address) ^ ~stuck_at(memory, address)
 }
 
+// An address line, by the bit of an address that it carries. Every address is below 2^56.
+pub type Line = Int where 0 <= it < 56
+
 // The addresses from `start` up to `end`, which isn't included.
 pub data Span { start: Size, end: Size } where start <= end
 

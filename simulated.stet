@@ -2,7 +2,7 @@
 
 pub module
 
-import ./march { Memory }
+import ./march { Line, Memory }
 
 pub type Bit = Int where 0 <= it < 32
 
@@ -27,6 +27,8 @@ pub type Fault =
   | flips_on_rewrite(Cell)
   // The first address reaches the word at the second.
   | aliased(Size, Size)
+  // This bit of every address is taken as 0, before any alias applies.
+  | dead_line(Line)
 
 pub type SimulatedMemory {
   // What the memory holds. Looking here isn't an access, and sets off no fault.
@@ -36,7 +38,8 @@ pub type SimulatedMemory {
 
 pub fn SimulatedMemory.new(take words: List<u32>) -> SimulatedMemory { SimulatedMemory { words } }
 
-// Adds a fault for good. Its addresses have to be inside the memory.
+// Adds a fault for good. Its addresses have to be inside the memory, and a dead line k needs more
+// than 2^k words.
 pub fn SimulatedMemory.inject(edit self, fault: Fault) {
   require highest_address(fault) < @words.size
 
@@ -50,6 +53,7 @@ fn highest_address(fault: Fault) -> Size {
     :blocked(edge) => edge.cell.address
     :inverts(edge, victim) | :forces(edge, victim, _) => max(edge.cell.address, victim.address)
     :aliased(from, to) => max(from, to)
+    :dead_line(line) => 1 << line
   }
 }
 
@@ -68,11 +72,19 @@ pub SimulatedMemory is Memory {
 }
 
 fn SimulatedMemory.decoded(self, address: Size) -> Size {
+  // A dead line mustn't bring an address from beyond the last word back inside.
+  require address < @words.size
+
+  var received = address
   for fault in @faults {
-    if fault is :aliased(from, to) and from == address { return to }
+    if fault is :dead_line(line) { received &= ~(1 << line) }
   }
 
-  address
+  for fault in @faults {
+    if fault is :aliased(from, to) and from == received { return to }
+  }
+
+  received
 }
 
 fn SimulatedMemory.faulty_read(edit self, address: Size) -> u32 {

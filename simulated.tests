@@ -1,3 +1,6 @@
+import sim
+import tasks
+
 const low = Cell { address: 0, bit: 0 }
 const victim = Cell { address: 1, bit: 4 }
 const rise = Edge { cell: low, to: true }
@@ -78,4 +81,38 @@ test "both of a fault's addresses count when it's checked against the memory's s
   other = Cell { address: second, bit: 0 }
   fault = each(Fault.inverts(edge, other), :forces(edge, other, true), :aliased(first, second))
   expect highest_address(fault) == 7
+}
+
+test "a dead line clears its bit of every address" {
+  var memory = SimulatedMemory([10, 11, 12, 13, 14, 15, 16])
+  memory.inject(:dead_line(1))
+  expect List.filled_by(7, address => memory.read(address)) == [10, 11, 10, 11, 14, 15, 14]
+  memory.write(6, 0)
+  expect memory.words == [10, 11, 12, 13, 0, 15, 16]
+}
+
+test "every dead line applies before an alias, whichever was injected first" {
+  var memory = SimulatedMemory([10, 11, 12, 13, 14, 15, 16, 17])
+  for fault in [Fault.aliased(7, 1), :aliased(4, 3), :dead_line(0), :dead_line(1)] {
+    memory.inject(fault)
+  }
+
+  expect List.filled_by(8, address => memory.read(address)) == [10, 10, 10, 10, 13, 13, 13, 13]
+}
+
+// Injects dead line 2 and makes one access, in a task of its own so that a test can see it panic.
+fn access_with_dead_line(size: Size, address: Size, is_write: Bool) {
+  sim.allow_panics(1)
+  tasks.isolated(() => {
+    var memory = SimulatedMemory(List.filled(size, u32(0)))
+    memory.inject(:dead_line(2))
+    if is_write { memory.write(address, 1) } else { _ = memory.read(address) }
+  })
+}
+
+test "a dead line needs a word that uses it, and an access beyond the last word still panics" {
+  is_write = each(false, true)
+  expect access_with_dead_line(5, 4, is_write) succeeds
+  expect access_with_dead_line(5, 5, is_write) fails tasks.StopReport { .. }
+  expect access_with_dead_line(4, 0, is_write) fails tasks.StopReport { .. }
 }
