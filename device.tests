@@ -1,7 +1,7 @@
 // Runs the tester at a device's scale: high addresses, thousands of words and wide slices.
 
 import ./classics
-import ./helpers { Event, Recorder, finish_round, memory_with, span, suspects }
+import ./helpers { Event, Recorder, finish_round, memory_with, one_range, span, suspects }
 import ./march { Memory, Report, Settings, Span, Tester, TransparentTest }
 import ./simulated { Cell, Edge, Fault }
 
@@ -57,8 +57,12 @@ test "each step sweeps just the words that it reports on, and a round reports on
   loop {
     memory.chip.events.clear()
     end = min(start + width, size)
-    expect tester.step(edit memory)
-      == Report { words: span(base + start, base + end), verdict: :passed, ends_round: end == size }
+    expect tester.step(edit memory) == Report {
+      words: one_range(base + start, base + end),
+      verdict: :passed,
+      ends_round: end == size,
+    }
+
     expect memory.chip.events == c_minus_events(span(start, end))
     if end == size { break }
     start = end - 1
@@ -78,8 +82,11 @@ test "one step names a lone bad word anywhere in a wide slice" {
   base = each(bases)
   offset = each(0, 128, 3000, size - 1)
   var tester = tester_at(base, size), memory = mapped_at(base, [offset])
-  expect tester.step(edit memory)
-    == Report { words: span(base, base + size), verdict: :suspect(base + offset), ends_round: true }
+  expect tester.step(edit memory) == Report {
+    words: one_range(base, base + size),
+    verdict: :suspect(base + offset),
+    ends_round: true,
+  }
 }
 
 test "no budget is too large" {

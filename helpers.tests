@@ -1,6 +1,6 @@
 // What the tests of several modules share.
 
-import ./march { Memory, Op, Report, Span, Sweep, Tester }
+import ./march { Memory, Op, Report, Span, Sweep, Tester, Words }
 import ./simulated { Fault, SimulatedMemory }
 
 pub type Event = read(Size, u32) | wrote(Size, u32)
@@ -56,6 +56,18 @@ fn op_for(move: Move, edit is_one: Bool) -> Op {
 }
 
 pub fn span(start: Size, end: Size) -> Span { Span { start, end } }
+
+pub fn one_range(start: Size, end: Size) -> Words { Words { first: span(start, end) } }
+
+pub fn two_ranges(start: Size, end: Size, upper_start: Size, upper_end: Size) -> Words {
+  Words { first: span(start, end), second: span(upper_start, upper_end) }
+}
+
+pub fn addresses_in(words: Words) -> List<Size> {
+  [words.first, words.rest()].flat_map(
+    range => List.filled_by(range.size(), at => Size(range.start + at))
+  )
+}
 
 // An address in a memory of 24 words, or its end. There are few, so that ranges often meet.
 pub type Boundary = Int where 0 <= it <= 24

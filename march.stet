@@ -12,10 +12,12 @@ import ./sweeps
 import ./touches { slice_touches }
 import ./transparent
 import ./verdicts { is_right_about }
+import ./words
 
 pub trait Memory = memory.Memory
 pub type Line = memory.Line
 pub type Span = memory.Span
+pub type Words = words.Words
 pub type Op = sweeps.Op
 pub type Sweep = sweeps.Sweep
 pub type TransparentTest = transparent.TransparentTest
@@ -56,7 +58,7 @@ BadSettings is Shown {
 // What one step found.
 pub data Report {
   // The words that the verdict is about: a whole slice, or part of one that's being narrowed.
-  words: Span,
+  words: Words,
   verdict: Verdict,
   // Whether every free word has now had its turn, so that the next step starts again.
   ends_round: Bool,
@@ -64,7 +66,7 @@ pub data Report {
 
 // Whether the report passes this word or names it.
 pub spec fn Report.settles(self, address: Int) -> Bool {
-  @words.start <= address < @words.end and @verdict is not :mismatch
+  @words.has(address) and @verdict is not :mismatch
 }
 
 // Works through a region one slice at a time, for as long as it's stepped.
@@ -72,7 +74,7 @@ pub type Tester {
   pub readonly march: TransparentTest,
   pub readonly settings: Settings,
   schedule: Schedule,
-  // The part of the slice that the next step judges. The words before it have had their verdicts.
+  // The positions in the slice that the next step judges. Those before have had their verdicts.
   watched: Span,
 }
   // Slices are as wide as the budget allows.
@@ -83,14 +85,17 @@ pub type Tester {
   claim every address: Size {
     @schedule.covers(address) == is_free(@settings.region, @settings.reserved, address)
   }
-  claim @schedule.slice.start <= @watched.start < @watched.end <= @schedule.slice.end
+  claim @watched.start < @watched.end <= @schedule.slice.size()
 
 // The words that the next step sweeps.
-pub spec fn Tester.next_slice(self) -> Span { @schedule.slice }
+pub fn Tester.next_slice(self) -> Words { Words { first: @schedule.slice } }
+
+spec fn Tester.watches_all(self) -> Bool { @watched.size() == @next_slice().size() }
 
 // Whether this word is free, and this round hasn't got past it yet.
 pub spec fn Tester.is_due(self, address: Int) -> Bool {
-  is_free(@settings.region, @settings.reserved, address) and address >= @watched.start
+  is_free(@settings.region, @settings.reserved, address)
+    and address >= @schedule.slice.start + @watched.start
 }
 
 // Whether these two words are at most the overlap apart, and they and those between them are free.
@@ -104,12 +109,12 @@ pub spec fn Settings.are_near(self, low: Size, high: Size) -> Bool {
 pub spec fn Tester.are_due_together(self, low: Size, high: Size) -> Bool {
   @settings.are_near(low, high)
     and low >= @schedule.slice.start
-    and (high >= @schedule.slice.end or @watched == @schedule.slice)
+    and (high >= @schedule.slice.end or @watches_all())
 }
 
 // Whether every free word is due, and the next step judges a whole slice.
 pub spec fn Tester.is_starting_round(self) -> Bool {
-  @watched == @schedule.slice and every address: Size {
+  @watches_all() and every address: Size {
     @is_due(address) == is_free(@settings.region, @settings.reserved, address)
   }
 }
@@ -119,7 +124,7 @@ pub spec fn Tester.work_left(self) -> Int {
   claim result > 0
 
   later_slices = @settings.region.end - @schedule.slice.start - 1
-  later_slices * 3 * @schedule.width + 2 * (@schedule.slice.end - @watched.start) + @watched.size()
+  later_slices * 3 * @schedule.width + 2 * (@next_slice().size() - @watched.start) + @watched.size()
 }
 
 pub fn Tester.new(take march: TransparentTest, take settings: Settings) -> Tester
@@ -142,7 +147,7 @@ pub fn Tester.new(take march: TransparentTest, take settings: Settings) -> Teste
   if width <= settings.overlap { fail :budget_too_small(march.accesses_per_word) }
   plan = Schedule.of(settings.region, settings.reserved, width, settings.overlap)
     else fail :nothing_to_test
-  Tester { march, settings, watched: plan.slice, schedule: plan }
+  Tester { march, settings, watched: Span { start: 0, end: plan.slice.size() }, schedule: plan }
 }
 
 // Tests one slice. Nothing else may use that slice's words until it returns, so firmware masks its
@@ -152,7 +157,7 @@ pub fn Tester.new(take march: TransparentTest, take settings: Settings) -> Teste
 // its words has passed or been named. They still sweep the whole slice, so that a word which
 // disturbs another goes on doing so.
 pub fn Tester.step(edit self, edit ram: any Memory) -> Report {
-  spec slice = (old self).next_slice()
+  spec swept = (old self).next_slice()
 
   claim memory.is_preserved(old ram, ram)
   claim if (old ram).is_healthy() { result.verdict is :passed }
@@ -160,13 +165,13 @@ pub fn Tester.step(edit self, edit ram: any Memory) -> Report {
   claim @settings == old @settings and identical(@march, old @march)
 
   // It runs the whole test on a slice, and reports on some of those words.
-  claim memory.has_logged(old ram, ram, slice_touches(@march.sweeps, slice))
-  claim slice.start <= result.words.start < result.words.end <= slice.end
+  claim memory.has_logged(old ram, ram, slice_touches(@march.sweeps, swept))
+  claim swept.has_part(result.words)
   claim every bad: Size {
     is_right_about(result.verdict, result.words, @march, old ram, bad)
   }
 
-  claim if result.verdict is :suspect(address) { result.words.start <= address < result.words.end }
+  claim if result.verdict is :suspect(address) { result.words.has(address) }
 
   // A round ends, and a word stays due until it has been passed or named.
   claim if result.ends_round { @is_starting_round() } else { @work_left() < (old self).work_left() }
@@ -179,14 +184,15 @@ pub fn Tester.step(edit self, edit ram: any Memory) -> Report {
   // Near words stay due until one step has judged both.
   claim every low: Size, high: Size {
     if (old self).are_due_together(low, high)
-        and not (result.words.start <= low and high < result.words.end) {
+        and not (result.words.has(low) and result.words.has(high)) {
       @are_due_together(low, high) and not result.ends_round
     }
   }
 
-  words = @watched
-  verdict = test_slice(@march, @schedule.slice, words, edit ram)
-  Report { words, verdict, ends_round: @move_on(verdict) }
+  slice = @next_slice()
+  judged = slice.at(@watched)
+  verdict = test_slice(@march, slice, judged, edit ram)
+  Report { words: judged, verdict, ends_round: @move_on(verdict) }
 }
 
 // Chooses what the next step watches. Returns true if the round has ended.
@@ -198,12 +204,13 @@ fn Tester.move_on(edit self, verdict: Verdict) -> Bool {
   }
 
   // Doubling crosses a healthy stretch in a few steps, with no stack of the halves that are left.
-  if end < @schedule.slice.end {
-    @watched = Span { start: end, end: min(end + 2 * (end - start), @schedule.slice.end) }
+  size = @next_slice().size()
+  if end < size {
+    @watched = Span { start: end, end: min(end + 2 * (end - start), size) }
     return false
   }
 
   ends_round = @schedule.advance()
-  @watched = @schedule.slice
+  @watched = Span { start: 0, end: @next_slice().size() }
   ends_round
 }

@@ -1,6 +1,7 @@
 import ./classics
 import ./helpers {
-  Ends, MarchPlan, Recorder, finish_round, march_from, memory_with, span, span_between, suspects,
+  Ends, MarchPlan, Recorder, finish_round, march_from, memory_with, one_range, span, span_between,
+  suspects,
 }
 import ./simulated { Cell, Edge, SimulatedMemory }
 
@@ -16,9 +17,9 @@ test "a round takes the widest slices that the budget allows, and names a stuck 
   var tester = c_minus(Settings { region: span(0, 12), budget: 49, reserved: [span(7, 9)] })
   for _ in 0..2 {
     expect finish_round(edit tester, edit memory) == [
-      Report { words: span(0, 4), verdict: :passed, ends_round: false },
-      Report { words: span(3, 7), verdict: :suspect(4), ends_round: false },
-      Report { words: span(9, 12), verdict: :passed, ends_round: true },
+      Report { words: one_range(0, 4), verdict: :passed, ends_round: false },
+      Report { words: one_range(3, 7), verdict: :suspect(4), ends_round: false },
+      Report { words: one_range(9, 12), verdict: :passed, ends_round: true },
     ]
   }
 }
@@ -96,11 +97,11 @@ test "a mismatch is reported at once, and then narrowed to its words" {
   var memory = memory_with([0; 8], [stuck(1), stuck(3)])
   var tester = c_minus(Settings { region: span(0, 8), budget: 80 })
   expect finish_round(edit tester, edit memory) == [
-    Report { words: span(0, 8), verdict: :mismatch, ends_round: false },
-    Report { words: span(0, 4), verdict: :mismatch, ends_round: false },
-    Report { words: span(0, 2), verdict: :suspect(1), ends_round: false },
-    Report { words: span(2, 6), verdict: :suspect(3), ends_round: false },
-    Report { words: span(6, 8), verdict: :passed, ends_round: true },
+    Report { words: one_range(0, 8), verdict: :mismatch, ends_round: false },
+    Report { words: one_range(0, 4), verdict: :mismatch, ends_round: false },
+    Report { words: one_range(0, 2), verdict: :suspect(1), ends_round: false },
+    Report { words: one_range(2, 6), verdict: :suspect(3), ends_round: false },
+    Report { words: one_range(6, 8), verdict: :passed, ends_round: true },
   ]
 }
 
@@ -140,7 +141,7 @@ test "a mismatch that doesn't come back is still reported, and accuses no word" 
   var faulty = memory_with([0; 8], [stuck(1), stuck(6)]), recovered = memory_with([0; 8], [])
   expect tester.step(edit faulty).verdict == :mismatch
   expect finish_round(edit tester, edit recovered).all(report => report.verdict == :passed)
-  expect tester.step(edit recovered).words == span(0, 8)
+  expect tester.step(edit recovered).words == one_range(0, 8)
 }
 
 test "any set of stuck words in a slice is named once each, in about two steps a word" {

@@ -124,10 +124,7 @@ pub fn step_runs_the_test(edit tester: Tester) -> ProofOnly<Bool> {
   spec slice = tester.next_slice()
   var bus = CountedBus {}
   words = tester.step(edit bus).words
-  proof_only(
-    bus.touches == slice_touches(tester.march.sweeps, slice)
-      and slice.start <= words.start < words.end <= slice.end
-  )
+  proof_only(bus.touches == slice_touches(tester.march.sweeps, slice) and slice.has_part(words))
 }
 
 // Whatever the memory answers, a round ends, and leaves the tester at the start of the next, as

@@ -13,110 +13,69 @@ import ./transparent {
   is_flipped_after, read_count,
 }
 import ./verdicts { Verdict, has_one_bad_word, is_right_about, stuck_error }
+import ./words { Words }
 
-// Tests all of a slice, and judges the words in `watched`, which is all of it or a part.
+// Tests all of a slice, and judges the words in `watched`, which is all of it or a part. A slice
+// with a gap is swept in address order, as if it had none.
 pub fn test_slice(
   transparent: TransparentTest,
-  slice: Span,
-  watched: Span,
+  slice: Words,
+  watched: Words,
   edit memory: any Memory,
 ) -> Verdict {
-  spec is_inside = slice.start <= watched.start and watched.end <= slice.end
-
+  proved require slice.has_part(watched)
   claim is_preserved(old memory, memory)
   claim if (old memory).is_healthy() { result is :passed }
   claim accesses_between(old memory, memory) <= slice.size() * transparent.accesses_per_word
   claim has_logged(old memory, memory, slice_touches(transparent.sweeps, slice))
   claim every bad: Size {
-    if is_inside {
-      is_right_about(result, watched, transparent, old memory, bad)
-    }
+    is_right_about(result, watched, transparent, old memory, bad)
   }
 
-  claim if result is :suspect(address) { watched.start <= address < watched.end }
+  claim if result is :suspect(address) { watched.has(address) }
 
   // Whatever the memory answers, one word gets a verdict. That's why narrowing ends.
-  claim if watched.end == watched.start + 1 { result is not :mismatch }
+  claim if watched.size() == 1 { result is not :mismatch }
 
-  spec plain = pass_sums(memory, plain_read(false), watched, slice.start, slice.end)
-  spec flipped = pass_sums(memory, flipped_read(false), watched, slice.start, slice.end)
-  predicted = predict(slice, watched, edit memory).repeated(transparent.reads_per_word)
+  var lower = RangeTest.begin(transparent, slice.first, watched, edit memory)
+  var upper = RangeTest.begin(transparent, slice.rest(), watched, edit memory)
 
   // A fault never stops the sweeps early, since that would leave the healthy words flipped.
-  var actual = Signature.empty()
-  for at, sweep in transparent.sweeps {
-    spec done = transparent.sweeps[..at]
-
-    invariant is_flipped(old memory, memory, slice.start, slice.end, is_flipped_after(done))
-    invariant accesses_between(old memory, memory)
-      <= slice.size() * (1 + done.sum(sweep => sweep.accesses.size))
-    invariant if is_steady(old memory) {
-      actual.exact == after_reads(
-        Sums {},
-        done.sum(sweep => read_count(sweep.accesses)),
-        flipped_reads(done),
-        plain,
-        flipped,
-      )
-    }
-
-    invariant is_placed(actual, watched)
-    invariant has_logged(old memory, memory, slice_touches(done, slice))
-
-    proof sums_ignore_flips(
-      old memory,
-      memory,
-      plain_read(is_flipped_after(done)),
-      watched,
-      slice,
-      slice.end,
-    )
-    proof sums_ignore_flips(
-      old memory,
-      memory,
-      flipped_read(is_flipped_after(done)),
-      watched,
-      slice,
-      slice.end,
-    )
-    run_sweep(sweep, slice, watched, edit actual, edit memory)
+  for sweep in transparent.sweeps {
+    if sweep.is_descending { upper.run(sweep, edit memory) }
+    lower.run(sweep, edit memory)
+    if not sweep.is_descending { upper.run(sweep, edit memory) }
   }
 
-  proof healthy_sums_agree(old memory, watched, slice.start, slice.end)
-  spec error = predicted.exact.error_in(actual.exact)
-  prove every bad: Size {
-    if is_inside and has_one_bad_word(old memory, watched, bad) {
-      error.fits(bad)
-        and error == Sums {}.plus(
-          flipped_reads(transparent.sweeps),
-          watched_error(old memory, watched, bad),
-        )
-    }
-  } by {
-    error_of_pass(old memory, watched, bad, slice.start, slice.end)
-  }
+  lower.verdict().along_with(upper.verdict())
+}
 
-  prove every bad: Size {
-    if is_inside and has_one_bad_word(old memory, watched, bad) {
-      if watched.has(bad) and stuck_at(old memory, bad) != 0 {
-        not error.is_hidden()
-      } else {
-        error == Sums {}
-      }
-    }
-  } by {
-    flipped_reads_are_few(transparent.sweeps)
-    wrong_bits_show(
-      bad,
-      (old memory).word_at(bad),
-      stuck_at(old memory, bad),
-      flipped_reads(transparent.sweeps),
-    )
-  }
+// The test of one range of a slice. Each range has its own signatures, since a shared one is weak
+// at telling words apart whose addresses differ only in their high bits.
+type RangeTest { range: Span, watched: Span, predicted: Signature, actual: Signature }
 
-  if actual.matches(predicted) { return :passed }
-  proof one_word_fits(predicted, actual, watched)
-  if actual.lone_suspect(predicted, watched) is some(address) {
+fn RangeTest.begin(
+  transparent: TransparentTest,
+  range: Span,
+  words: Words,
+  edit memory: any Memory,
+) -> RangeTest {
+  start = words.first.start.clamp(range.start, range.end)
+  watched = Span { start, end: words.rest().end.clamp(start, range.end) }
+  predicted = predict(range, watched, edit memory).repeated(transparent.reads_per_word)
+  RangeTest { range, watched, predicted, actual: Signature.empty() }
+}
+
+inline fn RangeTest.run(edit self, sweep: RelativeSweep, edit memory: any Memory) {
+  // Most slices have no second range, and a narrow one would notice the cost of the call.
+  if @range.size() > 0 {
+    run_sweep(sweep, @range, @watched, edit @actual, edit memory)
+  }
+}
+
+fn RangeTest.verdict(self) -> Verdict {
+  if @actual.matches(@predicted) { return :passed }
+  if @actual.lone_suspect(@predicted, @watched) is some(address) {
     :suspect(address)
   } else {
     :mismatch

@@ -1,12 +1,15 @@
 import ./classics
-import ./helpers { Event, MarchPlan, Recorder, march_from, memory_with }
+import ./helpers {
+  Event, MarchPlan, Recorder, addresses_in, march_from, memory_with, one_range, span, two_ranges,
+}
 import ./simulated { Cell, Edge, Fault, SimulatedMemory }
 
-const middle = Span { start: 1, end: 5 }
+const middle = one_range(1, 5)
+const both_sides = two_ranges(0, 2, 4, 6)
 
 test "a slice reads each word once, and then sweeps in the test's order" {
   var recorder = Recorder { memory: SimulatedMemory([9, 0x0f, 0xf0, 9]) }
-  slice = Span { start: 1, end: 3 }
+  slice = one_range(1, 3)
   verdict = test_slice(TransparentTest.convert(classics.mats_plus), slice, slice, edit recorder)
   expect verdict == :passed
 
@@ -21,6 +24,14 @@ test "a slice reads each word once, and then sweeps in the test's order" {
   expect recorder.events == predict + up + down + predict
 }
 
+test "a slice with a gap is swept in address order, and the gap is left alone" {
+  var recorder = Recorder { memory: SimulatedMemory([9; 6]) }
+  march = TransparentTest.convert(classics.mats_plus)
+  expect test_slice(march, both_sides, both_sides, edit recorder) == :passed
+  expect recorder.events.map(event => event.address())
+    == [0, 1, 4, 5, 0, 0, 1, 1, 4, 4, 5, 5, 5, 5, 4, 4, 1, 1, 0, 0, 0, 1, 4, 5]
+}
+
 test "any test passes healthy memory, and restores it" (
   plan: MarchPlan,
   from_ones: Bool,
@@ -28,7 +39,8 @@ test "any test passes healthy memory, and restores it" (
 ) {
   transparent = TransparentTest.convert(march_from(plan, from_ones))
   var recorder = Recorder { memory: SimulatedMemory(words) }
-  expect test_slice(transparent, middle, middle, edit recorder) == :passed
+  slice = each(middle, both_sides)
+  expect test_slice(transparent, slice, slice, edit recorder) == :passed
   expect recorder.memory.words == words
   expect recorder.events.size == 4 * transparent.accesses_per_word
 }
@@ -48,10 +60,10 @@ test "any test names a word with a stuck bit, and restores the rest" (
 // The plain version keeps a copy of the slice, and compares every read with it.
 fn misread_words(
   transparent: TransparentTest,
-  slice: Span,
+  slice: Words,
   edit memory: SimulatedMemory,
 ) -> Set<Int> {
-  ascending = List.filled_by(slice.end - slice.start, offset => slice.start + offset)
+  ascending = addresses_in(slice)
   var backup = Map<Int, u32>(), misread = Set<Int>()
   for address in ascending { backup[address] = memory.read(address) }
   for sweep in transparent.sweeps {
@@ -100,18 +112,19 @@ test "signatures judge faulty memory as a copy of it would" (
   faults: List<FaultPlan>,
 ) {
   transparent = TransparentTest.convert(march_from(plan))
-  watched = each(middle, Span { start: 2, end: 4 }, Span { start: 4, end: 5 })
+  slice = each(middle, both_sides)
+  watched = slice.at(each(span(0, 4), span(1, 3), span(3, 4)))
   var memory = memory_with(words, faults.map(fault => fault_from(fault)))
   var model = copy memory
 
-  misread = misread_words(transparent, middle, edit model).filter(address => watched.has(address))
+  misread = misread_words(transparent, slice, edit model).filter(address => watched.has(address))
   expected: Verdict = match misread.keys() {
     [] => :passed
     [address] => :suspect(address)
     else => :mismatch
   }
 
-  expect test_slice(transparent, middle, watched, edit memory) == expected
+  expect test_slice(transparent, slice, watched, edit memory) == expected
   expect memory.words == model.words
 }
 

@@ -1,13 +1,21 @@
 // The reads and writes that testing a slice has to make, in order. Only claims use this.
 
-import ./memory { Span, Touch }
+import ./memory { Touch }
 import ./transparent { Access, RelativeSweep }
+import ./words { Words }
 
 // The read-only pass, and then each sweep.
-pub spec fn slice_touches(sweeps: [RelativeSweep], slice: Span) -> [Touch] {
-  prediction_touches(slice.start, slice.end) + sweeps.flat_map(
-    sweep => sweep_touches(sweep.accesses, sweep.is_descending, slice.start, slice.end)
-  )
+pub spec fn slice_touches(sweeps: [RelativeSweep], slice: Words) -> [Touch] {
+  prediction_touches(slice.first.start, slice.first.end)
+    + prediction_touches(slice.rest().start, slice.rest().end)
+    + sweeps.flat_map(sweep => slice_sweep_touches(sweep, slice))
+}
+
+// A sweep crosses a slice's gap, and keeps its order.
+pub spec fn slice_sweep_touches(sweep: RelativeSweep, slice: Words) -> [Touch] {
+  lower = sweep_touches(sweep.accesses, sweep.is_descending, slice.first.start, slice.first.end)
+  upper = sweep_touches(sweep.accesses, sweep.is_descending, slice.rest().start, slice.rest().end)
+  if sweep.is_descending { upper + lower } else { lower + upper }
 }
 
 pub spec fn prediction_touches(start: Int, end: Int) -> [Touch] {
