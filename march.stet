@@ -5,12 +5,13 @@
 
 pub module
 
+import ./far { FarSchedule }
 import ./memory
 import ./schedule { Schedule, is_free }
 import ./slices { test_slice }
 import ./sweeps
 import ./touches { slice_touches }
-import ./transparent
+import ./transparent { is_flipped_after }
 import ./verdicts { is_right_about }
 import ./words
 
@@ -25,6 +26,7 @@ pub type RelativeSweep = transparent.RelativeSweep
 pub type Access = transparent.Access
 pub type IfUnrestored = transparent.IfUnrestored
 pub type BadTest = transparent.BadTest
+pub type StepKind = far.StepKind
 pub type Verdict = verdicts.Verdict
 
 pub data Settings {
@@ -37,12 +39,19 @@ pub data Settings {
   overlap: Size = 1,
   // Words that must never be read or written, such as a DMA buffer or the tester's own stack.
   reserved: List<Span> = [],
+  // Whether each round also has a step for each address line, on the lowest two free words whose
+  // addresses differ in that bit alone.
+  checks_lines: Bool = false,
 }
 
 pub type BadSettings =
   // The budget has to cover one more word than the overlap, at this many accesses for each.
   | budget_too_small(Size)
   | nothing_to_test
+  // A far step takes at least two words, at this many accesses for each.
+  | budget_under_two_words(Size)
+  // Such a test restores each word before it reads the next, so it can't see that they're the same.
+  | no_sweep_ends_flipped
 
 BadSettings is Shown {
   fn text(self) -> Text {
@@ -51,16 +60,23 @@ BadSettings is Shown {
         "the budget has to cover one more word than the overlap, at {cost} accesses for each"
       }
       :nothing_to_test => "the region has no words that aren't reserved"
+      :budget_under_two_words(cost) => {
+        "to test far words, the budget has to cover two words, at {cost} accesses for each"
+      }
+      :no_sweep_ends_flipped => {
+        "no sweep ends with the data flipped, so the test can't tell two addresses apart"
+      }
     }
   }
 }
 
 // What one step found.
 pub data Report {
-  // The words that the verdict is about: a whole slice, or part of one that's being narrowed.
+  kind: StepKind = :slice,
+  // The words that the verdict is about: all that the step swept, or a part while it's narrowed.
   words: Words,
   verdict: Verdict,
-  // Whether every free word has now had its turn, so that the next step starts again.
+  // Whether every slice and far step has now had its turn, so that the next step starts again.
   ends_round: Bool,
 }
 
@@ -74,6 +90,7 @@ pub type Tester {
   pub readonly march: TransparentTest,
   pub readonly settings: Settings,
   schedule: Schedule,
+  far: FarSchedule,
   // The positions in the slice that the next step judges. Those before have had their verdicts.
   watched: Span,
 }
@@ -85,10 +102,12 @@ pub type Tester {
   claim every address: Size {
     @schedule.covers(address) == is_free(@settings.region, @settings.reserved, address)
   }
-  claim @watched.start < @watched.end <= @schedule.slice.size()
+  claim @watched.start < @watched.end <= @next_slice().size()
 
 // The words that the next step sweeps.
-pub fn Tester.next_slice(self) -> Words { Words { first: @schedule.slice } }
+pub fn Tester.next_slice(self) -> Words {
+  if @far.step is some(step) { step.words() } else { Words { first: @schedule.slice } }
+}
 
 spec fn Tester.watches_all(self) -> Bool { @watched.size() == @next_slice().size() }
 
@@ -134,24 +153,40 @@ pub fn Tester.new(take march: TransparentTest, take settings: Settings) -> Teste
     result.settings == settings and identical(result.march, march) and result.is_starting_round()
   }
 
-  // Settings are only rejected for the two reasons, so no budget is too large.
+  // Settings are only rejected for these reasons, in this order, so no budget is too large.
   claim if settings.budget < (settings.overlap + 1) * march.accesses_per_word {
     fails :budget_too_small(cost) and cost == march.accesses_per_word
-  } else if any address: Size { is_free(settings.region, settings.reserved, address) } {
-    succeeds
-  } else {
+  } else if not any address: Size { is_free(settings.region, settings.reserved, address) } {
     fails :nothing_to_test
+  } else if settings.checks_lines and settings.budget < 2 * march.accesses_per_word {
+    fails :budget_under_two_words(cost) and cost == march.accesses_per_word
+  } else if settings.checks_lines and not any sweep in march.sweeps { is_flipped_after([sweep]) } {
+    fails :no_sweep_ends_flipped
+  } else {
+    succeeds
   }
 
   width = settings.budget / march.accesses_per_word
   if width <= settings.overlap { fail :budget_too_small(march.accesses_per_word) }
   plan = Schedule.of(settings.region, settings.reserved, width, settings.overlap)
     else fail :nothing_to_test
-  Tester { march, settings, watched: Span { start: 0, end: plan.slice.size() }, schedule: plan }
+  if settings.checks_lines and width < 2 { fail :budget_under_two_words(march.accesses_per_word) }
+  if settings.checks_lines and not march.sweeps.any(sweep => sweep.ends_flipped()) {
+    fail :no_sweep_ends_flipped
+  }
+
+  Tester {
+    far: FarSchedule(plan.runs, settings.checks_lines),
+    watched: Span { start: 0, end: plan.slice.size() },
+    schedule: plan,
+    march,
+    settings,
+  }
 }
 
-// Tests one slice. Nothing else may use that slice's words until it returns, so firmware masks its
-// interrupts around the call. Between calls, the memory is the caller's to change.
+// Tests one slice, or some far words as if they were one. Nothing else may use those words until it
+// returns, so firmware masks its interrupts around the call. Between calls, the memory is the
+// caller's to change.
 //
 // After a `:mismatch`, the next steps repeat the slice and judge smaller parts of it, until each of
 // its words has passed or been named. They still sweep the whole slice, so that a word which
@@ -189,10 +224,11 @@ pub fn Tester.step(edit self, edit ram: any Memory) -> Report {
     }
   }
 
+  kind = @far.step?.kind else :slice
   slice = @next_slice()
   judged = slice.at(@watched)
   verdict = test_slice(@march, slice, judged, edit ram)
-  Report { words: judged, verdict, ends_round: @move_on(verdict) }
+  Report { kind, words: judged, verdict, ends_round: @move_on(verdict) }
 }
 
 // Chooses what the next step watches. Returns true if the round has ended.
@@ -210,7 +246,9 @@ fn Tester.move_on(edit self, verdict: Verdict) -> Bool {
     return false
   }
 
-  ends_round = @schedule.advance()
+  // The slices wait at their start while the far steps run.
+  slices_are_done = @far.step is not none or @schedule.advance()
+  ends_round = slices_are_done and @far.advance()
   @watched = Span { start: 0, end: @next_slice().size() }
   ends_round
 }

@@ -5,7 +5,7 @@ import ./memory { Span }
 // Goes through the runs of unreserved words in overlapping slices, and then starts again. A slice
 // stays inside one run.
 pub type Schedule {
-  runs: List<Span>,
+  pub readonly runs: List<Span>,
   pub readonly width: Size,
   pub readonly overlap: Size,
   run_index: Size,

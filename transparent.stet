@@ -127,8 +127,10 @@ fn relative_accesses(ops: [Op], original_is_one: Bool, starts_flipped: Bool) -> 
 
 fn ends_flipped(sweeps: [RelativeSweep]) -> Bool {
   last = sweeps.last() else return false
-  last.accesses[last.accesses.size - 1].is_flipped
+  last.ends_flipped()
 }
+
+pub fn RelativeSweep.ends_flipped(self) -> Bool { @accesses[@accesses.size - 1].is_flipped }
 
 fn read_of(is_flipped: Bool) -> Access { Access { is_write: false, is_flipped } }
 

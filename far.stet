@@ -1,0 +1,74 @@
+// Decides which words each far step covers. Those steps come after a round's slices.
+
+import ./memory { Line, Span }
+import ./words { Words }
+
+// What a step tests.
+pub type StepKind = slice | line(Line)
+
+// Tests the words in `lows` together with their partners, which are `distance` above them.
+pub data FarStep { kind: StepKind, lows: Span, distance: Size }
+
+pub fn FarStep.words(self) -> Words {
+  partners = Span { start: @lows.start + @distance, end: @lows.end + @distance }
+  if partners.start > @lows.end { return Words { first: @lows, second: partners } }
+  Words { first: Span { start: @lows.start, end: partners.end } }
+}
+
+// Goes through the lines that have a pair.
+pub type FarSchedule {
+  openings: List<FarStep>,
+  // How many of those this round has got to.
+  opened: Size = 0,
+  // This is none while the round is on its slices.
+  pub readonly step: FarStep? = none,
+}
+
+// `runs` are the free words, in order.
+pub fn FarSchedule.new(runs: [Span], checks_lines: Bool) -> FarSchedule {
+  FarSchedule { openings: if checks_lines { line_steps(runs) } else { [] } }
+}
+
+// Moves on to the next far step. Returns true if there's none, which ends the round.
+pub fn FarSchedule.advance(edit self) -> Bool {
+  @step = @openings.get(@opened)
+  @opened = if @step is none { 0 } else { @opened + 1 }
+  @step is none
+}
+
+fn line_steps(runs: [Span]) -> List<FarStep> {
+  var steps = List<FarStep>()
+  for line in 0..56 {
+    low = lowest_pair(runs, line) else continue
+    lows = Span { start: low, end: low + 1 }
+    steps.push(FarStep { kind: :line(line), lows, distance: 1 << line })
+  }
+
+  steps
+}
+
+// The lowest free word that has this line's bit clear, and a free word with it set.
+fn lowest_pair(runs: [Span], line: Line) -> Size? {
+  distance = 1 << line
+  var from = 0
+  loop {
+    low = (try partnered_words(runs, distance, from)).start
+    if (low & distance) == 0 { return low }
+    from = (low | (distance - 1)) + 1  // This is the next address that has the bit clear.
+  }
+}
+
+// The first consecutive words at or above `from` that are free, and have free partners. It looks at
+// runs and not at words, so a large region costs no more than a small one.
+fn partnered_words(runs: [Span], distance: Size, from: Int) -> Span? {
+  var low = runs.partition_point(run => run.end <= from)
+  var high = runs.partition_point(run => run.end - distance <= from)
+  while low < runs.size and high < runs.size {
+    start = max(from, max(runs[low].start, runs[high].start - distance))
+    end = min(runs[low].end, runs[high].end - distance)
+    if start < end { return Span { start, end } }
+    if end == runs[low].end { low += 1 } else { high += 1 }
+  }
+
+  none
+}
