@@ -4,7 +4,7 @@ import ./memory { Line, Span }
 import ./words { Words }
 
 // What a step tests.
-pub type StepKind = slice | line(Line)
+pub type StepKind = slice | line(Line) | distance(Size)
 
 // Tests the words in `lows` together with their partners, which are `distance` above them.
 pub data FarStep { kind: StepKind, lows: Span, distance: Size }
@@ -15,8 +15,13 @@ pub fn FarStep.words(self) -> Words {
   Words { first: Span { start: @lows.start, end: partners.end } }
 }
 
-// Goes through the lines that have a pair.
+// Goes through the lines that have a pair, and then the distances that have partners. A distance
+// may take any number of steps, so only its first is stored, and each of the rest is worked out
+// from the one before.
 pub type FarSchedule {
+  runs: List<Span>,
+  half_width: Size,
+  // The first step of each line and distance.
   openings: List<FarStep>,
   // How many of those this round has got to.
   opened: Size = 0,
@@ -24,13 +29,31 @@ pub type FarSchedule {
   pub readonly step: FarStep? = none,
 }
 
-// `runs` are the free words, in order.
-pub fn FarSchedule.new(runs: [Span], checks_lines: Bool) -> FarSchedule {
-  FarSchedule { openings: if checks_lines { line_steps(runs) } else { [] } }
+// `runs` are the free words in order, and `width` is the most words that a step may take.
+pub fn FarSchedule.new(
+  runs: [Span],
+  width: Size,
+  checks_lines: Bool,
+  distances: [Size],
+) -> FarSchedule {
+  half_width = width / 2
+  var openings = if checks_lines { line_steps(runs) } else { [] }
+  var ascending = distances.sorted()
+  ascending.dedup()
+  for distance in ascending {
+    if distance_step(runs, half_width, distance, 0) is some(step) { openings.push(step) }
+  }
+
+  FarSchedule { runs, half_width, openings }
 }
 
 // Moves on to the next far step. Returns true if there's none, which ends the round.
 pub fn FarSchedule.advance(edit self) -> Bool {
+  if @step is some(done) and done.kind is :distance(_) {
+    @step = distance_step(@runs, @half_width, done.distance, done.lows.end)
+    if @step is not none { return false }
+  }
+
   @step = @openings.get(@opened)
   @opened = if @step is none { 0 } else { @opened + 1 }
   @step is none
@@ -56,6 +79,13 @@ fn lowest_pair(runs: [Span], line: Line) -> Size? {
     if (low & distance) == 0 { return low }
     from = (low | (distance - 1)) + 1  // This is the next address that has the bit clear.
   }
+}
+
+// The first step of a distance that starts at or above `from`.
+fn distance_step(runs: [Span], half_width: Size, distance: Size, from: Size) -> FarStep? {
+  Span { start, end } = try partnered_words(runs, distance, from)
+  lows = Span { start, end: min(end, start + half_width) }
+  FarStep { kind: :distance(distance), lows, distance }
 }
 
 // The first consecutive words at or above `from` that are free, and have free partners. It looks at

@@ -1,10 +1,10 @@
 import ./classics
 import ./helpers {
-  Ends, MarchPlan, finish_round, march_from, memory_with, one_range, span, span_between, suspects,
-  two_ranges,
+  Ends, MarchPlan, Recorder, addresses_in, finish_round, march_from, memory_with, one_range, span,
+  span_between, suspects, two_ranges,
 }
 import ./march { BadSettings, Report, Settings, Sweep, Tester, TransparentTest }
-import ./simulated { Fault }
+import ./simulated { Cell, Edge, Fault }
 
 // With March C-, this gives 21 slices of up to 16 words.
 const usual = Settings { region: span(0, 256), budget: 160, overlap: 4 }
@@ -70,19 +70,132 @@ test "a line's pair is the lowest that's free, and a line without one has no ste
   ]
 }
 
+test "a round runs its slices, its lines and each distance once, and keeps the data" {
+  var tester = tester_of(Settings { ..with_lines, distances: [64, 16, 64] })
+  var memory = memory_with([21; 256], []), reports = List<Report>()
+  for step in 1..=84 {
+    report = tester.step(edit memory)
+    expect report.verdict == :passed and report.ends_round == (step == 83)
+    expect memory.words == [21; 256]
+    reports.push(report)
+  }
+
+  expect reports[..21]
+    == round_with(usual, []).map(report => Report { ..report, ends_round: false })
+  for line in 0..8 { expect reports[21 + line].kind == :line(line) }
+  expect reports[21].words == one_range(0, 2) and reports[28].words == two_ranges(0, 1, 128, 129)
+  expect reports[29..59].all(report => report.kind == :distance(16))
+  expect reports[29].words == two_ranges(0, 8, 16, 24)
+  expect reports[59..83].all(report => report.kind == :distance(64))
+  expect reports[82].words == two_ranges(184, 192, 248, 256)
+  expect reports[83].kind == :slice and reports[83].words == one_range(0, 16)
+}
+
+fn rise_of(address: Size) -> Edge { Edge { cell: Cell { address, bit: 0 }, to: true } }
+
+test "a distance finds a word that's disturbed from beyond a reserved range" {
+  settings = Settings { ..usual, reserved: [span(32, 48)] }
+  fault = Fault.forces(rise_of(10), Cell { address: 74, bit: 3 }, true)
+  slices = round_with(settings, [fault])
+  expect slices.size == 20 and findings(slices).is_empty()
+
+  reports = round_with(Settings { ..settings, distances: [64] }, [fault])
+  expect reports.size == 42
+  expect findings(reports) == ["22: distance(64) on 8..16 and 72..80 is suspect(74)"]
+}
+
+// The addresses that each step of a round reads or writes, in order.
+fn accesses_of(settings: Settings, faults: [Fault]) -> List<List<Size>> {
+  var tester = tester_of(settings), recorder = Recorder { memory: memory_with([21; 256], faults) }
+  var steps = List<List<Size>>()
+  loop {
+    recorder.events.clear()
+    report = tester.step(edit recorder)
+    steps.push(recorder.events.map(event => event.address()))
+    if report.ends_round { return steps }
+  }
+}
+
+test "a far step's mismatch is narrowed over its own words, and sweeps them all each time" {
+  settings = Settings { ..usual, distances: [64] }
+  faults = [8, 12].map(address => Fault.inverts(rise_of(address + 64), Cell { address, bit: 0 }))
+  reports = round_with(settings, faults)
+  expect reports.size == 49
+  expect findings(reports) == [
+    "23: distance(64) on 8..16 and 72..80 is mismatch",
+    "24: distance(64) on 8..16 is mismatch",
+    "25: distance(64) on 8..12 is suspect(8)",
+    "26: distance(64) on 12..16 and 72..76 is suspect(12)",
+  ]
+
+  expect reports[26].words == one_range(76, 80)
+  for step in accesses_of(settings, faults)[22..27] {
+    expect step.size == 160 and Set.of(step).keys() == addresses_in(two_ranges(8, 16, 72, 80))
+  }
+}
+
+test "a word that's also a partner is swept once, and a distance with no partners has no step" {
+  settings = Settings { ..usual, region: span(0, 20), reserved: [span(10, 11)], distances: [3, 20] }
+  expect round_with(settings, []).map(report => (report.kind, report.words, report.verdict)) == [
+    (:slice, one_range(0, 10), :passed),
+    (:slice, one_range(11, 20), :passed),
+    (:distance(3), one_range(0, 10), :passed),
+    (:distance(3), two_ranges(8, 10, 11, 13), :passed),
+    (:distance(3), one_range(11, 20), :passed),
+  ]
+
+  steps = accesses_of(settings, [])
+  expect steps.map(step => step.size) == [100, 90, 100, 40, 90]
+  expect not steps.any(step => step.has(10))
+}
+
 const never_left_flipped: List<Sweep> = [:either([:w0]), :up([:r0, :w1, :r1, :w0])]
 
-test "lines need a budget for two words, and a sweep that leaves the data flipped" {
-  expect tester_of(Settings { ..usual, budget: 19, overlap: 0 }) succeeds
+test "far steps that can't work are rejected" {
+  expect tester_of(Settings { ..usual, distances: [16, 0] }) fails BadSettings.zero_distance
+
+  one_word = Settings { ..usual, budget: 19, overlap: 0 }
+  expect tester_of(one_word) succeeds
   expect tester_of(Settings {
-    ..with_lines,
-    budget: 19,
-    overlap: 0,
+    ..one_word,
+    checks_lines: true,
   }) fails BadSettings.budget_under_two_words(10)
 
-  expect tester_of(Settings { ..with_lines, budget: 20, overlap: 0 }) succeeds
+  expect tester_of(Settings {
+    ..one_word,
+    distances: [64],
+  }) fails BadSettings.budget_under_two_words(10)
+
+  expect tester_of(Settings {
+    ..one_word,
+    budget: 20,
+    checks_lines: true,
+    distances: [64],
+  }) succeeds
+
   expect tester_of(usual, never_left_flipped) succeeds
   expect tester_of(with_lines, never_left_flipped) fails BadSettings.no_sweep_ends_flipped
+  expect tester_of(Settings { ..usual, distances: [64] }, never_left_flipped) succeeds
+}
+
+fn refusal_of(settings: Settings) -> Text {
+  _ = tester_of(settings, never_left_flipped) catch reason { return "{reason}" }
+  "none"
+}
+
+test "settings with several faults are rejected for the first, in its own words" {
+  var settings = Settings { ..with_lines, budget: 11, reserved: [span(0, 256)], distances: [0] }
+  expect refusal_of(settings).starts_with("the budget has to cover one more word than the overlap")
+  settings.overlap = 0
+  expect refusal_of(settings) == "the region has no words that aren't reserved"
+  settings.reserved = []
+  expect refusal_of(settings) == "a distance has to be at least one word"
+  settings.distances = []
+  expect refusal_of(settings)
+    == "to test far words, the budget has to cover two words, at 6 accesses for each"
+  settings.budget = 12
+  expect refusal_of(settings)
+    == "no sweep ends with the data flipped, so the test can't tell two addresses apart"
 }
 
 fn is_free(settings: Settings, address: Int) -> Bool {
@@ -111,12 +224,6 @@ test "any test that's accepted names a word of a dead line's pair in every round
     budget: 3 * march.accesses_per_word,
     reserved: [span_between(hole)],
     checks_lines: true,
-  }
-
-  // A sweep that ends with the data flipped prints as "up(ra, w~a)".
-  if not "{march}".contains("~a)") {
-    expect Tester(march, settings) fails BadSettings.no_sweep_ends_flipped
-    return
   }
 
   for line in 0..5 {

@@ -42,12 +42,18 @@ pub data Settings {
   // Whether each round also has a step for each address line, on the lowest two free words whose
   // addresses differ in that bit alone.
   checks_lines: Bool = false,
+  // Each round also tests every free word together with the free ones that are this far above it.
+  // The length of a row is one such distance.
+  distances: List<Size> = [],
 }
+
+fn Settings.has_far_steps(self) -> Bool { @checks_lines or not @distances.is_empty() }
 
 pub type BadSettings =
   // The budget has to cover one more word than the overlap, at this many accesses for each.
   | budget_too_small(Size)
   | nothing_to_test
+  | zero_distance
   // A far step takes at least two words, at this many accesses for each.
   | budget_under_two_words(Size)
   // Such a test restores each word before it reads the next, so it can't see that they're the same.
@@ -60,6 +66,7 @@ BadSettings is Shown {
         "the budget has to cover one more word than the overlap, at {cost} accesses for each"
       }
       :nothing_to_test => "the region has no words that aren't reserved"
+      :zero_distance => "a distance has to be at least one word"
       :budget_under_two_words(cost) => {
         "to test far words, the budget has to cover two words, at {cost} accesses for each"
       }
@@ -158,7 +165,10 @@ pub fn Tester.new(take march: TransparentTest, take settings: Settings) -> Teste
     fails :budget_too_small(cost) and cost == march.accesses_per_word
   } else if not any address: Size { is_free(settings.region, settings.reserved, address) } {
     fails :nothing_to_test
-  } else if settings.checks_lines and settings.budget < 2 * march.accesses_per_word {
+  } else if settings.distances.has(0) {
+    fails :zero_distance
+  } else if (settings.checks_lines or settings.distances.size > 0)
+      and settings.budget < 2 * march.accesses_per_word {
     fails :budget_under_two_words(cost) and cost == march.accesses_per_word
   } else if settings.checks_lines and not any sweep in march.sweeps { is_flipped_after([sweep]) } {
     fails :no_sweep_ends_flipped
@@ -170,13 +180,17 @@ pub fn Tester.new(take march: TransparentTest, take settings: Settings) -> Teste
   if width <= settings.overlap { fail :budget_too_small(march.accesses_per_word) }
   plan = Schedule.of(settings.region, settings.reserved, width, settings.overlap)
     else fail :nothing_to_test
-  if settings.checks_lines and width < 2 { fail :budget_under_two_words(march.accesses_per_word) }
+  if settings.distances.has(0) { fail :zero_distance }
+  if settings.has_far_steps() and width < 2 {
+    fail :budget_under_two_words(march.accesses_per_word)
+  }
+
   if settings.checks_lines and not march.sweeps.any(sweep => sweep.ends_flipped()) {
     fail :no_sweep_ends_flipped
   }
 
   Tester {
-    far: FarSchedule(plan.runs, settings.checks_lines),
+    far: FarSchedule(plan.runs, width, settings.checks_lines, settings.distances),
     watched: Span { start: 0, end: plan.slice.size() },
     schedule: plan,
     march,
