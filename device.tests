@@ -1,7 +1,9 @@
 // Runs the tester at a device's scale: high addresses, thousands of words and wide slices.
 
 import ./classics
-import ./helpers { Event, Recorder, finish_round, memory_with, one_range, span, suspects }
+import ./helpers {
+  Event, Recorder, finish_round, memory_with, one_range, span, suspects, two_ranges,
+}
 import ./march { Memory, Report, Settings, Span, Tester, TransparentTest }
 import ./simulated { Cell, Edge, Fault }
 
@@ -153,4 +155,58 @@ test "a word is named if one that disturbs it is a whole overlap away, at a slic
   settings = Settings { region: span(base, base + size), budget: 3000, overlap: 100 }
   var tester = Tester(TransparentTest.convert(classics.march_c_minus), settings)
   expect suspects(finish_round(edit tester, edit memory)) == [base + victim]
+}
+
+// A memory with room for any address, in which every word holds 21 until it's written.
+data Sparse { written: Map<Size, u32> = Map(), dead_lines: Size = 0 }
+
+Sparse is Memory {
+  fn read(edit self, address: Size) -> u32 { @written.get(address & ~@dead_lines) else 21 }
+  fn write(edit self, address: Size, word: u32) { @written[address & ~@dead_lines] = word }
+}
+
+fn far_tester(settings: Settings) -> Tester {
+  Tester(TransparentTest.convert(classics.march_c_minus), Settings {
+    ..settings,
+    checks_lines: true,
+  })
+}
+
+test "eight words in two halves of a huge region are tested together" {
+  line = each(39, 32, 55)
+  half = 1 << line
+  var tester = far_tester(Settings {
+    region: span(0, 2 * half),
+    budget: 160,
+    overlap: 4,
+    reserved: [span(4, half), span(half + 4, 2 * half)],
+    distances: [half],
+  })
+
+  var healthy = Sparse {}, faulty = Sparse { dead_lines: half }
+  reports = finish_round(edit tester, edit healthy)
+  expect reports.map(report => (report.kind, report.words, report.verdict)) == [
+    (:slice, one_range(0, 4), :passed),
+    (:slice, one_range(half, half + 4), :passed),
+    (:line(0), one_range(0, 2), :passed),
+    (:line(1), two_ranges(0, 1, 2, 3), :passed),
+    (:line(line), two_ranges(0, 1, half, half + 1), :passed),
+    (:distance(half), two_ranges(0, 4, half, half + 4), :passed),
+  ]
+
+  expect suspects(finish_round(edit tester, edit faulty))
+    == [0, 1, 2, 3, half, half + 1, half + 2, half + 3]
+}
+
+test "the largest region is planned at once, with thousands of reserved ranges" {
+  top = 1 << 56
+  var tester = far_tester(Settings {
+    region: span(0, top),
+    budget: 160,
+    reserved: List.filled_by(5000, at => span(at << 43, (at << 43) + 1)),
+    distances: [1, 1024, top - 2, top - 1, top],
+  })
+
+  var memory = Sparse {}
+  expect tester.step(edit memory).words == one_range(1, 17)
 }

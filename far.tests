@@ -3,7 +3,7 @@ import ./helpers {
   Ends, MarchPlan, Recorder, addresses_in, finish_round, march_from, memory_with, one_range, span,
   span_between, suspects, two_ranges,
 }
-import ./march { BadSettings, Report, Settings, Sweep, Tester, TransparentTest }
+import ./march { BadSettings, Report, Settings, Sweep, Tester, TransparentTest, Verdict }
 import ./simulated { Cell, Edge, Fault }
 
 // With March C-, this gives 21 slices of up to 16 words.
@@ -212,6 +212,120 @@ fn plain_pair(settings: Settings, line: Line) -> (Size, Size)? {
   none
 }
 
+// The words of each far step of a round, worked out a word at a time.
+fn plain_steps(settings: Settings, width: Size) -> List<(StepKind, List<Size>)> {
+  var steps = List<(StepKind, List<Size>)>()
+  for line in 0..8 {
+    if settings.checks_lines and plain_pair(settings, line) is some((low, high)) {
+      steps.push((:line(line), [low, high]))
+    }
+  }
+
+  for distance in 1..=settings.region.end {
+    if not settings.distances.has(distance) { continue }
+    var lows = List<Size>()
+    for address in 0..=settings.region.end {
+      has_partner = is_free(settings, address) and is_free(settings, address + distance)
+      if lows.size == width / 2 or (lows.size > 0 and not has_partner) {
+        partners = lows.map(low => Size(low + distance))
+        steps.push((:distance(distance), Set.of(lows + partners).keys().sorted()))
+        lows.clear()
+      }
+
+      if has_partner { lows.push(address) }
+    }
+  }
+
+  steps
+}
+
+type Address = Int where 0 <= it < 48
+type Distance = Int where 1 <= it <= 50
+type Small = Int where 0 <= it <= 4
+type Width = Int where 2 <= it <= 13
+
+data Setup {
+  start: Small,
+  holes: List<(Address, Small)>,
+  width: Width,
+  checks_lines: Bool,
+  distances: List<Distance>,
+}
+
+// Word 47 is always free, and the region leaves out the last of 49.
+fn Setup.settings(self, march: TransparentTest) -> Settings {
+  Settings {
+    region: span(@start, 48),
+    budget: (@width + 1) * march.accesses_per_word - 1,
+    reserved: @holes.map(((start, size)) => span(start, min(start + size, 47))),
+    checks_lines: @checks_lines,
+    distances: @distances.map(distance => Size(distance)),
+  }
+}
+
+test "each round's far steps are those of a plain version, and keep the data" (
+  setup: Setup,
+  plan: MarchPlan,
+  words: [u32; 49],
+) {
+  march = TransparentTest.convert(march_from(plan))
+  settings = setup.settings(march)
+  var tester = Tester(march, settings), recorder = Recorder { memory: memory_with(words, []) }
+  for _ in 0..2 {
+    var far_steps = List<(StepKind, List<Size>)>()
+    loop {
+      recorder.events.clear()
+      report = tester.step(edit recorder)
+      judged = addresses_in(report.words)
+      expect report.verdict == :passed and recorder.memory.words == words
+      expect Set.of(recorder.events.map(event => event.address())).keys() == judged
+      expect recorder.events.size == judged.size * march.accesses_per_word <= settings.budget
+      if report.kind is :slice {
+        expect far_steps.is_empty()
+      } else {
+        far_steps.push((report.kind, judged))
+      }
+
+      if report.ends_round { break }
+    }
+
+    expect far_steps == plain_steps(settings, setup.width)
+  }
+}
+
+fn stuck(address: Size) -> Fault { :stuck(Cell { address, bit: 7 }, true) }
+
+// What a round finds in one slice that has as many words as these, and is stuck in the same places.
+fn findings_as_slice(addresses: [Size], broken: [Size]) -> List<(List<Size>, Verdict)> {
+  faults = broken.filter_map(address => addresses.find(address)).map(at => stuck(at))
+  round_with(Settings { ..usual, region: span(0, addresses.size) }, faults).map(
+    report => (
+      addresses_in(report.words).map(at => addresses[at]),
+      if report.verdict is :suspect(at) { Verdict.suspect(addresses[at]) } else { report.verdict },
+    )
+  )
+}
+
+test "a far step is narrowed as a slice of that many words is" (
+  setup: Setup,
+  broken: List<Address>,
+) {
+  settings = setup.settings(TransparentTest.convert(classics.march_c_minus))
+  addresses = broken.map(address => Size(address))
+  var expected = List<(StepKind, List<Size>, Verdict)>()
+  for (kind, swept) in plain_steps(settings, setup.width) {
+    for (judged, verdict) in findings_as_slice(swept, addresses) {
+      expected.push((kind, judged, verdict))
+    }
+  }
+
+  reports = round_with(settings, addresses.map(address => stuck(address)))
+  expect reports
+      .filter(report => report.kind is not :slice)
+      .map(report => (report.kind, addresses_in(report.words), report.verdict))
+    == expected
+}
+
 test "any test that's accepted names a word of a dead line's pair in every round" (
   plan: MarchPlan,
   from_ones: Bool,
@@ -234,4 +348,18 @@ test "any test that's accepted names a word of a dead line's pair in every round
       expect suspects(reports).has(low) or suspects(reports).has(high)
     }
   }
+}
+
+test "the largest region has a step for each of its 56 lines, and the longest distances fit" {
+  top = 1 << 56
+  var schedule = FarSchedule([span(0, top)], top, true, [top, top - 1, 1])
+  var steps = List<Words>()
+  while not schedule.advance() { steps.push((try schedule.step).words()) }
+  expect steps.size == 59
+  expect steps[55..] == [
+    two_ranges(0, 1, top / 2, top / 2 + 1),
+    one_range(0, top / 2 + 1),
+    one_range(top / 2, top),
+    two_ranges(0, 1, top - 1, top),
+  ]
 }
