@@ -1,5 +1,5 @@
 // A thermostat that tests a slice of its memory on each tick, and goes on using that memory. In the
-// second round, three of its cells have failed.
+// second round, three of its cells have failed. The third is on a board with a dead address line.
 
 import ../classics
 import ../march { Report, Settings, Span, Tester, TransparentTest }
@@ -22,10 +22,16 @@ fn run_round(edit tester: Tester, edit ram: SimulatedMemory) -> Int {
 }
 
 fn print_finding(report: Report) {
+  place = match report.kind {
+    :slice => ""
+    :line(line) => "line {line}: "
+    :distance(distance) => "distance {distance}: "
+  }
+
   match report.verdict {
     :passed => {}
-    :mismatch => Console.print("  several words in {report.words} are wrong")
-    :suspect(address) => Console.print("  word {address} is suspect")
+    :mismatch => Console.print("  {place}several words in {report.words} are wrong")
+    :suspect(address) => Console.print("  {place}word {address} is suspect")
   }
 }
 
@@ -39,6 +45,7 @@ fn main() {
     budget: 160,
     overlap: 4,
     reserved: [dma_buffer],
+    checks_lines: true,
   }
 
   var tester = Tester(march, settings)
@@ -58,4 +65,9 @@ fn main() {
     :inverts(Edge { cell: Cell { address: 202, bit: 0 }, to: true }, Cell { address: 203, bit: 0 })
   )
   Console.print("  the round took {run_round(edit tester, edit ram)} ticks")
+
+  Console.print("Another board, with a cracked solder joint:")
+  var cracked = SimulatedMemory(List.filled(256, u32(0)))
+  cracked.inject(:dead_line(6))
+  Console.print("  the round took {run_round(edit tester, edit cracked)} ticks")
 }
