@@ -109,11 +109,21 @@ pub type Tester {
   claim every address: Size {
     @schedule.covers(address) == is_free(@settings.region, @settings.reserved, address)
   }
+  claim @far.runs == @schedule.runs and @far.half_width == @schedule.width / 2
+  claim @far.step is none or @schedule.skips(0, @schedule.slice.start)
   claim @watched.start < @watched.end <= @next_slice().size()
 
 // The words that the next step sweeps.
-pub fn Tester.next_slice(self) -> Words {
-  if @far.step is some(step) { step.words() } else { Words { first: @schedule.slice } }
+pub spec fn Tester.next_slice(self) -> Words {
+  claim every address: Size {
+    not result.has(address) or is_free(@settings.region, @settings.reserved, address)
+  }
+
+  words_to_sweep(@schedule, @far)
+}
+
+fn words_to_sweep(slices: Schedule, far_steps: FarSchedule) -> Words {
+  if far_steps.step is some(step) { step.words() } else { Words { first: slices.slice } }
 }
 
 spec fn Tester.watches_all(self) -> Bool { @watched.size() == @next_slice().size() }
@@ -121,6 +131,7 @@ spec fn Tester.watches_all(self) -> Bool { @watched.size() == @next_slice().size
 // Whether this word is free, and this round hasn't got past it yet.
 pub spec fn Tester.is_due(self, address: Int) -> Bool {
   is_free(@settings.region, @settings.reserved, address)
+    and @far.step is none
     and address >= @schedule.slice.start + @watched.start
 }
 
@@ -134,13 +145,14 @@ pub spec fn Settings.are_near(self, low: Size, high: Size) -> Bool {
 // Whether two words are near, and a step that judges both is still to come in this round.
 pub spec fn Tester.are_due_together(self, low: Size, high: Size) -> Bool {
   @settings.are_near(low, high)
+    and @far.step is none
     and low >= @schedule.slice.start
     and (high >= @schedule.slice.end or @watches_all())
 }
 
 // Whether every free word is due, and the next step judges a whole slice.
 pub spec fn Tester.is_starting_round(self) -> Bool {
-  @watches_all() and every address: Size {
+  @far.step is none and @watches_all() and every address: Size {
     @is_due(address) == is_free(@settings.region, @settings.reserved, address)
   }
 }
@@ -149,8 +161,21 @@ pub spec fn Tester.is_starting_round(self) -> Bool {
 pub spec fn Tester.work_left(self) -> Int {
   claim result > 0
 
+  @later_work() * 3 * @schedule.width + @narrowing_left()
+}
+
+// A number that's smaller for each slice and far step of a round than for the one before.
+spec fn Tester.later_work(self) -> Int {
+  claim result >= 0
+
   later_slices = @settings.region.end - @schedule.slice.start - 1
-  later_slices * 3 * @schedule.width + 2 * (@next_slice().size() - @watched.start) + @watched.size()
+  @far.work_left() + if @far.step is none { later_slices } else { 0 }
+}
+
+spec fn Tester.narrowing_left(self) -> Int {
+  claim 0 < result <= 3 * @schedule.width
+
+  2 * (@next_slice().size() - @watched.start) + @watched.size()
 }
 
 pub fn Tester.new(take march: TransparentTest, take settings: Settings) -> Tester
@@ -239,7 +264,7 @@ pub fn Tester.step(edit self, edit ram: any Memory) -> Report {
   }
 
   kind = @far.step?.kind else :slice
-  slice = @next_slice()
+  slice = words_to_sweep(@schedule, @far)
   judged = slice.at(@watched)
   verdict = test_slice(@march, slice, judged, edit ram)
   Report { kind, words: judged, verdict, ends_round: @move_on(verdict) }
@@ -247,6 +272,9 @@ pub fn Tester.step(edit self, edit ram: any Memory) -> Report {
 
 // Chooses what the next step watches. Returns true if the round has ended.
 fn Tester.move_on(edit self, verdict: Verdict) -> Bool {
+  proved require verdict is not :mismatch or @watched.size() > 1
+  claim if result { @is_starting_round() } else { @work_left() < (old self).work_left() }
+
   Span { start, end } = @watched
   if verdict is :mismatch {
     @watched = Span { start, end: start + (end - start).ceil_div(2) }
@@ -254,15 +282,18 @@ fn Tester.move_on(edit self, verdict: Verdict) -> Bool {
   }
 
   // Doubling crosses a healthy stretch in a few steps, with no stack of the halves that are left.
-  size = @next_slice().size()
+  size = words_to_sweep(@schedule, @far).size()
   if end < size {
     @watched = Span { start: end, end: min(end + 2 * (end - start), size) }
     return false
   }
 
+  prove @schedule.covers(@schedule.slice.start) and @schedule.slice.start < @settings.region.end
+
   // The slices wait at their start while the far steps run.
   slices_are_done = @far.step is not none or @schedule.advance()
   ends_round = slices_are_done and @far.advance()
-  @watched = Span { start: 0, end: @next_slice().size() }
+  @watched = Span { start: 0, end: words_to_sweep(@schedule, @far).size() }
+  prove ends_round or @later_work() < (old self).later_work()
   ends_round
 }

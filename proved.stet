@@ -111,6 +111,10 @@ pub fn step_on_any_memory(edit tester: Tester) -> Int {
       and every range in settings.reserved { address < range.start or address >= range.end }
   }
 
+  prove every address: Size {
+    not tester.next_slice().has(address) or is_free(settings.region, settings.reserved, address)
+  }
+
   var bus = CountedBus {}
   _ = tester.step(edit bus)
   bus.accesses

@@ -23,7 +23,7 @@ pub spec fn is_in_any(spans: [Span], address: Int) -> Bool {
   any span in spans { span.start <= address < span.end }
 }
 
-spec fn is_ascending(spans: [Span]) -> Bool {
+pub spec fn is_ascending(spans: [Span]) -> Bool {
   every later in 0..spans.size {
     every earlier in 0..later { spans[earlier].end < spans[later].start }
   }

@@ -4,7 +4,7 @@ part slices_proofs
 
 import ./memory {
   Memory, Span, accesses_between, after_write, flipped_word, has_logged, is_flipped, is_preserved,
-  is_steady, stuck_at,
+  is_steady, keeps_faults, stuck_at,
 }
 import ./signature { Signature, Sums, sums_of, wrong_bits_show }
 import ./touches { prediction_touches, slice_touches, sweep_touches, word_touches }
@@ -42,23 +42,55 @@ pub fn test_slice(
   // A fault never stops the sweeps early, since that would leave the healthy words flipped. Most
   // slices are one range, and they're about 5% faster in a loop of their own.
   second = slice.second else {
-    for sweep in transparent.sweeps { lower.run(sweep, edit memory) }
+    for at, sweep in transparent.sweeps {
+      spec done = transparent.sweeps[..at]
+
+      invariant has_swept(old memory, memory, slice, done)
+      invariant has_signed(lower, old memory, done)
+      invariant is_predicted(lower, old memory, transparent, slice.first, watched)
+
+      proof range_ignores_flips(lower, old memory, memory, is_flipped_after(done))
+      lower.run(sweep, edit memory)
+    }
+
+    proof error_shows_stuck_bits(lower, old memory, transparent)
     return lower.verdict()
   }
 
+  spec between = memory
   var upper = RangeTest.begin(transparent, second, watched, edit memory)
-  for sweep in transparent.sweeps {
-    if sweep.is_descending { upper.run(sweep, edit memory) }
+  proof range_ignores_flips(upper, old memory, between, false)
+  for at, sweep in transparent.sweeps {
+    spec done = transparent.sweeps[..at]
+
+    invariant has_swept(old memory, memory, slice, done)
+    invariant has_signed(lower, old memory, done) and has_signed(upper, old memory, done)
+    invariant is_predicted(lower, old memory, transparent, slice.first, watched)
+    invariant is_predicted(upper, old memory, transparent, second, watched)
+
+    if sweep.is_descending {
+      proof range_ignores_flips(upper, old memory, memory, is_flipped_after(done))
+      upper.run(sweep, edit memory)
+    }
+
+    proof range_ignores_flips(lower, old memory, memory, is_flipped_after(done))
     lower.run(sweep, edit memory)
-    if not sweep.is_descending { upper.run(sweep, edit memory) }
+    if not sweep.is_descending {
+      proof range_ignores_flips(upper, old memory, memory, is_flipped_after(done))
+      upper.run(sweep, edit memory)
+    }
   }
 
+  proof error_shows_stuck_bits(lower, old memory, transparent)
+  proof error_shows_stuck_bits(upper, old memory, transparent)
   lower.verdict().along_with(upper.verdict())
 }
 
 // The test of one range of a slice. Each range has its own signatures, since a shared one is weak
 // at telling words apart whose addresses differ only in their high bits.
 type RangeTest { range: Span, watched: Span, predicted: Signature, actual: Signature }
+  claim @range.start <= @watched.start and @watched.end <= @range.end
+  claim is_placed(@predicted, @watched) and is_placed(@actual, @watched)
 
 fn RangeTest.begin(
   transparent: TransparentTest,
@@ -66,8 +98,7 @@ fn RangeTest.begin(
   words: Words,
   edit memory: any Memory,
 ) -> RangeTest {
-  start = words.first.start.clamp(range.start, range.end)
-  watched = Span { start, end: words.rest().end.clamp(start, range.end) }
+  watched = words.part_of(range)
   predicted = predict(range, watched, edit memory).repeated(transparent.reads_per_word)
   RangeTest { range, watched, predicted, actual: Signature.empty() }
 }
@@ -78,6 +109,7 @@ fn RangeTest.run(edit self, sweep: RelativeSweep, edit memory: any Memory) {
 
 fn RangeTest.verdict(self) -> Verdict {
   if @actual.matches(@predicted) { return :passed }
+  proof one_word_fits(@predicted, @actual, @watched)
   if @actual.lone_suspect(@predicted, @watched) is some(address) {
     :suspect(address)
   } else {

@@ -14,7 +14,7 @@ spec data View { is_flipped: Bool, reads_flipped: Bool }
 
 // What one read of a word adds to a signature. A stuck bit is wrong when it should have flipped.
 spec fn word_sums<M: Memory>(memory: M, view: View, watched: Span, address: Size) -> Sums {
-  word = if view.is_flipped { flipped_word(memory, address) } else { memory.word_at(address) }
+  word = word_if(view.is_flipped, memory, address)
   if watched.has(address) {
     sums_of(address, if view.reads_flipped { word ^ stuck_at(memory, address) } else { word })
   } else {
@@ -94,8 +94,66 @@ spec fn is_signed<M: Memory>(
     or after.exact == signed_pass(before.exact, memory, accesses, watched, start, end)
 }
 
-// If only one word is watched, whether a signature points at it.
+// Whether a slice has had its read-only pass and these sweeps, and nothing else has been touched.
+spec fn has_swept<M: Memory>(before: M, after: M, slice: Words, done: [RelativeSweep]) -> Bool {
+  accesses_between(before, after) <= slice.size() * (1 + done.sum(sweep => sweep.accesses.size))
+    and has_logged(before, after, slice_touches(done, slice))
+    and if is_steady(before) {
+      keeps_faults(before, after) and every address: Size {
+        after.word_at(address)
+          == word_if(is_flipped_after(done) and slice.has(address), before, address)
+      }
+    } else {
+      true
+    }
+}
+
+spec fn word_if<M: Memory>(is_flipped: Bool, memory: M, address: Size) -> u32 {
+  if is_flipped { flipped_word(memory, address) } else { memory.word_at(address) }
+}
+
+spec fn range_sums<M: Memory>(test: RangeTest, memory: M, view: View) -> Sums {
+  pass_sums(memory, view, test.watched, test.range.start, test.range.end)
+}
+
+spec fn has_prediction<M: Memory>(
+  test: RangeTest,
+  memory: M,
+  transparent: TransparentTest,
+) -> Bool {
+  not is_steady(memory)
+    or test.predicted.exact
+      == Sums {}.plus(transparent.reads_per_word, range_sums(test, memory, plain_read(false)))
+}
+
+// Whether this is the test of that range, and its prediction is for what the memory first held.
+spec fn is_predicted<M: Memory>(
+  test: RangeTest,
+  memory: M,
+  transparent: TransparentTest,
+  range: Span,
+  words: Words,
+) -> Bool {
+  test.range == range
+    and test.watched == words.part_of(range)
+    and has_prediction(test, memory, transparent)
+}
+
+// Whether a range has signed these sweeps' reads of what the memory first held.
+spec fn has_signed<M: Memory>(test: RangeTest, memory: M, done: [RelativeSweep]) -> Bool {
+  not is_steady(memory)
+    or test.actual.exact == after_reads(
+      Sums {},
+      done.sum(sweep => read_count(sweep.accesses)),
+      flipped_reads(done),
+      range_sums(test, memory, plain_read(false)),
+      range_sums(test, memory, flipped_read(false)),
+    )
+}
+
+// If no word is watched, whether a signature is empty. If one is, whether it points at that one.
 spec fn is_placed(signature: Signature, watched: Span) -> Bool {
+  if watched.end == watched.start { return signature.exact == Sums {} }
   watched.end != watched.start + 1 or signature.exact.is_all_at(watched.start)
 }
 
@@ -110,7 +168,27 @@ proof fn sums_from_front<M: Memory>(memory: M, view: View, watched: Span, start:
   if start + 1 < end { sums_from_front(memory, view, watched, start, end - 1) }
 }
 
+// Whether a steady memory's words in this range have been flipped or kept, whatever the rest hold.
+spec fn is_flipped_in<M: Memory>(before: M, after: M, range: Span, flips: Bool) -> Bool {
+  not is_steady(before)
+    or (keeps_faults(before, after) and every address: Size {
+      not range.has(address) or after.word_at(address) == word_if(flips, before, address)
+    })
+}
+
 // A sweep over flipped memory signs what one over the original did.
+proof fn range_ignores_flips<M: Memory>(test: RangeTest, before: M, after: M, flips: Bool) {
+  require is_flipped_in(before, after, test.range, flips)
+  claim if is_steady(before) {
+    range_sums(test, after, plain_read(flips)) == range_sums(test, before, plain_read(false))
+      and range_sums(test, after, flipped_read(flips))
+        == range_sums(test, before, flipped_read(false))
+  }
+
+  sums_ignore_flips(before, after, plain_read(flips), test.watched, test.range, test.range.end)
+  sums_ignore_flips(before, after, flipped_read(flips), test.watched, test.range, test.range.end)
+}
+
 proof fn sums_ignore_flips<M: Memory>(
   before: M,
   after: M,
@@ -119,7 +197,7 @@ proof fn sums_ignore_flips<M: Memory>(
   slice: Span,
   end: Size,
 ) {
-  require end <= slice.end, is_flipped(before, after, slice.start, slice.end, view.is_flipped)
+  require end <= slice.end, is_flipped_in(before, after, slice, view.is_flipped)
   decreases end
   claim if is_steady(before) {
     pass_sums(after, view, watched, slice.start, end)
@@ -156,6 +234,60 @@ proof fn error_of_pass<M: Memory>(memory: M, watched: Span, bad: Size, start: Si
   }
 
   if start < end { error_of_pass(memory, watched, bad, start, end - 1) }
+}
+
+// After all the sweeps, a range's signatures differ by just what a lone bad word's stuck bits add.
+proof fn error_shows_stuck_bits<M: Memory>(
+  test: RangeTest,
+  memory: M,
+  transparent: TransparentTest,
+) {
+  require has_prediction(test, memory, transparent), has_signed(test, memory, transparent.sweeps)
+
+  spec error = test.predicted.exact.error_in(test.actual.exact)
+  spec flips = flipped_reads(transparent.sweeps)
+
+  claim if memory.is_healthy() { error == Sums {} }
+  claim every bad: Size { shows_stuck_bits(error, flips, memory, test.watched, bad) }
+
+  healthy_sums_agree(memory, test.watched, test.range.start, test.range.end)
+  prove every bad: Size { shows_stuck_bits(error, flips, memory, test.watched, bad) } by {
+    error_of_pass(memory, test.watched, bad, test.range.start, test.range.end)
+    flipped_reads_are_few(transparent.sweeps)
+    word_error_shows(error, flips, memory, test.watched, bad)
+  }
+}
+
+spec fn shows_stuck_bits<M: Memory>(
+  error: Sums,
+  flips: Int,
+  memory: M,
+  watched: Span,
+  bad: Size,
+) -> Bool {
+  if not has_one_bad_word(memory, watched, bad) { return true }
+  if not watched.has(bad) or stuck_at(memory, bad) == 0 { return error == Sums {} }
+  error == Sums {}.plus(flips, stuck_error(memory, bad))
+    and error.fits(bad)
+    and not error.is_hidden()
+}
+
+proof fn word_error_shows<M: Memory>(
+  error: Sums,
+  flips: Size,
+  memory: M,
+  watched: Span,
+  bad: Size,
+) {
+  require flips >= 1
+  require not has_one_bad_word(memory, watched, bad)
+    or error == Sums {}.plus(flips, watched_error(memory, watched, bad))
+  claim shows_stuck_bits(error, flips, memory, watched, bad)
+
+  wrong_bits_show(bad, memory.word_at(bad), stuck_at(memory, bad), flips)
+  prove stuck_error(memory, bad).is_all_at(bad)
+  prove Sums {}.plus(flips, stuck_error(memory, bad)).is_all_at(bad)
+  prove if stuck_at(memory, bad) == 0 { stuck_error(memory, bad) == Sums {} }
 }
 
 // A test reads flipped data too few times for one word's error to wrap.

@@ -16,6 +16,12 @@ pub fn Words.has(self, address: Int) -> Bool { @first.has(address) or @rest().ha
 // The words at these positions, counting from 0 and leaving out the gap.
 pub fn Words.at(self, positions: Span) -> Words {
   require positions.start < positions.end <= @size()
+  claim @has_part(result) and result.size() == positions.size()
+  claim if @second is none {
+    result == Words {
+      first: Span { start: @first.start + positions.start, end: @first.start + positions.end },
+    }
+  }
 
   start = @address_at(positions.start)
   end = @address_at(positions.end - 1) + 1
@@ -26,6 +32,12 @@ pub fn Words.at(self, positions: Span) -> Words {
 fn Words.address_at(self, position: Size) -> Int {
   beyond = position - @first.size()
   if beyond < 0 { @first.start + position } else { @rest().start + beyond }
+}
+
+// The part of a range that's from the first of these words to the last. It may be empty.
+pub fn Words.part_of(self, range: Span) -> Span {
+  start = @first.start.clamp(range.start, range.end)
+  Span { start, end: @rest().end.clamp(start, range.end) }
 }
 
 // Whether `part` has just those of these words that are from its first to its last.
