@@ -1,5 +1,7 @@
 // Decides which words each far step covers. Those steps come after a round's slices.
 
+part far_proofs
+
 import ./memory { Line, Span }
 import ./schedule { is_ascending, is_in_any }
 import ./words { Words }
@@ -16,15 +18,27 @@ pub spec fn has_partner(runs: [Span], address: Int, distance: Int) -> Bool {
   is_in_any(runs, address) and is_in_any(runs, address + distance)
 }
 
-// Whether its words are free, and there are few enough of them.
-spec fn FarStep.fits(self, runs: [Span], half_width: Size) -> Bool {
-  @lows.size() <= half_width and every address: Size {
-    not @lows.has(address) or has_partner(runs, address, @distance)
-  }
+// Whether these are the lowest two free words whose addresses differ in this line's bit alone.
+pub spec fn is_line_pair(runs: [Span], line: Line, low: Size, high: Size) -> Bool {
+  high == low + (1 << line)
+    and starts_pair(runs, line, low)
+    and every lower in 0..low { not starts_pair(runs, line, lower) }
 }
 
-spec fn are_runs(runs: [Span]) -> Bool {
-  is_ascending(runs) and every run in runs { run.start < run.end }
+pub spec fn starts_pair(runs: [Span], line: Line, address: Size) -> Bool {
+  (address & (1 << line)) == 0 and has_partner(runs, address, 1 << line)
+}
+
+// Whether two free words are a listed distance apart, or are the pair of a line that's checked.
+pub spec fn are_paired(
+  runs: [Span],
+  checks_lines: Bool,
+  distances: [Size],
+  low: Size,
+  high: Size,
+) -> Bool {
+  (has_partner(runs, low, high - low) and any distance in distances { distance == high - low })
+    or (checks_lines and any line in 0..56 { is_line_pair(runs, line, low, high) })
 }
 
 pub fn FarStep.words(self) -> Words {
@@ -51,6 +65,17 @@ pub type FarSchedule {
   claim every opening in @openings { opening.fits(@runs, @half_width) }
   claim if @step is some(step) { step.fits(@runs, @half_width) }
 
+// Whether one of each round's far steps has both of these words, if they're free.
+pub spec fn FarSchedule.plans(self, low: Size, high: Size) -> Bool {
+  any_leads_to(@openings, 0, low, high)
+}
+
+// The same, of this round's steps after the current one.
+pub spec fn FarSchedule.has_later(self, low: Size, high: Size) -> Bool {
+  any_leads_to(@openings, @opened, low, high)
+    or (@step is some(step) and step.leads_to(low, high) and low >= step.lows.end)
+}
+
 // A number that each far step of a round makes smaller.
 pub spec fn FarSchedule.work_left(self) -> Int {
   claim result >= 0
@@ -69,12 +94,22 @@ pub fn FarSchedule.new(
   require width >= 2 or (not checks_lines and distances.is_empty())
   proved require are_runs(runs)
   claim result.runs == runs and result.half_width == width / 2 and result.step is none
+  claim every low: Size, high: Size {
+    if are_paired(runs, checks_lines, distances, low, high) { result.plans(low, high) }
+  }
 
   half_width = width / 2
   var openings = if checks_lines { line_steps(runs) } else { [] }
   var ascending = distances.sorted()
   ascending.dedup()
-  for distance in ascending {
+  prove every distance in distances { ascending.has(distance) }
+  for at, distance in ascending {
+    invariant every low: Size, high: Size {
+      if are_paired(runs, checks_lines, ascending[..at], low, high) {
+        any_leads_to(openings, 0, low, high)
+      }
+    }
+
     if distance_step(runs, half_width, distance, 0) is some(step) { openings.push(step) }
   }
 
@@ -86,6 +121,15 @@ pub fn FarSchedule.advance(edit self) -> Bool {
   claim @runs == old @runs and @half_width == old @half_width
   claim result == (@step is none)
   claim result or @work_left() < (old self).work_left()
+  claim @openings == old @openings
+
+  // It passes over no pair.
+  claim every low: Size, high: Size {
+    if (old self).has_later(low, high) and has_partner(@runs, low, high - low) {
+      @step is some(step)
+        and (@has_later(low, high) or (step.words().has(low) and step.words().has(high)))
+    }
+  }
 
   if @step is some(done) and done.kind is :distance(_) {
     @step = distance_step(@runs, @half_width, done.distance, done.lows.end)
@@ -100,11 +144,22 @@ pub fn FarSchedule.advance(edit self) -> Bool {
 fn line_steps(runs: [Span]) -> List<FarStep> {
   proved require are_runs(runs)
   claim every step in result { step.fits(runs, 1) }
+  claim every low: Size, high: Size {
+    if any line in 0..56 { is_line_pair(runs, line, low, high) } {
+      any_leads_to(result, 0, low, high)
+    }
+  }
 
   var steps = List<FarStep>()
   for line in 0..56 {
-    low = lowest_pair(runs, line) else continue
-    lows = Span { start: low, end: low + 1 }
+    invariant every low: Size, high: Size {
+      if any done in 0..line { is_line_pair(runs, done, low, high) } {
+        any_leads_to(steps, 0, low, high)
+      }
+    }
+
+    start = lowest_pair(runs, line) else continue
+    lows = Span { start, end: start + 1 }
     steps.push(FarStep { kind: :line(line), lows, distance: 1 << line })
   }
 
@@ -114,14 +169,24 @@ fn line_steps(runs: [Span]) -> List<FarStep> {
 // The lowest free word that has this line's bit clear, and a free word with it set.
 fn lowest_pair(runs: [Span], line: Line) -> Size? {
   proved require are_runs(runs)
-  claim if result is some(low) { has_partner(runs, low, 1 << line) }
+  claim if result is some(low) { starts_pair(runs, line, low) }
+  claim every address: Size {
+    if starts_pair(runs, line, address) { result is some(low) and low <= address }
+  }
 
   distance = 1 << line
   var from = 0
   loop {
+    decreases (1 << 56) - from
+    invariant 0 <= from <= (1 << 56)
+      and every address: Size { address >= from or not starts_pair(runs, line, address) }
+
     low = (try partnered_words(runs, distance, from)).start
     if (low & distance) == 0 { return low }
     from = (low | (distance - 1)) + 1  // This is the next address that has the bit clear.
+    prove every address: Size { not low <= address < from or (address & distance) != 0 } by {
+      bit_stays_set(low, line, address)
+    }
   }
 }
 
@@ -130,6 +195,11 @@ fn distance_step(runs: [Span], half_width: Size, distance: Size, from: Size) -> 
   require half_width >= 1
   proved require are_runs(runs)
   claim if result is some(step) { step.fits(runs, half_width) and step.lows.start >= from }
+  claim every low: Size, high: Size {
+    if low >= from and high == low + distance and has_partner(runs, low, distance) {
+      result is some(step) and step.leads_to(low, high)
+    }
+  }
 
   Span { start, end } = try partnered_words(runs, distance, from)
   lows = Span { start, end: min(end, start + half_width) }
@@ -146,9 +216,21 @@ fn partnered_words(runs: [Span], distance: Size, from: Size) -> Span? {
     }
   }
 
+  claim every address: Size {
+    if address >= from and has_partner(runs, address, distance) {
+      result is some(lows) and lows.start <= address
+    }
+  }
+
   var low = runs.partition_point(run => run.end <= from)
   var high = runs.partition_point(run => run.end - distance <= from)
   while low < runs.size and high < runs.size {
+    invariant every address: Size {
+      if address >= from and has_partner(runs, address, distance) {
+        is_from_run(runs, low, address) and is_from_run(runs, high, address + distance)
+      }
+    }
+
     start = max(from, max(runs[low].start, runs[high].start - distance))
     end = min(runs[low].end, runs[high].end - distance)
     if start < end { return Span { start, end } }

@@ -5,7 +5,7 @@
 
 pub module
 
-import ./far { FarSchedule }
+import ./far { FarSchedule, are_paired, has_partner }
 import ./memory
 import ./schedule { Schedule, is_free }
 import ./slices { test_slice }
@@ -111,6 +111,11 @@ pub type Tester {
   }
   claim @far.runs == @schedule.runs and @far.half_width == @schedule.width / 2
   claim @far.step is none or @schedule.skips(0, @schedule.slice.start)
+  claim every low: Size, high: Size {
+    if are_paired(@far.runs, @settings.checks_lines, @settings.distances, low, high) {
+      @far.plans(low, high)
+    }
+  }
   claim @watched.start < @watched.end <= @next_slice().size()
 
 // The words that the next step sweeps.
@@ -148,6 +153,24 @@ pub spec fn Tester.are_due_together(self, low: Size, high: Size) -> Bool {
     and @far.step is none
     and low >= @schedule.slice.start
     and (high >= @schedule.slice.end or @watches_all())
+}
+
+// The free words, in order.
+pub spec fn Tester.free_runs(self) -> [Span] { @far.runs }
+
+// Whether two free words are a listed distance apart, or are the pair of a line that's checked.
+pub spec fn Tester.pairs(self, low: Size, high: Size) -> Bool {
+  are_paired(@far.runs, @settings.checks_lines, @settings.distances, low, high)
+}
+
+// Whether two words are free, and a far step that judges both is still to come in this round.
+pub spec fn Tester.are_due_as_pair(self, low: Size, high: Size) -> Bool {
+  has_partner(@far.runs, low, high - low)
+    and (@far.has_later(low, high)
+      or (@far.step is some(step)
+        and @watches_all()
+        and step.words().has(low)
+        and step.words().has(high)))
 }
 
 // Whether every free word is due, and the next step judges a whole slice.
@@ -260,6 +283,14 @@ pub fn Tester.step(edit self, edit ram: any Memory) -> Report {
     if (old self).are_due_together(low, high)
         and not (result.words.has(low) and result.words.has(high)) {
       @are_due_together(low, high) and not result.ends_round
+    }
+  }
+
+  // So do a line's pair, and words that are a listed distance apart.
+  claim every low: Size, high: Size {
+    if (old self).are_due_as_pair(low, high)
+        and not (result.words.has(low) and result.words.has(high)) {
+      @are_due_as_pair(low, high) and not result.ends_round
     }
   }
 

@@ -1,6 +1,7 @@
 // The package's promises, stated of particular memories. Users can't import this file.
 
-import ./march { Memory, Tester }
+import ./far { is_line_pair, starts_pair }
+import ./march { Line, Memory, Settings, Tester }
 import ./memory { Touch, is_preserved }
 import ./schedule { is_free }
 import ./simulated { SimulatedMemory }
@@ -169,6 +170,81 @@ pub fn round_on_near_words(edit tester: Tester, low: Size, high: Size) -> Bool {
     if report.words.has(low) and report.words.has(high) { return true }
     if report.ends_round { return false }
   }
+}
+
+// Whether one of a round's steps judges both of these words, whatever the memory answers.
+fn round_on_paired_words(edit tester: Tester, low: Size, high: Size) -> Bool {
+  spec is_promised = (old tester).is_starting_round() and (old tester).pairs(low, high)
+
+  claim if is_promised { result }
+
+  var bus = CountedBus {}
+  loop {
+    invariant if is_promised { tester.are_due_as_pair(low, high) }
+
+    report = tester.step(edit bus)
+    if report.words.has(low) and report.words.has(high) { return true }
+    if report.ends_round { return false }
+  }
+}
+
+// Two free words that are a listed distance apart are judged together by one step of each round.
+pub fn round_on_distance(edit tester: Tester, low: Size, high: Size) -> Bool {
+  spec settings = old tester.settings
+
+  claim if (old tester).is_starting_round()
+      and low <= high
+      and settings.distances.has(high - low)
+      and is_free(settings.region, settings.reserved, low)
+      and is_free(settings.region, settings.reserved, high) {
+    result
+  }
+
+  round_on_paired_words(edit tester, low, high)
+}
+
+// Whether two words are free, and their addresses differ in this line's bit alone.
+spec fn differ_in(settings: Settings, line: Line, low: Size, high: Size) -> Bool {
+  low < high
+    and (low ^ high) == (1 << line)
+    and is_free(settings.region, settings.reserved, low)
+    and is_free(settings.region, settings.reserved, high)
+}
+
+// If lines are checked, so are the lowest two such words of each line.
+pub fn round_on_line(edit tester: Tester, line: Line, low: Size, high: Size) -> Bool {
+  spec settings = old tester.settings
+
+  claim if (old tester).is_starting_round()
+      and settings.checks_lines
+      and differ_in(settings, line, low, high)
+      and every lower: Size, higher: Size {
+        lower >= low or not differ_in(settings, line, lower, higher)
+      } {
+    result
+  }
+
+  proof one_bit_apart(line, low, high)
+  prove every lower in 0..low {
+    if starts_pair(tester.free_runs(), line, lower) {
+      differ_in(settings, line, lower, lower + (1 << line))
+    }
+  } by {
+    one_bit_apart(line, lower, lower + (1 << line))
+  }
+
+  prove if differ_in(settings, line, low, high) and every lower: Size, higher: Size {
+    lower >= low or not differ_in(settings, line, lower, higher)
+  } {
+    is_line_pair(tester.free_runs(), line, low, high)
+  }
+
+  round_on_paired_words(edit tester, low, high)
+}
+
+proof fn one_bit_apart(line: Line, low: Size, high: Size) {
+  claim (low < high and (low ^ high) == (1 << line))
+    == (high == low + (1 << line) and (low & (1 << line)) == 0)
 }
 
 // Sixteen words that answer every address, so that the memory itself can't panic or allocate.

@@ -17,6 +17,7 @@ pub fn Words.has(self, address: Int) -> Bool { @first.has(address) or @rest().ha
 pub fn Words.at(self, positions: Span) -> Words {
   require positions.start < positions.end <= @size()
   claim @has_part(result) and result.size() == positions.size()
+  claim if positions.size() == @size() { result == self }
   claim if @second is none {
     result == Words {
       first: Span { start: @first.start + positions.start, end: @first.start + positions.end },

@@ -1,0 +1,35 @@
+// The definitions and lemmas that the proofs in far.stet use. None of this is compiled.
+
+part of far
+
+spec fn are_runs(runs: [Span]) -> Bool {
+  is_ascending(runs) and every run in runs { run.start < run.end }
+}
+
+// Whether its words are free, and there are few enough of them.
+spec fn FarStep.fits(self, runs: [Span], half_width: Size) -> Bool {
+  @lows.size() <= half_width and every address: Size {
+    not @lows.has(address) or has_partner(runs, address, @distance)
+  }
+}
+
+// Whether this step has these two free words, or a later one of its distance will.
+spec fn FarStep.leads_to(self, low: Size, high: Size) -> Bool {
+  high == low + @distance and low >= @lows.start and (low < @lows.end or @kind is :distance(_))
+}
+
+spec fn any_leads_to(steps: [FarStep], from: Size, low: Size, high: Size) -> Bool {
+  any at in from..steps.size { steps[at].leads_to(low, high) }
+}
+
+// Whether an address is in this run or above it.
+spec fn is_from_run(runs: [Span], at: Int, address: Int) -> Bool {
+  0 <= at < runs.size and address >= runs[at].start
+}
+
+// Counting up doesn't clear a bit until all the bits below it are set.
+proof fn bit_stays_set(low: Size, line: Line, address: Size) {
+  claim if (low & (1 << line)) != 0 and low <= address <= (low | ((1 << line) - 1)) {
+    (address & (1 << line)) != 0
+  }
+}
