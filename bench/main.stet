@@ -16,11 +16,20 @@ Ram is Memory {
 
 fn contents(address: Int) -> u32 { u32.wrap(address * 0x9e37_79b9) }
 
-fn time_rounds(name: Str, sweeps: [Sweep], size: Size, budget: Size) {
+fn time_rounds(
+  name: Str,
+  sweeps: [Sweep],
+  size: Size,
+  budget: Size,
+  checks_lines: Bool = false,
+  distances: [Size] = [],
+) {
   var ram = Ram { words: List.filled_by(size, address => contents(address)) }
   var tester = Tester(TransparentTest.convert(sweeps), Settings {
     region: Span { start: 0, end: size },
     budget,
+    checks_lines,
+    distances,
   })
 
   start = Clock.monotonic()
@@ -45,4 +54,6 @@ fn main() {
   time_rounds("March C-", classics.march_c_minus, 1 << 14, 640)
   time_rounds("March SS", classics.march_ss, 1 << 14, 640)
   time_rounds("March C-", classics.march_c_minus, 1 << 26, 640)
+  time_rounds("March C- with lines", classics.march_c_minus, 1 << 26, 640, checks_lines: true)
+  time_rounds("March C- with a distance", classics.march_c_minus, 1 << 26, 640, distances: [1024])
 }
