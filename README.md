@@ -1,5 +1,5 @@
 # march
-Tests live memory without erasing it, and without room for a backup. Give it a march test, and it converts the test to flip and restore whatever the memory already holds. Each step takes one short slice, predicts a 24-byte signature in a read-only pass, runs the sweeps, and compares. A mismatch is narrowed to the words that read back wrong.
+Tests live memory without erasing it, and without room for a backup. Give it a march test, and it converts the test to flip and restore whatever the memory already holds. Each step takes one short slice, predicts a 24-byte signature in a read-only pass, runs the sweeps, and compares. A mismatch is narrowed to the words that read back wrong. If you ask, a round also tests far words together, to find a dead address line or a cell that disturbs the next row.
 
 Add it with `stet add DIR firmware/march`, where DIR is this folder.
 
@@ -40,20 +40,34 @@ That prints `word 41 is suspect`. Firmware would call `step` on each idle tick, 
 
 **Slices.** A slice has `budget / accesses_per_word` words. That's 6 accesses for MATS+, 10 for March C- and 22 for March SS.
 
+**Far words.** Slices only compare words that are near each other. Two settings add *far steps* after a round's slices, and both are off unless you give them. A far step tests one or two ranges as if they were one slice, within the same budget, which has to cover two words.
+
+```stet
+Settings { region, budget: 160, checks_lines: true, distances: [64] }
+```
+- **`checks_lines`** adds a step for each address line, on its *pair*: the lowest two free words whose addresses differ in that bit alone. Turn it on unless you can't, since it costs at most one two-word step for each bit of an address, or 8 steps for 256 words. It needs a test with a sweep that ends with the data flipped, as all the classics have.
+- **`distances`** tests every free word together with the free word that's that far above it, whatever is reserved between them. List the distances at which your chip's cells are neighbors, in words: the length of a row, and one more and one less for the diagonals. Use March C- or March SS, which see a disturbance in either direction. Each distance sweeps most words twice more, so one makes a round about three times as long, and two make it five. For a distance of a few words, a larger `overlap` is cheaper, though it doesn't reach across a reserved range.
+
+With the example's budget and overlap, and nothing reserved, a round of 256 words has 21 steps. Lines add 8, distance 16 adds 30, and distance 64 adds 24.
+
+**Reports.** `report.kind` is `:slice`, `:line(k)` or `:distance(d)`. `report.words` has exactly the words that were judged: the range `first`, and `second` too if there's a gap. It has `has` and `size`, and prints as `8..16 and 72..80`. A far step has a signature for each of its ranges.
+
 **Verdicts.** If one word of a slice reads back wrong, the signatures name it at once, even if it only happens once. If several do, or by rare chance the signatures fit more than one address, the step reports `:mismatch`, and the next steps repeat the slice, within the same budget, to name each of them. Those steps judge only the words in their reports, and ignore wrong reads in the rest of the slice. So act on a `:mismatch` too: a fault that doesn't come back can't be narrowed, and any word of that slice may have lost its data, even one that then passes.
 
 **Your own memory.** Give a type `read` and `write` with `MyRam is Memory { … }`, as bench/main.stet does. Words have 32 bits, and addresses count words. On a device, reserve the stack and the tester's own data, and mask interrupts around each step.
 
 ## What it can't do
-- A word that disturbs another is only seen if they share a slice. They're sure to if they're at most `overlap` apart, with no reserved word between them.
-- The same goes for two addresses that reach one word, so a broken address line is missed unless a slice holds both.
+- A word that disturbs another is only seen if one step has both, and the same goes for two addresses that reach one word. That's sure if they're at most `overlap` apart with no reserved word between them, a listed distance apart, or a checked line's pair. Faults at any other distance may be missed, and so may those that take three far words.
+- A fault between a free word and one that's reserved or outside the region is never tested. So a dead line that has no pair is missed, as line 7 is if all of 128..256 is reserved. A dead line can also take an access of a free address to a reserved word.
+- A line is only tried on its pair. That finds a dead line, but may miss one that fails only at other addresses, or two lines that are shorted together.
+- A test with no sweep that ends with the data flipped is accepted with distances alone, but can't see that two addresses reach one word.
 - All of a word's bits flip together, so a bit that disturbs another in the same word may only be seen while the word holds certain values.
 - There's no copy, so faulty memory may lose data: in a suspect word, anywhere in a slice that had a `:mismatch`, or, with no report, in a word outside the slice that a faulty word disturbs.
 - By rare chance, the wrong reads of several words can cancel in a signature or pass for another word's, and those of a word that's wrong in several ways can cancel. For example, if bit 31 is stuck at 0 in words 40 and 42, which hold 0x2d713eb2 and 0x43553069, only word 41 is named, for as long as they hold those values. For that bit, about one pair of values in 2^47 does this. The signature isn't meant to resist an attacker.
-- The hash uses an address's low 32 bits. In a slice of more than 2^32 words, two words that are that far apart, with the same value and fault, always pass for the one halfway between them.
+- The hash uses an address's low 32 bits. In one range of more than 2^32 words, two words that are that far apart, with the same value and fault, always pass for the one halfway between them.
 
 ## What's proved
-These hold for any test that `convert` accepts, and any settings that `Tester` accepts. proved.stet states them.
+These hold for any test that `convert` accepts, and any settings that `Tester` accepts. proved.stet states them. A step may be a far step, and its slice is then its one or two ranges.
 
 **On healthy memory,** after any number of steps, a `SimulatedMemory` holds exactly what it held before, and every step has passed it.
 
@@ -62,6 +76,7 @@ These hold for any test that `convert` accepts, and any settings that `Tester` a
 - A step reads each word of a slice, then makes all of the converted test's reads and writes to them in order, and makes no others. The words that it reports on are in that slice. This says which accesses it makes, and not which values it writes.
 - A round ends, and by then each free word has been in a report whose verdict isn't `:mismatch`.
 - Two free words that are at most `overlap` apart, with no reserved word between them, are judged together by one step of each round.
+- So are two free words that are a listed distance apart, and each line's pair if lines are checked.
 
 **If the only faults are stuck bits,** in a plain list of words that has a mask of them for each:
 - A step loses no data, however many bits are stuck.
@@ -72,13 +87,17 @@ These hold for any test that `convert` accepts, and any settings that `Tester` a
 
 Two more are claimed where their types are:
 - Every converted test reads flipped data, and ends with the data as it began.
-- Settings are rejected only if the budget doesn't cover one more word than the overlap, or if no word is free. A slice is as wide as the budget allows, unless it ends at a reserved word or at the region's end.
+- Settings are rejected for the first of these reasons that applies, and for no other: the budget doesn't cover one more word than the overlap; no word is free; a distance is 0; lines are checked or a distance is listed, and the budget doesn't cover two words; lines are checked, and no sweep ends with the data flipped. A slice that isn't a far step's is as wide as the budget allows, unless it ends at a reserved word or at the region's end.
 
 ## What's only tested
 - **Finding other faults,** or several bad words at once. The classic tests are tried on each kind of simulated fault that they should find, in a memory of six words, and generated tests and faults are compared with a plain version that keeps a copy of the slice. March C- is also tried on stuck and disturbed words among 6000, at addresses up to 2^56.
+- **Finding a dead line.** It's proved that its pair is judged, but only tested that a word of it is then named, with generated tests, contents and reserved ranges, and by March C- on lines up to 55.
+- **The order of far steps,** which words each one takes, the kind in its report, and that it's narrowed as a slice is. They're compared with a plain version.
 - **Which tests are accepted,** and that conversion keeps their sweeps. Both are compared with a plain version.
 - **How many steps narrowing takes.**
 - **The faults of `SimulatedMemory`.** No proof uses them.
 
 ## Speed
-On one x86-64 core, bench/main.stet takes about 5 ns a word for MATS+, 8 ns for March C- and 27 ns for March SS. March C- covers 256 MiB in about half a second.
+On one x86-64 core, bench/main.stet takes about 5 ns a word for MATS+, 8 ns for March C- and 27 ns for March SS. March C- covers 256 MiB in about 0.6 s. Checking lines adds nothing that can be measured, and one distance makes it 1.8 s, or 26 ns a word. Those are the best of 12 runs on a noisy machine.
+
+The region's size doesn't affect the tester's size, or how long it takes to make one or to take a step. The tester grows with the number of reserved ranges plus the number of distances. Making one may go through the ranges once for each line and distance, which took 0.4 s for 100,000 ranges and 1,000 distances. A distance's step may go through them once to find the next partners.

@@ -40,7 +40,7 @@ pub fn test_slice(
   var lower = RangeTest.begin(transparent, slice.first, watched, edit memory)
 
   // A fault never stops the sweeps early, since that would leave the healthy words flipped. Most
-  // slices are one range, and they're about 5% faster in a loop of their own.
+  // slices are one range, and they're a few percent faster in a loop of their own.
   second = slice.second else {
     for at, sweep in transparent.sweeps {
       spec done = transparent.sweeps[..at]
