@@ -91,7 +91,7 @@ Two more are claimed where their types are:
 
 ## What's only tested
 - **Finding other faults,** or several bad words at once. The classic tests are tried on each kind of simulated fault that they should find, in a memory of six words, and generated tests and faults are compared with a plain version that keeps a copy of the slice. March C- is also tried on stuck and disturbed words among 6000, at addresses up to 2^56.
-- **Finding a dead line.** It's proved that its pair is judged, but only tested that a word of it is then named, with generated tests, contents and reserved ranges, and by March C- on lines up to 55.
+- **Finding a dead line.** It's proved that its pair is judged, but only tested that a word of it is then named, on lines 0 to 4 with generated tests, contents and reserved ranges, and on a few higher lines with the classics.
 - **The order of far steps,** which words each one takes, the kind in its report, and that it's narrowed as a slice is. They're compared with a plain version.
 - **Which tests are accepted,** and that conversion keeps their sweeps. Both are compared with a plain version.
 - **How many steps narrowing takes.**

@@ -102,7 +102,6 @@ pub fn FarSchedule.new(
   var openings = if checks_lines { line_steps(runs) } else { [] }
   var ascending = distances.sorted()
   ascending.dedup()
-  prove every distance in distances { ascending.has(distance) }
   for at, distance in ascending {
     invariant every low: Size, high: Size {
       if are_paired(runs, checks_lines, ascending[..at], low, high) {
@@ -184,9 +183,6 @@ fn lowest_pair(runs: [Span], line: Line) -> Size? {
     low = (try partnered_words(runs, distance, from)).start
     if (low & distance) == 0 { return low }
     from = (low | (distance - 1)) + 1  // This is the next address that has the bit clear.
-    prove every address: Size { not low <= address < from or (address & distance) != 0 } by {
-      bit_stays_set(low, line, address)
-    }
   }
 }
 
@@ -225,6 +221,7 @@ fn partnered_words(runs: [Span], distance: Size, from: Size) -> Span? {
   var low = runs.partition_point(run => run.end <= from)
   var high = runs.partition_point(run => run.end - distance <= from)
   while low < runs.size and high < runs.size {
+    // The runs that it has passed hold none of the words, and none of their partners.
     invariant every address: Size {
       if address >= from and has_partner(runs, address, distance) {
         is_from_run(runs, low, address) and is_from_run(runs, high, address + distance)

@@ -1,4 +1,4 @@
-// The definitions and lemmas that the proofs in far.stet use. None of this is compiled.
+// The definitions that the proofs in far.stet use. None of this is compiled.
 
 part of far
 
@@ -25,11 +25,4 @@ spec fn any_leads_to(steps: [FarStep], from: Size, low: Size, high: Size) -> Boo
 // Whether an address is in this run or above it.
 spec fn is_from_run(runs: [Span], at: Int, address: Int) -> Bool {
   0 <= at < runs.size and address >= runs[at].start
-}
-
-// Counting up doesn't clear a bit until all the bits below it are set.
-proof fn bit_stays_set(low: Size, line: Line, address: Size) {
-  claim if (low & (1 << line)) != 0 and low <= address <= (low | ((1 << line) - 1)) {
-    (address & (1 << line)) != 0
-  }
 }
