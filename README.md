@@ -45,12 +45,12 @@ That prints `word 41 is suspect`. Firmware would call `step` on each idle tick, 
 ```stet
 Settings { region, budget: 160, checks_lines: true, distances: [64] }
 ```
-- **`checks_lines`** adds a step for each address line, on its *pair*: the lowest two free words whose addresses differ in that bit alone. Turn it on unless you can't, since it costs at most one two-word step for each bit of an address, or 8 steps for 256 words. It needs a test with a sweep that ends with the data flipped, as all the classics have.
+- **`checks_lines`** adds a step for each address line, on its *pair*: the lowest two free words whose addresses differ in that bit alone. It's almost always worth turning on, since it costs at most one two-word step for each bit of an address, or 8 steps for 256 words. It needs a test with a sweep that ends with the data flipped, as all the classics have.
 - **`distances`** tests every free word together with the free word that's that far above it, whatever is reserved between them. List the distances at which your chip's cells are neighbors, in words: the length of a row, and one more and one less for the diagonals. Use March C- or March SS, which see a disturbance in either direction. Each distance sweeps most words twice more, so one makes a round about three times as long, and two make it five. For a distance of a few words, a larger `overlap` is cheaper, though it doesn't reach across a reserved range.
 
 With the example's budget and overlap, and nothing reserved, a round of 256 words has 21 steps. Lines add 8, distance 16 adds 30, and distance 64 adds 24.
 
-**Reports.** `report.kind` is `:slice`, `:line(k)` or `:distance(d)`. `report.words` has exactly the words that were judged: the range `first`, and `second` too if there's a gap. It has `has` and `size`, and prints as `8..16 and 72..80`. A far step has a signature for each of its ranges.
+**Reports.** `report.kind` is `:slice`, `:line(k)` or `:distance(d)`. `report.words` has exactly the words that were judged: the range `first`, and `second` too if there's a gap. `has` and `size` cover both, and it prints as `8..16 and 72..80`. A far step has a signature for each of its ranges.
 
 **Verdicts.** If one word of a slice reads back wrong, the signatures name it at once, even if it only happens once. If several do, or by rare chance the signatures fit more than one address, the step reports `:mismatch`, and the next steps repeat the slice, within the same budget, to name each of them. Those steps judge only the words in their reports, and ignore wrong reads in the rest of the slice. So act on a `:mismatch` too: a fault that doesn't come back can't be narrowed, and any word of that slice may have lost its data, even one that then passes.
 

@@ -130,7 +130,7 @@ fn ends_flipped(sweeps: [RelativeSweep]) -> Bool {
   last.ends_flipped()
 }
 
-pub fn RelativeSweep.ends_flipped(self) -> Bool { @accesses[@accesses.size - 1].is_flipped }
+internal fn RelativeSweep.ends_flipped(self) -> Bool { @accesses[@accesses.size - 1].is_flipped }
 
 fn read_of(is_flipped: Bool) -> Access { Access { is_write: false, is_flipped } }
 

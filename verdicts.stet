@@ -14,7 +14,7 @@ pub type Verdict =
   | mismatch
 
 // The verdict on two sets of words together.
-pub fn Verdict.along_with(self, other: Verdict) -> Verdict {
+internal fn Verdict.along_with(self, other: Verdict) -> Verdict {
   if self is :passed { other } else if other is :passed { self } else { :mismatch }
 }
 

@@ -14,7 +14,7 @@ pub fn Words.size(self) -> Size { @first.size() + @rest().size() }
 pub fn Words.has(self, address: Int) -> Bool { @first.has(address) or @rest().has(address) }
 
 // The words at these positions, counting from 0 and leaving out the gap.
-pub fn Words.at(self, positions: Span) -> Words {
+internal fn Words.at(self, positions: Span) -> Words {
   require positions.start < positions.end <= @size()
   claim @has_part(result) and result.size() == positions.size()
   claim if positions.size() == @size() { result == self }
@@ -36,7 +36,7 @@ fn Words.address_at(self, position: Size) -> Int {
 }
 
 // The part of a range that's from the first of these words to the last. It may be empty.
-pub fn Words.part_of(self, range: Span) -> Span {
+internal fn Words.part_of(self, range: Span) -> Span {
   start = @first.start.clamp(range.start, range.end)
   Span { start, end: @rest().end.clamp(start, range.end) }
 }
