@@ -204,6 +204,7 @@ spec fn Tester.narrowing_left(self) -> Int {
 pub fn Tester.new(take march: TransparentTest, take settings: Settings) -> Tester
     fails BadSettings {
   claim never panics
+  claim terminates
   claim if succeeds {
     result.settings == settings and identical(result.march, march) and result.is_starting_round()
   }
