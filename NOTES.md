@@ -1,7 +1,9 @@
 # Notes
 
 ## Open questions about the spec
-None. The owner has settled the earlier ones, which are under "Decided" below.
+The owner has settled the earlier ones, which are under "Decided" below. These came with `reserve`:
+- **What if a range takes a word from a slice or far step that's being narrowed?** That one isn't finished, so it starts again with the words that are left, and judges them all. No bad word is skipped, but one that was named and not reserved may be named again.
+- **What if a range takes a word of a line's pair after that line's step?** The round doesn't go back, and the new pair waits for the next round. So in rules 8 and 9, a line's pair is the one that it has when its turn comes.
 
 ## Rules that must always hold
 1. Whenever my firmware gets control back, healthy memory holds exactly what it held before.
@@ -15,6 +17,9 @@ None. The owner has settled the earlier ones, which are under "Decided" below.
 9. With lines checked and one dead line as the only fault, every round names a word of that line's pair, if it has one, barring a signature's rare chance.
 10. Every rule for a slice holds for a far step. So it leaves healthy memory exactly as it was, keeps to my budget, and touches no word that's reserved or outside my region.
 11. Making a tester and taking a step stay quick, and the tester stays small, however large the region is.
+12. Every round that starts after I reserve a range is just as a new tester with the same reserved words would run it.
+13. Reserving never makes a round go back over slices that it has finished.
+14. A refused range, or one with no free word in it, changes none of the steps that follow.
 
 ## Other rules
 ### Decided
@@ -34,8 +39,8 @@ README.md gives the limits that follow from these.
 - A sweep that may run in either order runs upward.
 - A test is rejected if it has no sweeps, has an empty one, or never reads flipped data, since it then couldn't find a stuck bit.
 - Settings are rejected if the budget doesn't cover one more word than the overlap, or if no word is free. The overlap is 1 unless it's given, and may be 0.
-- Reserved ranges may be unsorted, empty, overlapping or outside the region. They're fixed when the tester is made, and a slice never spans one.
-- The tester remembers no findings. A faulty word is named again in each round, and once for each slice that has it.
+- Reserved ranges may be unsorted, empty, overlapping or outside the region. More may be added between steps, but none is ever taken away, and a slice never spans one.
+- The tester remembers no findings. Until it's reserved, a faulty word is named again in each round, and once for each slice that has it.
 - Narrowing holds the round up until the slice is done, which takes about two steps a word at worst.
 - The tester doesn't know the memory's size. `SimulatedMemory` panics if the region goes past its end, and does so in the read-only pass, with nothing flipped.
 
@@ -48,3 +53,13 @@ README.md gives the limits that follow from these.
 - A far step's mismatch is narrowed as a slice of that many words is, counting only the step's own words, and sweeping all of them each time.
 - After the reasons above, and in this order, settings are rejected if a distance is 0; if lines are checked or a distance is listed, and the budget doesn't cover two words; or if lines are checked, and no sweep of the converted test ends with the data flipped.
 - A simulated dead line k takes that bit of every address as 0, before any alias applies. Injecting it needs a memory of more than 2^k words. An access beyond the last word still panics.
+
+### Reserving between steps
+- The range's words are reserved from the next step on. The call doesn't read or write the memory.
+- The range is added to the end of the settings' list, unless it's empty or inside one that's listed. So asking again doesn't make the tester grow.
+- A range that would leave no word free is refused as such settings are, and changes nothing.
+- The next slice starts where it would have, or at the first free word above that, and later slices follow from it as usual.
+- A distance's next step starts where it would have, or at the first free word above that which still has a partner.
+- A line whose step isn't finished is tested on its new pair, or skipped if it has none.
+- Narrowing carries on if the range has none of the words that it sweeps.
+- The call says whether it ended the round, which it does only by leaving it no slice and no far step. It never ends a round that hasn't had a step.
