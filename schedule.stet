@@ -87,6 +87,16 @@ pub fn Schedule.advance(edit self) -> Bool {
   ends_round
 }
 
+// Moves a new schedule to the slice that starts at this address, or at the first free word above
+// it. Returns true if there's none, and then stays at the first.
+pub fn Schedule.resume(edit self, address: Size) -> Bool {
+  at = @runs.find_where(run => run.end > address) else return true
+  run = @runs[at]
+  @run_index = at
+  @slice = slice_from(max(address, run.start), run, @width)
+  false
+}
+
 fn slice_from(start: Size, run: Span, width: Size) -> Span {
   Span { start, end: min(start + width, run.end) }
 }

@@ -35,6 +35,21 @@ test "the highest addresses and widths don't overflow" {
   expect round_of(span(top - 3, top), [], top, top - 1) == "{top - 3}..{top}"
 }
 
+test "a schedule resumes at an address or the next free word, and its next round is whole" {
+  (address, rest) = each(
+    (0, "1..5 4..6 9..13 12..14"),
+    (3, "3..6 9..13 12..14"),
+    (6, "9..13 12..14"),
+    (13, "13..14"),
+    (14, ""),
+  )
+
+  var schedule = try Schedule.of(span(1, 14), [span(6, 9)], 4, 1)
+  slices = if schedule.resume(address) { List<Span>() } else { schedule.round() }
+  expect slices.map(slice => "{slice}").join(" ") == rest
+  expect schedule.round() == [span(1, 5), span(4, 6), span(9, 13), span(12, 14)]
+}
+
 type Small = Int where 0 <= it <= 6
 
 test "each round covers just the free words, and puts near ones in one slice" (
