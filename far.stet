@@ -9,6 +9,15 @@ import ./words { Words }
 // What a step tests.
 pub type StepKind = slice | line(Line) | distance(Size)
 
+// A round takes its kinds of step in the order of this number.
+fn StepKind.rank(self) -> Int {
+  match self {
+    :slice => -1
+    :line(line) => line
+    :distance(distance) => 56 + distance
+  }
+}
+
 // Tests the words in `lows` together with their partners, which are `distance` above them.
 pub data FarStep { kind: StepKind, lows: Span, distance: Size }
   where lows.start < lows.end <= (1 << 56) - distance
@@ -138,6 +147,25 @@ pub fn FarSchedule.advance(edit self) -> Bool {
   @step = @openings.get(@opened)
   @opened = if @step is none { 0 } else { @opened + 1 }
   @step is none
+}
+
+// Moves a new schedule to where another had got to, before some words were reserved. A line is
+// tested on the pair that it has now, and a distance goes on from the same word or above. Returns
+// true if no far step is left, which ends the round.
+pub fn FarSchedule.resume(edit self, pending: FarStep) -> Bool {
+  for at, opening in @openings {
+    if opening.kind.rank() < pending.kind.rank() { continue }
+    @step = if opening.kind == pending.kind and opening.kind is :distance(_) {
+      distance_step(@runs, @half_width, opening.distance, pending.lows.start) else continue
+    } else {
+      opening
+    }
+
+    @opened = at + 1
+    return false
+  }
+
+  true
 }
 
 fn line_steps(runs: [Span]) -> List<FarStep> {
