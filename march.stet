@@ -329,3 +329,37 @@ fn Tester.move_on(edit self, verdict: Verdict) -> Bool {
   prove ends_round or @later_work() < (old self).later_work()
   ends_round
 }
+
+// Reserves one more range for good, and lets the round carry on with the words that are still free.
+// Returns true if that leaves the round nothing to test, so that the next step starts a new one.
+// Fails with `:nothing_to_test`, and changes nothing, if no word would be free.
+//
+// It doesn't touch the memory under test. But it allocates, and may take as long as making a
+// tester.
+pub fn Tester.reserve(edit self, range: Span) -> Bool fails BadSettings {
+  if not @schedule.runs.any(run => run.meets(range)) {
+    // Firmware may ask for the same words for years, so the list mustn't grow each time.
+    is_listed = range.size() == 0 or @settings.reserved.any(listed => listed.encloses(range))
+    if not is_listed { @settings.reserved.push(range) }
+    return false
+  }
+
+  reserved = @settings.reserved + [range]
+  var slices = Schedule.of(@settings.region, reserved, @schedule.width, @schedule.overlap)
+    else fail :nothing_to_test
+  var far_steps =
+    FarSchedule(slices.runs, slices.width, @settings.checks_lines, @settings.distances)
+  ends_round = if @far.step is some(pending) {
+    far_steps.resume(pending)
+  } else {
+    slices.resume(@schedule.slice.start) and far_steps.advance()
+  }
+
+  // Narrowing counts positions in one slice, so it starts again if that has lost a word.
+  slice = words_to_sweep(slices, far_steps)
+  if slice != words_to_sweep(@schedule, @far) { @watched = Span { start: 0, end: slice.size() } }
+  @settings.reserved = reserved
+  @schedule = slices
+  @far = far_steps
+  ends_round
+}

@@ -106,6 +106,13 @@ pub fn Span.size(self) -> Size { @end - @start }
 
 pub fn Span.has(self, address: Int) -> Bool { @start <= address < @end }
 
+// Whether some address is in both.
+internal fn Span.meets(self, other: Span) -> Bool {
+  max(@start, other.start) < min(@end, other.end)
+}
+
+internal fn Span.encloses(self, other: Span) -> Bool { @start <= other.start and other.end <= @end }
+
 Span is Shown {
   fn text(self) -> Text { "{@start}..{@end}" }
 }
