@@ -1,0 +1,231 @@
+// Mixes steps and calls of `reserve` at random, on memory with stuck words.
+
+import ./classics
+import ./helpers { Recorder, addresses_in, finish_round, memory_with, span, suspects }
+import ./march { BadSettings, Report, Settings, Span, StepKind, Tester, TransparentTest, Verdict }
+import ./simulated { Cell, Fault }
+
+type Address = Int where 0 <= it < 24
+type Small = Int where 0 <= it <= 3
+type Distance = Int where 1 <= it <= 20
+
+data Setup {
+  overlap: Small,
+  extra_width: Small,
+  checks_lines: Bool,
+  distances: Few<Distance>,
+  stuck: Few<Address>,
+}
+
+type Few<T> = List<T> where it.size <= 5
+
+// Most ranges are short, so that some words stay free. `near` counts from the next step's start.
+type Choice = at(Address, Small) | near(Small, Small) | from(Address)
+
+// Some steps, and then a call.
+data Turn { steps: u8, choice: Choice }
+
+fn Setup.tester(self) -> Tester {
+  Tester(TransparentTest.convert(classics.march_c_minus), Settings {
+    region: span(1, 23),
+    budget: 10 * (@overlap + 2 + @extra_width),
+    overlap: @overlap,
+    checks_lines: @checks_lines,
+    distances: @distances.map(distance => Size(distance)),
+  })
+}
+
+fn Setup.recorder(self) -> Recorder {
+  faults = @stuck.map(address => Fault.stuck(Cell { address, bit: 7 }, true))
+  Recorder { memory: memory_with([21; 24], faults) }
+}
+
+fn Choice.range(self, next: Size) -> Span {
+  match self {
+    :at(start, size) => span(start, start + size)
+    :near(offset, size) => span(next + offset, next + offset + size)
+    :from(start) => span(start, 30)
+  }
+}
+
+// The plain version keeps a set of the free words, and looks for each step's words one at a time.
+data Plain {
+  free: Set<Int>,
+  width: Size,
+  overlap: Size,
+  kinds: List<StepKind>,
+  // The next step is of this kind, and starts at this word or above.
+  kind_index: Size = 0,
+  start: Size = 0,
+  // While narrowing, it judges this many words, after skipping some.
+  skipped: Size = 0,
+  judged: Size? = none,
+}
+
+fn Setup.plain(self) -> Plain {
+  var kinds: List<StepKind> = [:slice]
+  if @checks_lines { kinds.extend(List.filled_by(5, line => StepKind.line(line))) }
+  for distance in 1..=20 {
+    if @distances.has(distance) { kinds.push(:distance(distance)) }
+  }
+
+  free = Set.of(List.filled_by(22, at => at + 1))
+  var plain = Plain { free, width: @overlap + 2 + @extra_width, overlap: @overlap, kinds }
+  _ = plain.find_step()
+  plain
+}
+
+// How far above its words a step's partners are. A slice's words count as their own partners.
+fn gap_of(kind: StepKind) -> Size {
+  match kind {
+    :slice => 0
+    :line(line) => 1 << line
+    :distance(distance) => distance
+  }
+}
+
+fn Plain.kind(self) -> StepKind { @kinds[@kind_index] }
+
+fn Plain.may_take(self, address: Int) -> Bool {
+  gap = gap_of(@kind())
+  if @kind() is :line(_) and (address & gap) != 0 { return false }
+  @free.has(address) and @free.has(address + gap)
+}
+
+// The next step's words, without their partners.
+fn Plain.lows(self) -> List<Size> {
+  most = match @kind() {
+    :slice => @width
+    :line(_) => 1
+    :distance(_) => @width / 2
+  }
+
+  var lows = List<Size>()
+  while lows.size < most and @may_take(@start + lows.size) { lows.push(@start + lows.size) }
+  lows
+}
+
+fn Plain.swept(self) -> List<Size> {
+  Set.of(@lows() + @lows().map(low => Size(low + gap_of(@kind())))).keys().sorted()
+}
+
+// Moves up to the first word that can start a step. Returns true if it passed the round's end.
+fn Plain.find_step(edit self) -> Bool {
+  var ends_round = false
+  while not @may_take(@start) {
+    @start += 1
+    if @start < 24 { continue }
+    @start = 0
+    @kind_index = (@kind_index + 1) % @kinds.size
+    if @kind_index == 0 { ends_round = true }
+  }
+
+  ends_round
+}
+
+// Returns the step's kind, the words that it judged, its verdict, and whether it ended the round.
+fn Plain.step(edit self, stuck: [Address]) -> (StepKind, List<Size>, Verdict, Bool) {
+  kind = @kind()
+  swept = @swept()
+  words = copy swept[@skipped..].first_items(@judged else swept.size)
+  bad = words.filter(address => stuck.has(address))
+  if bad.size > 1 {
+    @judged = words.size.ceil_div(2)
+    return (kind, words, :mismatch, false)
+  }
+
+  verdict: Verdict = if bad.first() is some(address) { :suspect(address) } else { :passed }
+  @skipped += words.size
+  @judged = 2 * words.size
+  if @skipped < swept.size { return (kind, words, verdict, false) }
+
+  @skipped = 0
+  @judged = none
+  end = @start + @lows().size
+  @start = match kind {
+    :slice => if @free.has(end) { end - @overlap } else { end }
+    :line(_) => 24
+    :distance(_) => end
+  }
+
+  (kind, words, verdict, @find_step())
+}
+
+// Returns whether it ended the round, or none if the range is refused.
+fn Plain.reserve(edit self, range: Span) -> Bool? {
+  if @free.all(address => range.has(address)) { return none }
+  if @swept().any(address => range.has(address)) {
+    @skipped = 0
+    @judged = none
+  }
+
+  @free.retain(address => not range.has(address))
+  @find_step()
+}
+
+fn answer_to(edit tester: Tester, range: Span) -> Bool? {
+  tester.reserve(range) catch :nothing_to_test { return none }
+}
+
+fn is_free(settings: Settings, address: Int) -> Bool {
+  settings.region.has(address) and not settings.reserved.any(range => range.has(address))
+}
+
+test "steps and calls agree with a plain version, and keep the data" (
+  setup: Setup,
+  turns: List<Turn>,
+) {
+  var tester = setup.tester(), plain = setup.plain(), recorder = setup.recorder()
+  before = copy recorder.memory.words
+  for turn in turns + [Turn { steps: 31, choice: :at(0, 0) }] {
+    for _ in 0..turn.steps % 32 {
+      recorder.events.clear()
+      swept = plain.swept()
+      Report { kind, words, verdict, ends_round } = tester.step(edit recorder)
+      expect (kind, addresses_in(words), verdict, ends_round) == plain.step(setup.stuck)
+      expect Set.of(recorder.events.map(event => event.address())).keys() == swept
+      expect recorder.events.size <= tester.settings.budget and recorder.memory.words == before
+    }
+
+    range = turn.choice.range(plain.start)
+    expect answer_to(edit tester, range) == plain.reserve(range)
+    for address in 0..30 {
+      expect is_free(tester.settings, address) == plain.free.has(address)
+    }
+  }
+}
+
+test "the round after a call is a new tester's" (setup: Setup, turns: Few<Turn>) {
+  var tester = setup.tester(), recorder = setup.recorder(), last_start = 0
+  for turn in turns {
+    var is_between_rounds = false
+    for _ in 0..=turn.steps % 32 {
+      report = tester.step(edit recorder)
+      last_start = report.words.first.start
+      is_between_rounds = report.ends_round
+    }
+
+    if answer_to(edit tester, turn.choice.range(last_start)) == true { is_between_rounds = true }
+    var later = copy tester, fresh = Tester(tester.march, tester.settings)
+    if not is_between_rounds { _ = finish_round(edit later, edit recorder) }
+    expect finish_round(edit later, edit recorder) == finish_round(edit fresh, edit recorder)
+  }
+}
+
+test "reserving each word as it's named finds every stuck one, and the next round is quiet" (
+  setup: Setup,
+) {
+  var tester = setup.tester(), recorder = setup.recorder(), named = List<Size>()
+  loop {
+    report = tester.step(edit recorder)
+    if report.verdict is :suspect(address) {
+      named.push(address)
+      if tester.reserve(span(address, address + 1)) { break }
+    }
+
+    if report.ends_round { break }
+  }
+
+  expect named == Set.of(setup.stuck).keys().filter(address => 1 <= address < 23).sorted()
+  expect finish_round(edit tester, edit recorder).all(report => report.verdict is :passed)
+}
