@@ -1,5 +1,6 @@
 // A thermostat that tests a slice of its memory on each tick, and goes on using that memory. In the
-// second round, three of its cells have failed. The third is on a board with a dead address line.
+// second round, three of its cells have failed. It reserves their words, so the third is quiet. The
+// fourth is on a board with a dead address line.
 
 import ../classics
 import ../march { Report, Settings, Span, Tester, TransparentTest }
@@ -9,7 +10,7 @@ const ticks_address = 3
 
 // Returns the number of ticks that the round took.
 fn run_round(edit tester: Tester, edit ram: SimulatedMemory) -> Int {
-  var ticks = 0
+  var ticks = 0, is_quiet = true
   loop {
     // This is the firmware's own work.
     ram.write(ticks_address, ram.read(ticks_address) + 1)
@@ -17,8 +18,23 @@ fn run_round(edit tester: Tester, edit ram: SimulatedMemory) -> Int {
 
     report = tester.step(edit ram)
     print_finding(report)
-    if report.ends_round { return ticks }
+    if report.verdict is not :passed { is_quiet = false }
+    call_ended_round = retire_suspect(edit tester, report)
+    if report.ends_round or call_ended_round { break }
   }
+
+  if is_quiet { Console.print("  every step passed") }
+  ticks
+}
+
+// Reserves the word that a report names. Returns true if that ended the round.
+fn retire_suspect(edit tester: Tester, report: Report) -> Bool {
+  // A dead line gets good words named, and would only move on to others if they were reserved.
+  if report.kind is :line(_) { return false }
+  :suspect(address) = report.verdict else return false
+  ends_round = tester.reserve(Span { start: address, end: address + 1 })
+  Console.print("  word {address} is now reserved")
+  ends_round
 }
 
 fn print_finding(report: Report) {
@@ -66,8 +82,12 @@ fn main() {
   )
   Console.print("  the round took {run_round(edit tester, edit ram)} ticks")
 
+  Console.print("The next round:")
+  Console.print("  the round took {run_round(edit tester, edit ram)} ticks")
+
   Console.print("Another board, with a cracked solder joint:")
   var cracked = SimulatedMemory(List.filled(256, u32(0)))
   cracked.inject(:dead_line(6))
+  tester = Tester(march, settings)
   Console.print("  the round took {run_round(edit tester, edit cracked)} ticks")
 }
