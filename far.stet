@@ -38,16 +38,33 @@ pub spec fn starts_pair(runs: [Span], line: Line, address: Size) -> Bool {
   (address & (1 << line)) == 0 and has_partner(runs, address, 1 << line)
 }
 
-// Whether two free words are a listed distance apart, or are the pair of a line that's checked.
+// Whether two free words are this listed distance apart, or are the pair of this checked line.
 pub spec fn are_paired(
   runs: [Span],
   checks_lines: Bool,
   distances: [Size],
+  kind: StepKind,
   low: Size,
   high: Size,
 ) -> Bool {
-  (has_partner(runs, low, high - low) and any distance in distances { distance == high - low })
-    or (checks_lines and any line in 0..56 { is_line_pair(runs, line, low, high) })
+  match kind {
+    :slice => false
+    :line(line) => checks_lines and is_line_pair(runs, line, low, high)
+    :distance(distance) => {
+      distances.has(distance) and high == low + distance and has_partner(runs, low, distance)
+    }
+  }
+}
+
+// Whether this step is of that kind, and has a word and its partner.
+pub spec fn FarStep.has_pair(self, kind: StepKind, low: Size, high: Size) -> Bool {
+  @kind == kind and @lows.has(low) and high == low + @distance
+}
+
+// Whether a round that's about to take this step hasn't got past that line, or past that word of a
+// distance.
+pub spec fn FarStep.is_up_to(self, kind: StepKind, low: Size) -> Bool {
+  @kind.rank() < kind.rank() or (@kind == kind and (kind is not :distance(_) or low >= @lows.start))
 }
 
 pub fn FarStep.words(self) -> Words {
@@ -72,17 +89,20 @@ pub type FarSchedule {
   claim are_runs(@runs)
   claim @opened <= @openings.size and (@step is none) == (@opened == 0)
   claim every opening in @openings { opening.fits(@runs, @half_width) }
-  claim if @step is some(step) { step.fits(@runs, @half_width) }
+  claim are_in_order(@openings)
+  claim if @step is some(step) {
+    step.fits(@runs, @half_width) and step.kind == @openings[@opened - 1].kind
+  }
 
-// Whether one of each round's far steps has both of these words, if they're free.
-pub spec fn FarSchedule.plans(self, low: Size, high: Size) -> Bool {
-  any_leads_to(@openings, 0, low, high)
+// Whether one of each round's far steps of this kind has both of these words, if they're free.
+pub spec fn FarSchedule.plans(self, kind: StepKind, low: Size, high: Size) -> Bool {
+  any_leads_to(@openings, 0, kind, low, high)
 }
 
 // The same, of this round's steps after the current one.
-pub spec fn FarSchedule.has_later(self, low: Size, high: Size) -> Bool {
-  any_leads_to(@openings, @opened, low, high)
-    or (@step is some(step) and step.leads_to(low, high) and low >= step.lows.end)
+pub spec fn FarSchedule.has_later(self, kind: StepKind, low: Size, high: Size) -> Bool {
+  any_leads_to(@openings, @opened, kind, low, high)
+    or (@step is some(step) and step.leads_to(kind, low, high) and low >= step.lows.end)
 }
 
 // A number that each far step of a round makes smaller.
@@ -103,8 +123,8 @@ pub fn FarSchedule.new(
   require width >= 2 or (not checks_lines and distances.is_empty())
   proved require are_runs(runs)
   claim result.runs == runs and result.half_width == width / 2 and result.step is none
-  claim every low: Size, high: Size {
-    if are_paired(runs, checks_lines, distances, low, high) { result.plans(low, high) }
+  claim every kind: StepKind, low: Size, high: Size {
+    if are_paired(runs, checks_lines, distances, kind, low, high) { result.plans(kind, low, high) }
   }
 
   half_width = width / 2
@@ -112,9 +132,13 @@ pub fn FarSchedule.new(
   var ascending = distances.sorted()
   ascending.dedup()
   for at, distance in ascending {
-    invariant every low: Size, high: Size {
-      if are_paired(runs, checks_lines, ascending[..at], low, high) {
-        any_leads_to(openings, 0, low, high)
+    invariant are_in_order(openings) and every opening in openings {
+      every later in ascending[at..] { opening.kind.rank() < 56 + later }
+    }
+
+    invariant every kind: StepKind, low: Size, high: Size {
+      if are_paired(runs, checks_lines, ascending[..at], kind, low, high) {
+        any_leads_to(openings, 0, kind, low, high)
       }
     }
 
@@ -132,10 +156,9 @@ pub fn FarSchedule.advance(edit self) -> Bool {
   claim @openings == old @openings
 
   // It passes over no pair.
-  claim every low: Size, high: Size {
-    if (old self).has_later(low, high) and has_partner(@runs, low, high - low) {
-      @step is some(step)
-        and (@has_later(low, high) or (step.words().has(low) and step.words().has(high)))
+  claim every kind: StepKind, low: Size, high: Size {
+    if (old self).has_later(kind, low, high) and has_partner(@runs, low, high - low) {
+      @step is some(step) and (@has_later(kind, low, high) or step.has_pair(kind, low, high))
     }
   }
 
@@ -153,7 +176,30 @@ pub fn FarSchedule.advance(edit self) -> Bool {
 // tested on the pair that it has now, and a distance goes on from the same word or above. Returns
 // true if no far step is left, which ends the round.
 pub fn FarSchedule.resume(edit self, pending: FarStep) -> Bool {
+  proved require @step is none
+  claim @runs == old @runs and @half_width == old @half_width and @openings == old @openings
+  claim result == (@step is none)
+
+  // It doesn't go back, and passes over no pair.
+  claim if @step is some(step) { pending.is_up_to(step.kind, step.lows.start) }
+  claim every kind: StepKind, low: Size, high: Size {
+    if @plans(kind, low, high)
+        and has_partner(@runs, low, high - low)
+        and pending.is_up_to(kind, low) {
+      @step is some(step) and (@has_later(kind, low, high) or step.has_pair(kind, low, high))
+    }
+  }
+
   for at, opening in @openings {
+    invariant identical(self, old self)
+    invariant every kind: StepKind, low: Size, high: Size {
+      if @plans(kind, low, high)
+          and has_partner(@runs, low, high - low)
+          and pending.is_up_to(kind, low) {
+        any_leads_to(@openings, at, kind, low, high)
+      }
+    }
+
     if opening.kind.rank() < pending.kind.rank() { continue }
     @step = if opening.kind == pending.kind and opening.kind is :distance(_) {
       distance_step(@runs, @half_width, opening.distance, pending.lows.start) else continue
@@ -170,18 +216,21 @@ pub fn FarSchedule.resume(edit self, pending: FarStep) -> Bool {
 
 fn line_steps(runs: [Span]) -> List<FarStep> {
   proved require are_runs(runs)
-  claim every step in result { step.fits(runs, 1) }
-  claim every low: Size, high: Size {
-    if any line in 0..56 { is_line_pair(runs, line, low, high) } {
-      any_leads_to(result, 0, low, high)
+  claim are_in_order(result)
+    and every step in result { step.fits(runs, 1) and step.kind is :line(_) }
+  claim every kind: StepKind, low: Size, high: Size {
+    if kind is :line(line) and is_line_pair(runs, line, low, high) {
+      any_leads_to(result, 0, kind, low, high)
     }
   }
 
   var steps = List<FarStep>()
   for line in 0..56 {
-    invariant every low: Size, high: Size {
-      if any done in 0..line { is_line_pair(runs, done, low, high) } {
-        any_leads_to(steps, 0, low, high)
+    invariant are_in_order(steps)
+      and every step in steps { step.kind is :line(done) and done < line }
+    invariant every kind: StepKind, low: Size, high: Size {
+      if kind is :line(done) and done < line and is_line_pair(runs, done, low, high) {
+        any_leads_to(steps, 0, kind, low, high)
       }
     }
 
@@ -218,10 +267,13 @@ fn lowest_pair(runs: [Span], line: Line) -> Size? {
 fn distance_step(runs: [Span], half_width: Size, distance: Size, from: Size) -> FarStep? {
   require half_width >= 1
   proved require are_runs(runs)
-  claim if result is some(step) { step.fits(runs, half_width) and step.lows.start >= from }
+  claim if result is some(step) {
+    step.fits(runs, half_width) and step.lows.start >= from and step.kind == :distance(distance)
+  }
+
   claim every low: Size, high: Size {
     if low >= from and high == low + distance and has_partner(runs, low, distance) {
-      result is some(step) and step.leads_to(low, high)
+      result is some(step) and step.leads_to(:distance(distance), low, high)
     }
   }
 

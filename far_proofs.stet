@@ -6,20 +6,32 @@ spec fn are_runs(runs: [Span]) -> Bool {
   is_ascending(runs) and every run in runs { run.start < run.end }
 }
 
-// Whether its words are free, and there are few enough of them.
+// Whether its words are free, there are few enough of them, and a distance's are that far apart.
 spec fn FarStep.fits(self, runs: [Span], half_width: Size) -> Bool {
-  @lows.size() <= half_width and every address: Size {
-    not @lows.has(address) or has_partner(runs, address, @distance)
+  @lows.size() <= half_width
+    and (@kind is not :distance(listed) or listed == @distance)
+    and every address: Size {
+      not @lows.has(address) or has_partner(runs, address, @distance)
+    }
+}
+
+spec fn are_in_order(steps: [FarStep]) -> Bool {
+  every later in 0..steps.size {
+    every earlier in 0..later { steps[earlier].kind.rank() < steps[later].kind.rank() }
   }
 }
 
-// Whether this step has these two free words, or a later one of its distance will.
-spec fn FarStep.leads_to(self, low: Size, high: Size) -> Bool {
-  high == low + @distance and low >= @lows.start and (low < @lows.end or @kind is :distance(_))
+// Whether this step is of that kind and has these two free words, or a later one of its distance
+// will.
+spec fn FarStep.leads_to(self, kind: StepKind, low: Size, high: Size) -> Bool {
+  @kind == kind
+    and high == low + @distance
+    and low >= @lows.start
+    and (low < @lows.end or @kind is :distance(_))
 }
 
-spec fn any_leads_to(steps: [FarStep], from: Size, low: Size, high: Size) -> Bool {
-  any at in from..steps.size { steps[at].leads_to(low, high) }
+spec fn any_leads_to(steps: [FarStep], from: Size, kind: StepKind, low: Size, high: Size) -> Bool {
+  any at in from..steps.size { steps[at].leads_to(kind, low, high) }
 }
 
 // Whether an address is in this run or above it.

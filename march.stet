@@ -7,7 +7,7 @@ pub module
 
 import ./far { FarSchedule, are_paired, has_partner }
 import ./memory
-import ./schedule { Schedule, is_free }
+import ./schedule { Schedule, is_free, is_in_any }
 import ./slices { test_slice }
 import ./sweeps
 import ./touches { slice_touches }
@@ -109,11 +109,12 @@ pub type Tester {
   claim every address: Size {
     @schedule.covers(address) == is_free(@settings.region, @settings.reserved, address)
   }
+  claim @schedule.width >= 2 or not @settings.has_far_steps()
   claim @far.runs == @schedule.runs and @far.half_width == @schedule.width / 2
   claim @far.step is none or @schedule.skips(0, @schedule.slice.start)
-  claim every low: Size, high: Size {
-    if are_paired(@far.runs, @settings.checks_lines, @settings.distances, low, high) {
-      @far.plans(low, high)
+  claim every kind: StepKind, low: Size, high: Size {
+    if are_paired(@far.runs, @settings.checks_lines, @settings.distances, kind, low, high) {
+      @far.plans(kind, low, high)
     }
   }
   claim @watched.start < @watched.end <= @next_slice().size()
@@ -140,6 +141,12 @@ pub spec fn Tester.is_due(self, address: Int) -> Bool {
     and address >= @schedule.slice.start + @watched.start
 }
 
+// Whether this round is past where a step of this kind that starts at this word would be.
+pub spec fn Tester.is_past(self, kind: StepKind, address: Size) -> Bool {
+  step = @far.step else return kind is :slice and address < @schedule.slice.start
+  kind is :slice or not step.is_up_to(kind, address)
+}
+
 // Whether these two words are at most the overlap apart, and they and those between them are free.
 pub spec fn Settings.are_near(self, low: Size, high: Size) -> Bool {
   low <= high <= low + @overlap and every address: Size {
@@ -158,19 +165,16 @@ pub spec fn Tester.are_due_together(self, low: Size, high: Size) -> Bool {
 // The free words, in order.
 pub spec fn Tester.free_runs(self) -> [Span] { @far.runs }
 
-// Whether two free words are a listed distance apart, or are the pair of a line that's checked.
-pub spec fn Tester.pairs(self, low: Size, high: Size) -> Bool {
-  are_paired(@far.runs, @settings.checks_lines, @settings.distances, low, high)
+// Whether two free words are this listed distance apart, or are the pair of this checked line.
+pub spec fn Tester.pairs(self, kind: StepKind, low: Size, high: Size) -> Bool {
+  are_paired(@far.runs, @settings.checks_lines, @settings.distances, kind, low, high)
 }
 
-// Whether two words are free, and a far step that judges both is still to come in this round.
-pub spec fn Tester.are_due_as_pair(self, low: Size, high: Size) -> Bool {
+// Whether two words are free, and this round still has a far step of this kind that judges both.
+pub spec fn Tester.are_due_as_pair(self, kind: StepKind, low: Size, high: Size) -> Bool {
   has_partner(@far.runs, low, high - low)
-    and (@far.has_later(low, high)
-      or (@far.step is some(step)
-        and @watches_all()
-        and step.words().has(low)
-        and step.words().has(high)))
+    and (@far.has_later(kind, low, high)
+      or (@far.step is some(step) and @watches_all() and step.has_pair(kind, low, high)))
 }
 
 // Whether every free word is due, and the next step judges a whole slice.
@@ -288,10 +292,10 @@ pub fn Tester.step(edit self, edit ram: any Memory) -> Report {
   }
 
   // So do a line's pair, and words that are a listed distance apart.
-  claim every low: Size, high: Size {
-    if (old self).are_due_as_pair(low, high)
+  claim every kind: StepKind, low: Size, high: Size {
+    if (old self).are_due_as_pair(kind, low, high)
         and not (result.words.has(low) and result.words.has(high)) {
-      @are_due_as_pair(low, high) and not result.ends_round
+      @are_due_as_pair(kind, low, high) and not result.ends_round
     }
   }
 
@@ -337,7 +341,75 @@ fn Tester.move_on(edit self, verdict: Verdict) -> Bool {
 // It doesn't touch the memory under test. But it allocates, and may take as long as making a
 // tester.
 pub fn Tester.reserve(edit self, range: Span) -> Bool fails BadSettings {
-  if not @schedule.runs.any(run => run.meets(range)) {
+  spec before = old @settings
+
+  claim never panics
+  claim terminates
+  claim if every address: Size {
+    range.has(address) or not is_free(before.region, before.reserved, address)
+  } {
+    fails :nothing_to_test and identical(self, old self)
+  } else {
+    succeeds
+  }
+
+  // The settings gain just the range's words.
+  claim @settings == Settings { ..before, reserved: @settings.reserved }
+  claim identical(@march, old @march)
+  claim if succeeds {
+    every address: Size {
+      is_in_any(@settings.reserved, address)
+        == (is_in_any(before.reserved, address) or range.has(address))
+    }
+  }
+
+  // If none of them was free, nothing else changes.
+  claim if every address: Size {
+    not range.has(address) or not is_free(before.region, before.reserved, address)
+  } {
+    succeeds and not result and identical(self, Tester { ..old self, settings: @settings })
+  }
+
+  // The round never goes back, and it doesn't end before it has begun.
+  claim if succeeds and result { @is_starting_round() }
+  claim if succeeds and (old self).is_starting_round() { @is_starting_round() and not result }
+  claim if succeeds and not result {
+    every kind: StepKind, address: Size {
+      @is_past(kind, address) or not (old self).is_past(kind, address)
+    }
+  }
+
+  // Words that were due, alone or together, still are if they're free.
+  claim if succeeds {
+    every address: Size {
+      if (old self).is_due(address) and not range.has(address) { @is_due(address) and not result }
+    }
+  }
+
+  claim if succeeds {
+    every low: Size, high: Size {
+      if (old self).are_due_together(low, high) and @settings.are_near(low, high) {
+        @are_due_together(low, high) and not result
+      }
+    }
+  }
+
+  claim if succeeds {
+    every kind: StepKind, low: Size, high: Size {
+      if (old self).are_due_as_pair(kind, low, high) and @pairs(kind, low, high) {
+        @are_due_as_pair(kind, low, high) and not result
+      }
+    }
+  }
+
+  // A pair only changes if it loses a word.
+  claim every kind: StepKind, low: Size, high: Size {
+    if (old self).pairs(kind, low, high) and not range.has(low) and not range.has(high) {
+      @pairs(kind, low, high)
+    }
+  }
+
+  if not @schedule.meets(range) {
     // Firmware may ask for the same words for years, so the list mustn't grow each time.
     is_listed = range.size() == 0 or @settings.reserved.any(listed => listed.encloses(range))
     if not is_listed { @settings.reserved.push(range) }
@@ -355,9 +427,12 @@ pub fn Tester.reserve(edit self, range: Span) -> Bool fails BadSettings {
     slices.resume(@schedule.slice.start) and far_steps.advance()
   }
 
-  // Narrowing counts positions in one slice, so it starts again if that has lost a word.
+  // Narrowing counts positions in one slice or far step, so it starts again if that has changed.
   slice = words_to_sweep(slices, far_steps)
-  if slice != words_to_sweep(@schedule, @far) { @watched = Span { start: 0, end: slice.size() } }
+  if slice != words_to_sweep(@schedule, @far) or far_steps.step != @far.step {
+    @watched = Span { start: 0, end: slice.size() }
+  }
+
   @settings.reserved = reserved
   @schedule = slices
   @far = far_steps

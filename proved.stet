@@ -1,7 +1,7 @@
 // The package's promises, stated of particular memories. Users can't import this file.
 
 import ./far { is_line_pair, starts_pair }
-import ./march { Line, Memory, Settings, Tester }
+import ./march { Line, Memory, Settings, Span, StepKind, Tester }
 import ./memory { Touch, is_preserved }
 import ./schedule { is_free }
 import ./simulated { SimulatedMemory }
@@ -173,14 +173,14 @@ pub fn round_on_near_words(edit tester: Tester, low: Size, high: Size) -> Bool {
 }
 
 // Whether one of a round's steps judges both of these words, whatever the memory answers.
-fn round_on_paired_words(edit tester: Tester, low: Size, high: Size) -> Bool {
-  spec is_promised = (old tester).is_starting_round() and (old tester).pairs(low, high)
+fn round_on_paired_words(edit tester: Tester, kind: StepKind, low: Size, high: Size) -> Bool {
+  spec is_promised = (old tester).is_starting_round() and (old tester).pairs(kind, low, high)
 
   claim if is_promised { result }
 
   var bus = CountedBus {}
   loop {
-    invariant if is_promised { tester.are_due_as_pair(low, high) }
+    invariant if is_promised { tester.are_due_as_pair(kind, low, high) }
 
     report = tester.step(edit bus)
     if report.words.has(low) and report.words.has(high) { return true }
@@ -200,7 +200,7 @@ pub fn round_on_distance(edit tester: Tester, low: Size, high: Size) -> Bool {
     result
   }
 
-  round_on_paired_words(edit tester, low, high)
+  low <= high and round_on_paired_words(edit tester, :distance(high - low), low, high)
 }
 
 // Whether two words are free, and their addresses differ in this line's bit alone.
@@ -239,12 +239,111 @@ pub fn round_on_line(edit tester: Tester, line: Line, low: Size, high: Size) -> 
     is_line_pair(tester.free_runs(), line, low, high)
   }
 
-  round_on_paired_words(edit tester, low, high)
+  round_on_paired_words(edit tester, :line(line), low, high)
 }
 
 proof fn one_bit_apart(line: Line, low: Size, high: Size) {
   claim (low < high and (low ^ high) == (1 << line))
     == (high == low + (1 << line) and (low & (1 << line)) == 0)
+}
+
+// Whatever the memory answers, the step after a call doesn't touch the range.
+pub fn step_after_reserving(edit tester: Tester, range: Span) {
+  claim before Bus.access(address) { address < range.start or address >= range.end }
+
+  _ = tester.reserve(range) catch _ { return }
+  _ = step_on_any_memory(edit tester)
+}
+
+// This stands for firmware that reserves any ranges at all, between any two steps.
+pub port Firmware {
+  // Returns none when it wants a step instead.
+  range_to_reserve() -> Span?
+}
+
+// Whatever is reserved during a round, a word that's still free at its end has been passed or
+// named.
+pub fn round_while_reserving(edit tester: Tester, address: Size) -> Bool {
+  claim tester.is_starting_round()
+  claim if (old tester).is_starting_round()
+      and is_free(tester.settings.region, tester.settings.reserved, address) {
+    result
+  }
+
+  var bus = CountedBus {}, has_verdict = false
+  loop {
+    invariant if (old tester).is_starting_round()
+        and is_free(tester.settings.region, tester.settings.reserved, address) {
+      has_verdict or tester.is_due(address)
+    }
+
+    if Firmware.range_to_reserve() is some(range) {
+      ends_round = tester.reserve(range) catch _ { false }
+      if ends_round { return has_verdict }
+      continue
+    }
+
+    report = tester.step(edit bus)
+    if report.words.has(address) and report.verdict is not :mismatch { has_verdict = true }
+    if report.ends_round { return has_verdict }
+  }
+}
+
+// Near words that are still near at its end have been judged together.
+pub fn near_words_while_reserving(edit tester: Tester, low: Size, high: Size) -> Bool {
+  claim if (old tester).is_starting_round() and tester.settings.are_near(low, high) { result }
+
+  var bus = CountedBus {}
+  loop {
+    invariant if (old tester).is_starting_round() and tester.settings.are_near(low, high) {
+      tester.are_due_together(low, high)
+    }
+
+    if Firmware.range_to_reserve() is some(range) {
+      ends_round = tester.reserve(range) catch _ { false }
+      if ends_round { return false }
+      continue
+    }
+
+    report = tester.step(edit bus)
+    if report.words.has(low) and report.words.has(high) { return true }
+    if report.ends_round { return false }
+  }
+}
+
+// So have two words that are a listed distance apart and still free, and so has a line's pair that
+// is still free.
+pub fn far_words_while_reserving(
+  edit tester: Tester,
+  kind: StepKind,
+  low: Size,
+  high: Size,
+) -> Bool {
+  spec was_promised = (old tester).is_starting_round() and (old tester).pairs(kind, low, high)
+
+  claim if was_promised and are_both_free(tester.settings, low, high) { result }
+
+  var bus = CountedBus {}
+  loop {
+    invariant if was_promised and are_both_free(tester.settings, low, high) {
+      tester.are_due_as_pair(kind, low, high) and tester.pairs(kind, low, high)
+    }
+
+    if Firmware.range_to_reserve() is some(range) {
+      ends_round = tester.reserve(range) catch _ { false }
+      if ends_round { return false }
+      continue
+    }
+
+    report = tester.step(edit bus)
+    if report.words.has(low) and report.words.has(high) { return true }
+    if report.ends_round { return false }
+  }
+}
+
+spec fn are_both_free(settings: Settings, low: Size, high: Size) -> Bool {
+  is_free(settings.region, settings.reserved, low)
+    and is_free(settings.region, settings.reserved, high)
 }
 
 // Sixteen words that answer every address, so that the memory itself can't panic or allocate.

@@ -57,6 +57,15 @@ pub fn Schedule.of(region: Span, reserved: [Span], width: Size, overlap: Size) -
   Schedule { slice: slice_from(first.start, first, width), runs, width, overlap, run_index: 0 }
 }
 
+// Whether some slice has a word of this range.
+pub fn Schedule.meets(self, range: Span) -> Bool {
+  claim result == not @skips(range.start, range.end)
+
+  run = @runs.first_where(run => run.meets(range)) else return false
+  prove @covers(max(run.start, range.start))
+  true
+}
+
 // Moves on to the next slice. Returns true if that ended a round, so that it's back at the first.
 pub fn Schedule.advance(edit self) -> Bool {
   claim @runs == old @runs and @width == old @width and @overlap == old @overlap
@@ -90,6 +99,13 @@ pub fn Schedule.advance(edit self) -> Bool {
 // Moves a new schedule to the slice that starts at this address, or at the first free word above
 // it. Returns true if there's none, and then stays at the first.
 pub fn Schedule.resume(edit self, address: Size) -> Bool {
+  claim @runs == old @runs and @width == old @width and @overlap == old @overlap
+  claim if result {
+    @skips(address, 1 << 56) and @slice == old @slice
+  } else {
+    @slice.start >= address and @skips(address, @slice.start)
+  }
+
   at = @runs.find_where(run => run.end > address) else return true
   run = @runs[at]
   @run_index = at
