@@ -210,3 +210,27 @@ test "the largest region is planned at once, with thousands of reserved ranges" 
   var memory = Sparse {}
   expect tester.step(edit memory).words == one_range(1, 17)
 }
+
+test "a round of the largest region carries on at its top, and ends when that's reserved too" {
+  top = 1 << 56
+  var tester = far_tester(Settings {
+    region: span(0, top),
+    budget: 160,
+    reserved: List.filled_by(5000, at => span(at << 43, (at << 43) + 1)),
+    distances: [1, top - 2, top],
+  })
+
+  var memory = Sparse {}
+  expect tester.step(edit memory).words == one_range(1, 17)
+  expect not tester.reserve(span(2, top - 1))
+  expect tester.step(edit memory).words == one_range(top - 1, top)
+
+  var unchanged = copy tester
+  expect finish_round(edit unchanged, edit memory).map(report => (report.kind, report.words))
+    == [(:distance(top - 2), two_ranges(1, 2, top - 1, top))]
+
+  expect tester.reserve(span(top - 1, top))
+  expect tester.step(edit memory)
+    == Report { words: one_range(1, 2), verdict: :passed, ends_round: true }
+  expect tester.reserve(span(0, top)) fails :nothing_to_test
+}

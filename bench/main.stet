@@ -1,5 +1,5 @@
 // Times rounds of the classic tests over a plain list of words, which is also how a caller supplies
-// a memory of its own.
+// a memory of its own. Then it times calls of `reserve`.
 
 import ../classics
 import ../march { Memory, Settings, Span, Sweep, Tester, TransparentTest }
@@ -48,6 +48,29 @@ fn time_rounds(
   Console.print("{name}, {size} words, budget {budget}: {nanoseconds.to_fixed(1)} ns a word")
 }
 
+// The ranges leave short runs of free words, far apart. No distance has partners, which takes the
+// longest to find out.
+fn time_calls(ranges: Size, distances: Size, calls: Size) {
+  spacing = 1 << 32
+  var tester = Tester(TransparentTest.convert(classics.march_c_minus), Settings {
+    region: Span { start: 0, end: ranges * spacing },
+    budget: 640,
+    reserved: List.filled_by(ranges, at => Span {
+      start: at * spacing + 4096,
+      end: (at + 1) * spacing,
+    }),
+    checks_lines: true,
+    distances: List.filled_by(distances, at => Size(4096 + at)),
+  })
+
+  start = Clock.monotonic()
+  for word in 0..calls { _ = tester.reserve(Span { start: word, end: word + 1 }) }
+  microseconds = (Clock.monotonic() - start).float_seconds() * 1e6 / F64(calls)
+  Console.print(
+    "reserve, {ranges} ranges, {distances} distances: {microseconds.to_fixed(1)} µs a call"
+  )
+}
+
 fn main() {
   time_rounds("MATS+", classics.mats_plus, 1 << 14, 640)
   time_rounds("March C-", classics.march_c_minus, 1 << 14, 160)
@@ -56,4 +79,8 @@ fn main() {
   time_rounds("March C-", classics.march_c_minus, 1 << 26, 640)
   time_rounds("March C- with lines", classics.march_c_minus, 1 << 26, 640, checks_lines: true)
   time_rounds("March C- with a distance", classics.march_c_minus, 1 << 26, 640, distances: [1024])
+  time_calls(10, 3, calls: 10)
+  time_calls(1000, 3, calls: 10)
+  time_calls(100_000, 0, calls: 10)
+  time_calls(100_000, 1000, calls: 3)
 }
