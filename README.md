@@ -54,6 +54,22 @@ With the example's budget and overlap, and nothing reserved, a round of 256 word
 
 **Verdicts.** If one word of a slice reads back wrong, the signatures name it at once, even if it only happens once. If several do, or by rare chance the signatures fit more than one address, the step reports `:mismatch`, and the next steps repeat the slice, within the same budget, to name each of them. Those steps judge only the words in their reports, and ignore wrong reads in the rest of the slice. So act on a `:mismatch` too: a fault that doesn't come back can't be narrowed, and any word of that slice may have lost its data, even one that then passes.
 
+**Reserving more words.** Between any two steps, `tester.reserve(range)` reserves one more range for good, such as a word that was named, or the buffer of a driver that starts late. As in the settings, it may be empty, overlap others or lie outside the region. `tester.settings.reserved` gains the range, unless it's empty or inside one that's listed.
+
+```stet
+report = tester.step(edit ram)
+var round_is_over = report.ends_round
+if report.verdict is :suspect(address) and report.kind is not :line(_) {
+  if tester.reserve(Span { start: address, end: address + 1 }) { round_is_over = true }
+}
+```
+- **The round carries on** with the words that are still free. The next slice starts where it would have, or at the first free word above that, and a distance's next step at the first such word that still has a partner. A line is tested on the pair that it has when its turn comes. Later rounds are just as a new tester would run them.
+- **Narrowing starts again** if the range takes a word from the slice that's being narrowed. So a word that was named there and not reserved may be named again.
+- **It returns true if it ended the round,** by leaving it nothing more to test. No report then says `ends_round` for that round, and the next step starts a new one.
+- **It fails with `:nothing_to_test`,** and changes nothing, if no word would be free.
+- **It costs about as much as making a tester** (see Speed), and the budget doesn't limit that. It doesn't read or write the memory under test, but unlike a step, it allocates. So on a device, reserve all of the heap that the tester uses, since its data moves, and don't call it from an interrupt that can break into a step.
+- **It doesn't cure a dead line,** whose step names good words. If you reserve those, the line moves to its next pair and names more, until it has no pair and is missed. That's why the example leaves them alone.
+
 **Your own memory.** Give a type `read` and `write` with `MyRam is Memory { … }`, as bench/main.stet does. Words have 32 bits, and addresses count words. On a device, reserve the stack and the tester's own data, and mask interrupts around each step.
 
 ## What it can't do
@@ -83,6 +99,12 @@ These hold for any test that `convert` accepts, and any settings that `Tester` a
 - If just one word has stuck bits, and it's free, a round names that word and no other, whichever bits they are, at any address and whatever the memory holds. That's for a memory that nothing else writes during the round.
 - If just one of the words that a step judges has stuck bits, the step doesn't pass it, and blames no other. It names that word at once, unless the wrong reads fit another address too. This one is on `Tester.step`.
 
+**If you reserve words between steps,** the promises above about one step still hold, and so do those about a round that has no call in it. Whatever you reserve, and whenever:
+- A call ends and doesn't panic, unless it runs out of memory. It's refused just if no word would be free, and then changes nothing. Otherwise the settings gain the range's words and no others, so no later step touches them.
+- A range with no free word changes nothing but the settings' list.
+- A call never moves a round back to an earlier slice or far step, and never ends one that hasn't begun.
+- When a round ends, by a step or by a call, each word that's still free has been in a report whose verdict isn't `:mismatch`. Two words that are still free have been judged together if they're at most `overlap` apart with no reserved word between them, a listed distance apart, or a checked line's pair since the round began.
+
 **With a plain array as the memory,** a step ends, doesn't panic and doesn't allocate. That doesn't cover your own `read` and `write`.
 
 Two more are claimed where their types are:
@@ -93,6 +115,7 @@ Two more are claimed where their types are:
 - **Finding other faults,** or several bad words at once. The classic tests are tried on each kind of simulated fault that they should find, in a memory of six words, and generated tests and faults are compared with a plain version that keeps a copy of the slice. March C- is also tried on stuck and disturbed words among 6000, at addresses up to 2^56.
 - **Finding a dead line.** It's proved that its pair is judged, but only tested that a word of it is then named, on lines 0 to 4 with generated tests, contents and reserved ranges, and on a few higher lines with the classics.
 - **The order of far steps,** which words each one takes, the kind in its report, and that it's narrowed as a slice is. They're compared with a plain version.
+- **Just which steps follow a call of `reserve`,** and that a call ends the round whenever no slice or far step is left. They're compared with a plain version. It's also only tested that later rounds match a new tester's, that a round with calls in it ends and names its stuck words, and that a line which loses its pair is tested on the next.
 - **Which tests are accepted,** and that conversion keeps their sweeps. Both are compared with a plain version.
 - **How many steps narrowing takes.**
 - **The faults of `SimulatedMemory`.** No proof uses them.
@@ -101,3 +124,5 @@ Two more are claimed where their types are:
 On one x86-64 core, bench/main.stet takes about 5 ns a word for MATS+, 8 ns for March C- and 27 ns for March SS. March C- covers 256 MiB in about 0.6 s. Checking lines adds nothing that can be measured, and one distance makes it 1.8 s, or 26 ns a word. Those are the best of 12 runs on a noisy machine.
 
 The region's size doesn't affect the tester's size, or how long it takes to make one or to take a step. The tester grows with the number of reserved ranges plus the number of distances. Making one may go through the ranges once for each line and distance, which took 0.4 s for 100,000 ranges and 1,000 distances. A distance's step may go through them once to find the next partners.
+
+A call of `reserve` plans the round again, so it may go through the ranges once for each line and distance, and briefly holds both the old plan and the new. With lines checked, it took 6 µs for 10 ranges and 3 distances, 0.16 ms for 1,000 ranges and 3 distances, and 0.6 s for 100,000 ranges and 1,000 distances. That was on a slower machine, where March C- takes 22 ns a word. A range with no free word only takes a pass over the ranges.
