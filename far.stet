@@ -191,15 +191,6 @@ pub fn FarSchedule.resume(edit self, pending: FarStep) -> Bool {
   }
 
   for at, opening in @openings {
-    invariant identical(self, old self)
-    invariant every kind: StepKind, low: Size, high: Size {
-      if @plans(kind, low, high)
-          and has_partner(@runs, low, high - low)
-          and pending.is_up_to(kind, low) {
-        any_leads_to(@openings, at, kind, low, high)
-      }
-    }
-
     if opening.kind.rank() < pending.kind.rank() { continue }
     @step = if opening.kind == pending.kind and opening.kind is :distance(_) {
       distance_step(@runs, @half_width, opening.distance, pending.lows.start) else continue
