@@ -269,6 +269,7 @@ pub fn Tester.step(edit self, edit ram: any Memory) -> Report {
   // It runs the whole test on a slice, and reports on some of those words.
   claim memory.has_logged(old ram, ram, slice_touches(@march.sweeps, swept))
   claim swept.has_part(result.words)
+  claim if (old self).watches_all() { result.words == swept }
   claim every bad: Size {
     is_right_about(result.verdict, result.words, @march, old ram, bad)
   }
