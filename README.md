@@ -83,33 +83,42 @@ if report.verdict is :suspect(address) and report.kind is not :line(_) {
 - The hash uses an address's low 32 bits. In one range of more than 2^32 words, two words that are that far apart, with the same value and fault, always pass for the one halfway between them.
 
 ## What's proved
-These hold for any test that `convert` accepts, and any settings that `Tester` accepts. proved.stet states them. A step may be a far step, and its slice is then its one or two ranges.
+These hold for any test that `convert` accepts, and any settings that `Tester` accepts. The claims are in proved.stet, and on `Tester` and `TransparentTest`. Here a far step's one or two ranges count as a slice.
 
 **On healthy memory,** after any number of steps, a `SimulatedMemory` holds exactly what it held before, and every step has passed it.
 
-**Whatever a memory answers,** so long as its `read` and `write` return:
-- A step makes no more reads and writes than its budget, and none of a word that's reserved or outside the region.
-- A step reads each word of a slice, then makes all of the converted test's reads and writes to them in order, and makes no others. The words that it reports on are in that slice. This says which accesses it makes, and not which values it writes.
-- A round ends, and by then each free word has been in a report whose verdict isn't `:mismatch`.
-- Two free words that are at most `overlap` apart, with no reserved word between them, are judged together by one step of each round.
-- So are two free words that are a listed distance apart, and each line's pair if lines are checked.
+**Whatever a memory answers,** so long as its `read` and `write` return, the rules below hold. They say which addresses are tested, and not which values are written or that a verdict is right. A word is *judged* by a step if it's in that step's `report.words`.
+- A step makes no more reads and writes than its budget.
+- A step never uses an address that's reserved or outside the region. Faulty memory can still change such a word, as "What it can't do" says.
+- A step reads each word of a slice, then makes all of the converted test's reads and writes to them in order, and makes no others. It only judges words of that slice.
+- A round ends, and by then each free word has been judged by a step whose verdict isn't `:mismatch`.
+- In each round, one step judges two free words together if they're at most `overlap` apart with no reserved word between them, a listed distance apart, or a checked line's pair.
 
-**If the only faults are stuck bits,** in a plain list of words that has a mask of them for each:
+**If the only faults are stuck bits,** in a simple model of memory where those bits keep their values:
 - A step loses no data, however many bits are stuck.
-- If just one word has stuck bits, and it's free, a round names that word and no other, whichever bits they are, at any address and whatever the memory holds. That's for a memory that nothing else writes during the round.
-- If just one of the words that a step judges has stuck bits, the step doesn't pass it, and blames no other. It names that word at once, unless the wrong reads fit another address too. This one is on `Tester.step`.
+- If just one word has stuck bits, and it's free, a round names that word and no other. That holds for any bits, address and contents, if nothing else writes the memory during the round.
+- If just one of the words that a step judges has stuck bits, the step names it, or reports `:mismatch` if the signatures fit another address too. It never passes, or blames another word.
 
-**If you reserve words between steps,** the promises above about one step still hold, and so do those about a round that has no call in it. Whatever you reserve, and whenever:
-- A call ends and doesn't panic, unless it runs out of memory. It's refused just if no word would be free, and then changes nothing. Otherwise the settings gain the range's words and no others, so no later step touches them.
+**If you reserve words between steps,** the rules above still hold for each step, and for each round that has no call in it. Whatever you reserve, and whenever:
+- A call ends and doesn't panic, unless it runs out of memory.
+- A call is refused if no word would be free, and for no other reason. It then changes nothing.
+- Otherwise it reserves the range's words and no others, and no later step uses their addresses.
 - A range with no free word changes nothing but the settings' list.
-- A call never moves a round back to an earlier slice or far step, and never ends one that hasn't begun.
-- When a round ends, by a step or by a call, each word that's still free has been in a report whose verdict isn't `:mismatch`. Two words that are still free have been judged together if they're at most `overlap` apart with no reserved word between them, a listed distance apart, or a checked line's pair since the round began.
+- A call never moves a round back to an earlier slice or far step, though narrowing may start again. It never ends a round that hasn't begun.
+- When a round ends, by a step or by a call, each word that's still free has been judged by a step whose verdict isn't `:mismatch`.
+- By then, two words that are still free have also been judged together, if they're a listed distance apart, were a checked line's pair when the round began, or are at most `overlap` apart with no reserved word between them. So once you reserve a word, `overlap` no longer covers two words on opposite sides of it.
 
-**With a plain array as the memory,** a step ends, doesn't panic and doesn't allocate. That doesn't cover your own `read` and `write`.
+**A step ends, doesn't panic and doesn't allocate.** That's proved with a small array that answers every address as the memory. It doesn't cover your own `read` and `write`, or `SimulatedMemory`'s.
 
-Two more are claimed where their types are:
+**Tests and settings:**
 - Every converted test reads flipped data, and ends with the data as it began.
-- Settings are rejected for the first of these reasons that applies, and for no other: the budget doesn't cover one more word than the overlap; no word is free; a distance is 0; lines are checked or a distance is listed, and the budget doesn't cover two words; lines are checked, and no sweep ends with the data flipped. A slice that isn't a far step's is as wide as the budget allows, unless it ends at a reserved word or at the region's end.
+- Settings are rejected for the first of these reasons that applies, and for no other:
+  1. The budget doesn't cover one more word than the overlap.
+  2. No word is free.
+  3. A distance is 0.
+  4. Lines are checked or a distance is listed, and the budget doesn't cover two words.
+  5. Lines are checked, and no sweep ends with the data flipped.
+- Except in a far step, a slice is as wide as the budget allows, unless it ends at a reserved word or at the region's end.
 
 ## What's only tested
 - **Finding other faults,** or several bad words at once. The classic tests are tried on each kind of simulated fault that they should find, in a memory of six words, and generated tests and faults are compared with a plain version that keeps a copy of the slice. March C- is also tried on stuck and disturbed words among 6000, at addresses up to 2^56.
