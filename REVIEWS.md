@@ -29,3 +29,35 @@ README.md or NOTES.md names each of these gaps, but they could hurt a user.
    - Line 7 is dead, and 0..128 is reserved. Every access then lands on a reserved word.
    - A rise of bit 0 of word 40 sets its own bit 2.
    - Line 6 is dead, with distance 64 alone and a test that has no sweep that ends flipped.
+
+## 2027-01-09, at dcb5f12
+Two bugs, and the worse one is that the programs I wrote with the package couldn't be released. The bug above isn't fixed yet.
+
+Unless a case says otherwise: region 0..256, every word holding 21, budget 160, overlap 4, lines checked.
+
+### What I tried
+- Releasing the package, the demo and two projects that add the package, and README.md's first program at four earlier commits.
+- 18 textbook tests, on three words with every setting of one bit in each, and every one or two simulated faults of that bit other than dead lines (264,000 rounds). Where the destructive test always found a kind of single fault, so did its conversion.
+- The classics on the 48 static faults of the literature, which include some that `SimulatedMemory` lacks, such as a read that disturbs a neighbor. March SS named the right word for all of them.
+- A C program that supplies the memory through a port, with real pages mapped twice to stand for dead lines 10 to 15. Each was found within the budget, and no data changed.
+- A stuck data line in slices of up to 65,536 words, and 400,000 reserved ranges in five orders.
+- A copy of the hash, on 15 fills and over 200 masks of stuck bits. None was worse than the zeroed memory above.
+
+I didn't try a JavaScript or WebAssembly build.
+
+### Bugs
+**1. README.md's first program can't be released.**
+- **Input:** in an empty folder, run `stet new . tool` and `stet add DIR firmware/march`. Remove the starter's rules and tests, put README.md's first program in src/main.stet, and run `stet release`.
+- **Right answer:** a release that prints `word 41 is suspect`. SPEC.md asks for "a package that other programs import", and the same steps gave a release at dd94b82, e047e06 and 3d96ecf.
+- **What it did:** `release: FAILED: the claim at deps/firmware.march/far.stet:124 isn't proved`, since "the step on signature.stet:71 isn't proved. The search reached its limit". A release fails at 7824419 too, which is just after far steps were added.
+- **Also:** `stet prove`, with or without `--thorough`, fails there in the same way, and so did `stet release --lib c` of a second project with its own `Memory`. Copying this project's proofs/found/ doesn't help. `stet build` and `stet prove deps` pass there, and so does a release of the package or its demo here, so the gate doesn't see it.
+
+**2. With MATS+, a step can lose data in its own slice, and pass.**
+- **Input:** MATS+, and a `Memory` with one fault: reading word 40 while its bit 0 is 1 sets bit 3 of word 41. Or a `SimulatedMemory` with two: bit 3 of word 41 flips after a read, and a rise of bit 1 of word 40 inverts it.
+- **Right answer:** word 41 is named, or keeps its data. README.md says that data may be lost in a suspect word, in a slice that had a `:mismatch`, or with no report in a word *outside* the slice. Words 40 and 41 are both in the slice 22..48. If MATS+ isn't meant to find such faults, that list is wrong.
+- **What it did:** all 60 steps of three rounds passed, and word 41 changed from 21 to 29. Nothing but the tester used the memory. March C- and March SS name word 41 in every round, in both cases.
+
+### For the owner to decide
+1. **Narrowing a wide slice takes quadratic time.** March C-, region 0..65536, overlap 1, no far steps, and bit 5 stuck at 0 in every word, as with a broken data line. A round takes 0.13 s with budget 160, 5.5 s with 10,240, and 281 s with 655,360, where healthy memory takes 3 ms. Firmware might give such a budget at boot. This follows from NOTES.md's decisions, but README.md doesn't warn of it. Should it, or should narrowing sweep less?
+2. **MATS+ and March C- can miss a bit that a read only flips one way.** A read of word 41 answers rightly, and then clears its bit 3. Every step passes while the word holds 21. If it holds 29, it's named once, changes to 21, and passes from then on. classics.stet says that both find bits that "flip after a read". March SS names it. Should that comment say so?
+3. **Injecting the same flip twice cancels it.** With `:flips_after_read` or `:inverts` injected twice, the memory acts as a healthy one, so a caller who draws faults at random would count a miss. Should `inject` ignore a fault that it already has?
