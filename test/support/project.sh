@@ -15,13 +15,15 @@ readme_program() {
   ' "$package/README.md"
 }
 
-# Makes a new project of the program on standard input, and releases it.
+# Makes a new project of the program on standard input, and releases it. A plain proof comes first.
+# It gives up sooner than a release does, so it fails before a proof is so long that users lose it.
 release_program() (
   cd "$project"
   stet new . tool >/dev/null
   rm -r src/* test
   stet add "$package" firmware/march
   cat >src/main.stet
+  stet prove --time-limit none
   stet release
 )
 
