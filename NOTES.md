@@ -20,6 +20,7 @@ The owner has settled the earlier ones, which are under "Decided" below. These c
 12. Every round that starts after I reserve a range is just as a new tester with the same reserved words would run it.
 13. Reserving never makes a round go back over slices that it has finished.
 14. A refused range, or one with no free word in it, changes none of the steps that follow.
+15. A program that uses the package as README.md shows can be released.
 
 ## Other rules
 ### Decided

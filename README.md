@@ -1,7 +1,7 @@
 # march
 Tests live memory without erasing it, and without room for a backup. Give it a march test, and it converts the test to flip and restore whatever the memory already holds. Each step takes one short slice, predicts a 24-byte signature in a read-only pass, runs the sweeps, and compares. A mismatch is narrowed to the words that read back wrong. If you ask, a round also tests far words together, to find a dead address line or a cell that disturbs the next row.
 
-Add it with `stet add DIR firmware/march`, where DIR is this folder.
+Add it with `stet add DIR firmware/march`, where DIR is this folder. Your first release proves some of its claims again for your program, which takes about half a minute.
 
 ```stet
 import firmware/march { Settings, Span, Tester, TransparentTest }
@@ -127,6 +127,7 @@ These hold for any test that `convert` accepts, and any settings that `Tester` a
 - **Just which steps follow a call of `reserve`,** and that a call ends the round whenever no slice or far step is left. They're compared with a plain version. It's also only tested that later rounds match a new tester's, that a round with calls in it ends and names its stuck words, and that a line which loses its pair is tested on the next.
 - **Which tests are accepted,** and that conversion keeps their sweeps. Both are compared with a plain version.
 - **How many steps narrowing takes.**
+- **That your program can be released.** The scripts in test/ release this page's code, and a program with memories of its own, each from a new project.
 - **The faults of `SimulatedMemory`.** No proof uses them.
 
 ## Speed

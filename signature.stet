@@ -68,7 +68,7 @@ pub fn Signature.lone_suspect(self, predicted: Signature, words: Span) -> Size? 
       none => every other in words.start..address { not error.fits(other) }
     }
 
-    prove error.fits(address) == (total_error *% u64(address) == weighted_error)
+    proof fit_survives_wrapping(error, total_error, weighted_error, address)
     if total_error *% u64(address) != weighted_error { continue }
     if suspect is some(earlier) {
       prove error.fits(earlier) and error.fits(address)

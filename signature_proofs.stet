@@ -1,4 +1,4 @@
-// Why one word's wrong reads can't cancel in a signature. None of this is compiled.
+// Why one word's wrong reads show in a signature, and give the word away. None of this is compiled.
 
 part of signature
 
@@ -15,6 +15,17 @@ pub proof fn wrong_bits_show(address: Size, word: u32, bits: u32, times: Size) {
 
   // A Size is at most 2^56, so the whole error is too small to wrap.
   prove if bits != 0 and times >= 1 { 0 < (times * error.total).abs() < (1 << 120) }
+}
+
+// Whether an error fits a word can be told from the low 64 bits of its sums.
+proof fn fit_survives_wrapping(error: Sums, total: u64, weighted: u64, address: Size) {
+  require wraps_to_zero(error.total - total), wraps_to_zero(error.weighted - weighted)
+  claim error.fits(address) == (total *% u64(address) == weighted)
+
+  // Every program that uses the package proves this again, so these steps keep the search short.
+  spec turns = (error.total - total).floor_div(1 << 64)
+  prove error.total == total + turns * (1 << 64)
+  prove error.total * address == Int(total) * address + turns * address * (1 << 64)
 }
 
 // The factors of `hash_of`, and the numbers that undo them.
