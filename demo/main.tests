@@ -1,6 +1,6 @@
 import system { FakeLog, FakeStdout }
 import ../helpers { memory_with, span, suspects }
-import ../march { Line }
+import ../march { Line, Sweep }
 import ../simulated { Fault }
 
 test "the thermostat keeps its count, reserves the three words that fail, and finds a dead line" {
@@ -35,11 +35,15 @@ test "the thermostat keeps its count, reserves the three words that fail, and fi
 const usual = Settings { region: span(0, 256), budget: 160, overlap: 4, checks_lines: true }
 
 // A round's reports, and the words that were reserved during it.
-data Round { reports: List<Report> = [], reserved: List<Size> = [] }
+data Round { reports: List<Report>, reserved: List<Size> }
 
 // Runs three rounds, and retires suspects after every step.
-fn three_rounds(settings: Settings, faults: [Fault]) -> List<Round> {
-  var tester = Tester(TransparentTest.convert(classics.march_c_minus), settings)
+fn three_rounds(
+  settings: Settings,
+  faults: [Fault],
+  sweeps: [Sweep] = classics.march_c_minus,
+) -> List<Round> {
+  var tester = Tester(TransparentTest.convert(sweeps), settings)
   var ram = memory_with([21; 256], faults), rounds = List<Round>()
   for _ in 0..3 {
     before = copy tester.settings
@@ -97,4 +101,64 @@ test "a few bad words are all reserved, even one of a line's pair, and the next 
   rounds = three_rounds(usual, [stuck_word(0), stuck_word(41), stuck_word(46)])
   expect rounds[0].reserved == [0, 41, 46]
   expect rounds[1].reports.all(report => report.verdict is :passed)
+}
+
+type Few<T> = List<T> where it.size <= 4
+type Address = Int where 0 <= it < 240
+type Small = Int where 0 <= it < 8
+
+// A board with a dead line, and perhaps stuck words. Its top 16 words are always free at first.
+data Board {
+  line: Small,
+  stuck: Few<Address>,
+  reserved: Few<(Address, Address)>,
+  overlap: Small,
+  extra_width: Small,
+  distance: Address,
+}
+
+fn Board.settings(self, sweeps: [Sweep]) -> Settings {
+  Settings {
+    ..usual,
+    budget: (@overlap + 2 + @extra_width) * TransparentTest.convert(sweeps).accesses_per_word,
+    overlap: @overlap,
+    reserved: @reserved.map(((one, other)) => span(min(one, other), max(one, other))),
+    distances: if @distance == 0 { [] } else { [@distance] },
+  }
+}
+
+test "any dead line costs at most eight words, and is reported while it has a pair" (board: Board) {
+  sweeps = each(classics.mats_plus, classics.march_c_minus, classics.march_ss)
+  settings = board.settings(sweeps)
+  faults = board.stuck.map(address => stuck_word(address)) + [:dead_line(board.line)]
+  rounds = three_rounds(settings, faults, sweeps)
+  expect rounds.sum(round => round.reserved.size) <= 8
+
+  var free =
+    Set.of(List.filled_by(256, word => word).filter(word => not is_reserved(settings, word)))
+  for round in rounds {
+    free.retain(word => not round.reserved.has(word))
+    if free.any(word => free.has(word ^ (1 << board.line))) {
+      expect not round.named_by(board.line).is_empty()
+    }
+
+    // Only a word that a slice or a distance named is reserved.
+    named = suspects(round.reports.filter(report => report.kind is not :line(_)))
+    expect round.reserved.all(word => named.has(word))
+  }
+}
+
+const readme: [u8] = embed "../README.md"
+const demo: [u8] = embed "main.stet"
+
+// What follows this opening, up to the next blank line.
+fn declaration(file: [u8], opening: Str) -> Text? {
+  rest = try file.cut_bytes(opening).1
+  rest.cut_bytes("\n\n").0.utf8_lossy()
+}
+
+test "README.md's example reserves by the very code that's tested here" {
+  opening = "fn retire_suspect"
+  expect declaration(demo, opening) is not none
+  expect declaration(readme, opening) == declaration(demo, opening)
 }
