@@ -21,6 +21,7 @@ The owner has settled the earlier ones, which are under "Decided" below. These c
 13. Reserving never makes a round go back over slices that it has finished.
 14. A refused range, or one with no free word in it, changes none of the steps that follow.
 15. A program that uses the package as README.md shows can be released.
+16. If I follow README.md's example, it reserves at most eight words, and a dead line that still has a pair is reported in every round.
 
 ## Other rules
 ### Decided
@@ -63,4 +64,5 @@ README.md gives the limits that follow from these.
 - A distance's next step starts where it would have, or at the first free word above that which still has a partner.
 - A line whose step isn't finished is tested on its new pair, or skipped if it has none.
 - Narrowing carries on if the range has none of the words that it sweeps.
+- The example and the demo count only the words that they reserve themselves. They pass over a line's reports, but may reserve the same word if a slice or a distance names it.
 - The call says whether it ended the round, which it does only by leaving it no slice and no far step. It never ends a round that hasn't had a step.

@@ -56,19 +56,55 @@ With the example's budget and overlap, and nothing reserved, a round of 256 word
 
 **Reserving more words.** Between any two steps, `tester.reserve(range)` reserves one more range for good, such as a word that was named, or the buffer of a driver that starts late. As in the settings, it may be empty, overlap others or lie outside the region. `tester.settings.reserved` gains the range, unless it's empty or inside one that's listed.
 
+This example reserves the words that are named, up to eight in the tester's life, and none for a line's step. After that it goes on testing, and only reports.
+
 ```stet
-report = tester.step(edit ram)
-var round_is_over = report.ends_round
-if report.verdict is :suspect(address) and report.kind is not :line(_) {
-  if tester.reserve(Span { start: address, end: address + 1 }) { round_is_over = true }
+import firmware/march { Report, Settings, Span, Tester, TransparentTest }
+import firmware/march/classics
+import firmware/march/simulated { Cell, SimulatedMemory }
+
+// A tester, and how many more words it may reserve in its whole life.
+data Monitor { tester: Tester, words_to_spare: Size = 8 }
+
+// Reserves the word that a report names, if there's one to spare. Returns true if that ended the
+// round.
+fn Monitor.retire_suspect(edit self, report: Report) -> Bool {
+  // A dead line gets good words named, and would only move on to others if they were reserved.
+  if @words_to_spare == 0 or report.kind is :line(_) { return false }
+  :suspect(address) = report.verdict else return false
+  ends_round = @tester.reserve(Span { start: address, end: address + 1 })
+  @words_to_spare -= 1
+  Console.print("  word {address} is now reserved")
+  ends_round
+}
+
+fn main() {
+  var ram = SimulatedMemory(List.filled(256, u32(21)))
+  ram.inject(:stuck(Cell { address: 41, bit: 5 }, true))
+  ram.inject(:dead_line(7))
+
+  region = Span { start: 0, end: 256 }
+  settings = Settings { region, budget: 160, overlap: 4, checks_lines: true }
+  march = TransparentTest.convert(classics.march_c_minus)
+  var monitor = Monitor { tester: Tester(march, settings) }
+  for round in 1..=2 {
+    Console.print("Round {round}:")
+    loop {
+      report = monitor.tester.step(edit ram)
+      if report.verdict is not :passed { Console.print("  {report.kind}: {report.verdict}") }
+      call_ended_round = monitor.retire_suspect(report)
+      if report.ends_round or call_ended_round { break }
+    }
+  }
 }
 ```
+**Why only eight?** Reserving doesn't cure a dead line. It gets good words named, by any slice or far step that has two addresses which reach one word, and a slice's report can't tell that from bad words. If you reserved them all, you could lose half of the memory, and the line would be left with no pair, **and so be missed.** With the limit, a dead line may still cost eight good words, but every round reports it so long as it has a pair and `checks_lines` is on. The limit is the example's, and `reserve` has none.
+
 - **The round carries on** with the words that are still free. The next slice starts where it would have, or at the first free word above that, and a distance's next step at the first such word that still has a partner. A line is tested on the pair that it has when its turn comes. Later rounds are just as a new tester would run them.
 - **Narrowing starts again** if the range takes a word from the slice that's being narrowed. So a word that was named there and not reserved may be named again.
 - **It returns true if it ended the round,** by leaving it nothing more to test. No report then says `ends_round` for that round, and the next step starts a new one.
 - **It fails with `:nothing_to_test`,** and changes nothing, if no word would be free.
 - **It costs about as much as making a tester** (see Speed), and the budget doesn't limit that. It doesn't read or write the memory under test, but unlike a step, it allocates. So on a device, reserve all of the heap that the tester uses, since its data moves, and don't call it from an interrupt that can break into a step.
-- **It doesn't cure a dead line,** whose step names good words. If you reserve those, the line moves to its next pair and names more, until it has no pair and is missed. That's why the example leaves them alone.
 
 **Your own memory.** Give a type `read` and `write` with `MyRam is Memory { … }`, as bench/main.stet does. Words have 32 bits, and addresses count words. On a device, reserve the stack and the tester's own data, and mask interrupts around each step.
 
@@ -125,6 +161,7 @@ These hold for any test that `convert` accepts, and any settings that `Tester` a
 - **Finding a dead line.** It's proved that its pair is judged, but only tested that a word of it is then named, on lines 0 to 4 with generated tests, contents and reserved ranges, and on a few higher lines with the classics.
 - **The order of far steps,** which words each one takes, the kind in its report, and that it's narrowed as a slice is. They're compared with a plain version.
 - **Just which steps follow a call of `reserve`,** and that a call ends the round whenever no slice or far step is left. They're compared with a plain version. It's also only tested that later rounds match a new tester's, that a round with calls in it ends and names its stuck words, and that a line which loses its pair is tested on the next.
+- **The example of reserving.** Its limit, and that a dead line with a pair is reported in every round, are tried on lines 0 to 7 with the classics, and generated settings and stuck words.
 - **Which tests are accepted,** and that conversion keeps their sweeps. Both are compared with a plain version.
 - **How many steps narrowing takes.**
 - **That your program can be released.** The scripts in test/ release this page's code, and a program with memories of its own, each from a new project.

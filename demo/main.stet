@@ -8,18 +8,21 @@ import ../simulated { Cell, Edge, SimulatedMemory }
 
 const ticks_address = 3
 
+// A tester, and how many more words it may reserve in its whole life.
+data Monitor { tester: Tester, words_to_spare: Size = 8 }
+
 // Returns the number of ticks that the round took.
-fn run_round(edit tester: Tester, edit ram: SimulatedMemory) -> Int {
+fn run_round(edit monitor: Monitor, edit ram: SimulatedMemory) -> Int {
   var ticks = 0, is_quiet = true
   loop {
     // This is the firmware's own work.
     ram.write(ticks_address, ram.read(ticks_address) + 1)
     ticks += 1
 
-    report = tester.step(edit ram)
+    report = monitor.tester.step(edit ram)
     print_finding(report)
     if report.verdict is not :passed { is_quiet = false }
-    call_ended_round = retire_suspect(edit tester, report)
+    call_ended_round = monitor.retire_suspect(report)
     if report.ends_round or call_ended_round { break }
   }
 
@@ -27,12 +30,14 @@ fn run_round(edit tester: Tester, edit ram: SimulatedMemory) -> Int {
   ticks
 }
 
-// Reserves the word that a report names. Returns true if that ended the round.
-fn retire_suspect(edit tester: Tester, report: Report) -> Bool {
+// Reserves the word that a report names, if there's one to spare. Returns true if that ended the
+// round.
+fn Monitor.retire_suspect(edit self, report: Report) -> Bool {
   // A dead line gets good words named, and would only move on to others if they were reserved.
-  if report.kind is :line(_) { return false }
+  if @words_to_spare == 0 or report.kind is :line(_) { return false }
   :suspect(address) = report.verdict else return false
-  ends_round = tester.reserve(Span { start: address, end: address + 1 })
+  ends_round = @tester.reserve(Span { start: address, end: address + 1 })
+  @words_to_spare -= 1
   Console.print("  word {address} is now reserved")
   ends_round
 }
@@ -64,12 +69,12 @@ fn main() {
     checks_lines: true,
   }
 
-  var tester = Tester(march, settings)
+  var monitor = Monitor { tester: Tester(march, settings) }
   var ram = SimulatedMemory(List.filled_by(256, address => u32(address * 1000)))
   ram.write(ticks_address, 0)
 
   Console.print("Healthy memory:")
-  ticks = run_round(edit tester, edit ram)
+  ticks = run_round(edit monitor, edit ram)
   Console.print(
     "  the round took {ticks} ticks, and the firmware counted {ram.read(ticks_address)}"
   )
@@ -80,14 +85,14 @@ fn main() {
   ram.inject(
     :inverts(Edge { cell: Cell { address: 202, bit: 0 }, to: true }, Cell { address: 203, bit: 0 })
   )
-  Console.print("  the round took {run_round(edit tester, edit ram)} ticks")
+  Console.print("  the round took {run_round(edit monitor, edit ram)} ticks")
 
   Console.print("The next round:")
-  Console.print("  the round took {run_round(edit tester, edit ram)} ticks")
+  Console.print("  the round took {run_round(edit monitor, edit ram)} ticks")
 
   Console.print("Another board, with a cracked solder joint:")
   var cracked = SimulatedMemory(List.filled(256, u32(0)))
   cracked.inject(:dead_line(6))
-  tester = Tester(march, settings)
-  Console.print("  the round took {run_round(edit tester, edit cracked)} ticks")
+  monitor = Monitor { tester: Tester(march, settings) }
+  Console.print("  the round took {run_round(edit monitor, edit cracked)} ticks")
 }

@@ -43,19 +43,19 @@ fn three_rounds(
   faults: [Fault],
   sweeps: [Sweep] = classics.march_c_minus,
 ) -> List<Round> {
-  var tester = Tester(TransparentTest.convert(sweeps), settings)
+  var monitor = Monitor { tester: Tester(TransparentTest.convert(sweeps), settings) }
   var ram = memory_with([21; 256], faults), rounds = List<Round>()
   for _ in 0..3 {
-    before = copy tester.settings
+    before = copy monitor.tester.settings
     var reports = List<Report>()
     loop {
-      report = tester.step(edit ram)
+      report = monitor.tester.step(edit ram)
       reports.push(report)
-      call_ended_round = with Console = FakeStdout.new() { retire_suspect(edit tester, report) }
+      call_ended_round = with Console = FakeStdout.new() { monitor.retire_suspect(report) }
       if report.ends_round or call_ended_round { break }
     }
 
-    reserved = reserved_words(tester.settings).filter(word => not is_reserved(before, word))
+    reserved = reserved_words(monitor.tester.settings).filter(word => not is_reserved(before, word))
     rounds.push(Round { reports, reserved })
   }
 
@@ -158,7 +158,7 @@ fn declaration(file: [u8], opening: Str) -> Text? {
 }
 
 test "README.md's example reserves by the very code that's tested here" {
-  opening = "fn retire_suspect"
+  opening = each("data Monitor", "fn Monitor.retire_suspect")
   expect declaration(demo, opening) is not none
   expect declaration(readme, opening) == declaration(demo, opening)
 }
