@@ -1,7 +1,7 @@
 // What the tests of several modules share.
 
 import ./march { Memory, Op, Report, Span, Sweep, Tester, Words }
-import ./simulated { Fault, SimulatedMemory }
+import ./simulated { Cell, Edge, Fault, SimulatedMemory }
 
 pub type Event = read(Size, u32) | wrote(Size, u32)
 
@@ -25,6 +25,27 @@ pub fn memory_with(words: [u32], faults: [Fault]) -> SimulatedMemory {
   var memory = SimulatedMemory(words)
   for fault in faults { memory.inject(fault) }
   memory
+}
+
+// Faults of a memory of six words. There are few cells, so that faults often meet.
+pub type Address = Int where 0 <= it < 6
+pub data Spot { address: Address, is_top_bit: Bool }
+pub data FaultPlan { kind: Kind, spot: Spot, other: Spot, edge_to: Bool, value: Bool }
+pub type Kind = stuck | blocked | inverts | forces | flips_after_read | flips_on_rewrite | aliased
+
+pub fn fault_from(plan: FaultPlan) -> Fault {
+  cell = Cell { address: plan.spot.address, bit: if plan.spot.is_top_bit { 31 } else { 0 } }
+  other = Cell { address: plan.other.address, bit: if plan.other.is_top_bit { 31 } else { 0 } }
+  edge = Edge { cell, to: plan.edge_to }
+  match plan.kind {
+    :stuck => :stuck(cell, plan.value)
+    :blocked => :blocked(edge)
+    :inverts => :inverts(edge, other)
+    :forces => :forces(edge, other, plan.value)
+    :flips_after_read => :flips_after_read(cell)
+    :flips_on_rewrite => :flips_on_rewrite(cell)
+    :aliased => :aliased(cell.address, other.address)
+  }
 }
 
 // Random lists of operations seldom make sense, so a test is generated from these.

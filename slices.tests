@@ -1,8 +1,9 @@
 import ./classics
 import ./helpers {
-  Event, MarchPlan, Recorder, addresses_in, march_from, memory_with, one_range, span, two_ranges,
+  Event, FaultPlan, MarchPlan, Recorder, addresses_in, fault_from, march_from, memory_with,
+  one_range, span, two_ranges,
 }
-import ./simulated { Cell, Edge, Fault, SimulatedMemory }
+import ./simulated { Cell, SimulatedMemory }
 
 const middle = one_range(1, 5)
 const both_sides = two_ranges(0, 2, 4, 6)
@@ -83,27 +84,6 @@ fn misread_words(
   }
 
   misread
-}
-
-// There are few cells, so that faults often meet.
-type Address = Int where 0 <= it < 6
-data Spot { address: Address, is_top_bit: Bool }
-data FaultPlan { kind: Kind, spot: Spot, other: Spot, edge_to: Bool, value: Bool }
-type Kind = stuck | blocked | inverts | forces | flips_after_read | flips_on_rewrite | aliased
-
-fn fault_from(plan: FaultPlan) -> Fault {
-  cell = Cell { address: plan.spot.address, bit: if plan.spot.is_top_bit { 31 } else { 0 } }
-  other = Cell { address: plan.other.address, bit: if plan.other.is_top_bit { 31 } else { 0 } }
-  edge = Edge { cell, to: plan.edge_to }
-  match plan.kind {
-    :stuck => :stuck(cell, plan.value)
-    :blocked => :blocked(edge)
-    :inverts => :inverts(edge, other)
-    :forces => :forces(edge, other, plan.value)
-    :flips_after_read => :flips_after_read(cell)
-    :flips_on_rewrite => :flips_on_rewrite(cell)
-    :aliased => :aliased(cell.address, other.address)
-  }
 }
 
 test "signatures judge faulty memory as a copy of it would" (
