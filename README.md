@@ -36,7 +36,7 @@ fn main() {
 That prints `word 41 is suspect`. Firmware would call `step` on each idle tick, for good, as the thermostat in demo/ does: `stet build demo/main.stet -o tmp/demo && tmp/demo`.
 
 ## Using it
-**Tests.** `classics` has MATS+, March C- and March SS, or you can write a list of sweeps. `TransparentTest.convert([:either([:w0]), :down([:r0, :w1])])` prints as `down(ra, w~a); up(r~a, wa); up(ra)`, where `a` is a word's own value. Its opening write is gone, and it has gained one sweep to restore the data and one to read it back. Pass `:reject` as a second argument to have a test that doesn't restore the data rejected instead.
+**Tests.** `classics` has MATS+, March C- and March SS, or you can write a list of sweeps. Choose March SS if you can spare the time, since a test that finds less may lose data with no report (see "Where data can be lost"). `TransparentTest.convert([:either([:w0]), :down([:r0, :w1])])` prints as `down(ra, w~a); up(r~a, wa); up(ra)`, where `a` is a word's own value. Its opening write is gone, and it has gained one sweep to restore the data and one to read it back. Pass `:reject` as a second argument to have a test that doesn't restore the data rejected instead.
 
 **Slices.** A slice has `budget / accesses_per_word` words. That's 6 accesses for MATS+, 10 for March C- and 22 for March SS.
 
@@ -114,9 +114,17 @@ fn main() {
 - A line is only tried on its pair. That finds a dead line, but may miss one that fails only at other addresses, or two lines that are shorted together.
 - A test with no sweep that ends with the data flipped is accepted with distances alone, but can't see that two addresses reach one word.
 - All of a word's bits flip together, so a bit that disturbs another in the same word may only be seen while the word holds certain values.
-- There's no copy, so faulty memory may lose data: in a suspect word, anywhere in a slice that had a `:mismatch`, or, with no report, in a word outside the slice that a faulty word disturbs.
+- There's no copy, so faulty memory may lose data, as the next section says.
 - By rare chance, the wrong reads of several words can cancel in a signature or pass for another word's, and those of a word that's wrong in several ways can cancel. For example, if bit 31 is stuck at 0 in words 40 and 42, which hold 0x2d713eb2 and 0x43553069, only word 41 is named, for as long as they hold those values. For that bit, about one pair of values in 2^47 does this. The signature isn't meant to resist an attacker.
 - The hash uses an address's low 32 bits. In one range of more than 2^32 words, two words that are that far apart, with the same value and fault, always pass for the one halfway between them.
+
+## Where data can be lost
+Healthy memory never loses data. Faulty memory may lose it:
+- **With a report,** in a suspect word, or anywhere in a slice that had a `:mismatch`.
+- **With no report, outside the slice,** in any word that a fault reaches from the slice, even a reserved one.
+- **With no report, inside the slice,** even in a word that passes. A step compares a word's first read with its later ones, so it can't see a change before the first or after the last, such as a read that flips its own word or disturbs another. It only reports that if its sweeps find the fault again. A signature's rare miss can hide a loss too.
+
+So **how safe your data is depends on which faults your test finds, and March SS is the one to choose.** It finds the most of the classics. Say that bit 3 of word 41 flips after a read, and a rise of bit 1 of word 40 inverts it. MATS+ passes every step, while word 41 goes from 21 to 29, and so it does if reading word 40 sets that bit. March C- and March SS name the word in both cases, but some sets of three faults get past March C- too. No test rules out every loss, since faults can hide each other, or happen only once.
 
 ## What's proved
 These hold for any test that `convert` accepts, and any settings that `Tester` accepts. The claims are in proved.stet, and on `Tester` and `TransparentTest`. Here a far step's one or two ranges count as a slice.
@@ -158,6 +166,7 @@ These hold for any test that `convert` accepts, and any settings that `Tester` a
 
 ## What's only tested
 - **Finding other faults,** or several bad words at once. The classic tests are tried on each kind of simulated fault that they should find, in a memory of six words, and generated tests and faults are compared with a plain version that keeps a copy of the slice. March C- is also tried on stuck and disturbed words among 6000, at addresses up to 2^56.
+- **Where faults other than stuck bits lose data.** The classics are tried on one bit of three words, with every simulated fault of that bit and every pair of them. Generated tests and faults are tried on six words.
 - **Finding a dead line.** It's proved that its pair is judged, but only tested that a word of it is then named, on lines 0 to 4 with generated tests, contents and reserved ranges, and on a few higher lines with the classics.
 - **The order of far steps,** which words each one takes, the kind in its report, and that it's narrowed as a slice is. They're compared with a plain version.
 - **Just which steps follow a call of `reserve`,** and that a call ends the round whenever no slice or far step is left. They're compared with a plain version. It's also only tested that later rounds match a new tester's, that a round with calls in it ends and names its stuck words, and that a line which loses its pair is tested on the next.
