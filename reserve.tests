@@ -143,6 +143,22 @@ test "asking for the same words again doesn't make the list grow" {
   expect board.tester.settings.reserved == [span(30, 40), span(40, 50), span(35, 45)]
 }
 
+// Reserves these ranges, and returns what the settings then list.
+fn Board.list_after(edit self, ranges: [Span]) -> List<Span> {
+  for range in ranges { _ = @tester.reserve(range) }
+  @tester.settings.reserved
+}
+
+test "a range is joined with the listed ones that it overlaps or touches, at the list's end" {
+  var board = board_with(Settings { ..usual, reserved: [span(128, 160), span(10, 20)] })
+  expect board.list_after([span(41, 42), span(43, 44), span(42, 43)])
+    == [span(128, 160), span(10, 20), span(41, 44)]
+  expect board.list_after([span(150, 170)]) == [span(10, 20), span(41, 44), span(128, 170)]
+  expect board.list_after([span(12, 15), span(50, 50)])
+    == [span(10, 20), span(41, 44), span(128, 170)]
+  expect board.list_after([span(20, 21)]) == [span(41, 44), span(128, 170), span(10, 21)]
+}
+
 test "narrowing carries on if its slice keeps every word" {
   var plain = board_with(usual, [41, 46]), board = board_with(usual, [41, 46])
   expect board.step(4).verdict == :mismatch and board.step(5).verdict == :suspect(41)
