@@ -7,7 +7,7 @@ pub module
 
 import ./far { FarSchedule, are_paired, has_partner }
 import ./memory
-import ./schedule { Schedule, is_free, is_in_any }
+import ./schedule { Schedule, are_apart, is_apart, is_free, is_in_any }
 import ./slices { test_slice }
 import ./sweeps
 import ./touches { slice_touches }
@@ -364,7 +364,13 @@ pub fn Tester.reserve(edit self, range: Span) -> Bool fails BadSettings {
     }
   }
 
-  // If none of them was free, nothing else changes.
+  // A block of words takes one range of the list, however many calls reserve it.
+  claim if are_apart(before.reserved) { are_apart(@settings.reserved) }
+  claim if any listed in before.reserved { not is_apart(listed, range) } {
+    @settings.reserved.size <= before.reserved.size
+  }
+
+  // If none of its words was free, nothing else changes.
   claim if every address: Size {
     not range.has(address) or not is_free(before.region, before.reserved, address)
   } {

@@ -1,7 +1,9 @@
 // Mixes steps and calls of `reserve` at random, on memory with stuck words.
 
 import ./classics
-import ./helpers { Recorder, addresses_in, finish_round, memory_with, span, suspects }
+import ./helpers {
+  Ends, Recorder, addresses_in, finish_round, memory_with, span, span_between, suspects,
+}
 import ./march { BadSettings, Report, Settings, Span, StepKind, Tester, TransparentTest, Verdict }
 import ./simulated { Cell, Fault }
 
@@ -228,4 +230,42 @@ test "reserving each word as it's named finds every stuck one, and the next roun
 
   expect named == Set.of(setup.stuck).keys().filter(address => 1 <= address < 23).sorted()
   expect finish_round(edit tester, edit recorder).all(report => report.verdict is :passed)
+}
+
+// The boundaries between words that a range has, at its ends or inside it.
+fn boundaries(range: Span) -> List<Size> {
+  List.filled_by(range.size() + 1, at => Size(range.start + at))
+}
+
+// The plain version of the list. Two ranges overlap or touch if they share a boundary.
+fn plain_list(listed: [Span], range: Span) -> List<Span> {
+  own = Set.of(boundaries(range))
+  if own.size == 1 or listed.any(other => Set.of(boundaries(other)).has_all(own)) { return listed }
+
+  var rest = List<Span>(), joined = boundaries(range)
+  for other in listed {
+    if boundaries(other).any(at => own.has(at)) {
+      joined.extend(boundaries(other))
+    } else {
+      rest.push(other)
+    }
+  }
+
+  joined.sort()
+  rest + [span(joined[0], joined[joined.size - 1])]
+}
+
+test "the list agrees with a plain version, whatever it began as" (
+  given: Few<Ends>,
+  choices: List<Choice>,
+) {
+  // The region goes past the given ranges, so some word is free. A call may still be refused.
+  var listed = given.map(ends => span_between(ends))
+  settings = Settings { region: span(4, 26), budget: 40, reserved: listed }
+  var tester = Tester(TransparentTest.convert(classics.march_c_minus), settings)
+  for choice in choices {
+    range = choice.range(listed.last()?.end else 0)
+    if answer_to(edit tester, range) is not none { listed = plain_list(listed, range) }
+    expect tester.settings.reserved == listed
+  }
 }

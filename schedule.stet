@@ -29,6 +29,17 @@ pub spec fn is_ascending(spans: [Span]) -> Bool {
   }
 }
 
+// Whether there's a word between two ranges.
+pub spec fn is_apart(one: Span, other: Span) -> Bool {
+  one.end < other.start or other.end < one.start
+}
+
+pub spec fn are_apart(spans: [Span]) -> Bool {
+  every later in 0..spans.size {
+    every earlier in 0..later { is_apart(spans[earlier], spans[later]) }
+  }
+}
+
 // Whether no slice has a word from `start` up to `end`.
 pub spec fn Schedule.skips(self, start: Int, end: Int) -> Bool {
   every address: Size { not (start <= address < end and @covers(address)) }
