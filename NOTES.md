@@ -22,6 +22,7 @@ The owner has settled the earlier ones, which are under "Decided" below. These c
 14. A refused range, or one with no free word in it, changes none of the steps that follow.
 15. A program that uses the package as README.md shows can be released.
 16. If I follow README.md's example, it reserves at most eight words, and a dead line that still has a pair is reported in every round.
+17. Joining ranges changes no word's being reserved, and no step.
 
 ## Other rules
 ### Decided
@@ -58,7 +59,8 @@ README.md gives the limits that follow from these.
 
 ### Reserving between steps
 - The range's words are reserved from the next step on. The call doesn't read or write the memory.
-- The range is added to the end of the settings' list, unless it's empty or inside one that's listed. So asking again doesn't make the tester grow.
+- A range is joined only with the listed ones that it overlaps or touches itself, and not with those that they touch in turn. That goes for a range with no free word too.
+- An empty range in the given list is joined with a new one that it lies in or at either end of.
 - A range that would leave no word free is refused as such settings are, and changes nothing.
 - The next slice starts where it would have, or at the first free word above that, and later slices follow from it as usual.
 - A distance's next step starts where it would have, or at the first free word above that which still has a partner.

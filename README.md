@@ -54,7 +54,9 @@ With the example's budget and overlap, and nothing reserved, a round of 256 word
 
 **Verdicts.** If one word of a slice reads back wrong, the signatures name it at once, even if it only happens once. If several do, or by rare chance the signatures fit more than one address, the step reports `:mismatch`, and the next steps repeat the slice, within the same budget, to name each of them. Those steps judge only the words in their reports, and ignore wrong reads in the rest of the slice. So act on a `:mismatch` too: a fault that doesn't come back can't be narrowed, and any word of that slice may have lost its data, even one that then passes.
 
-**Reserving more words.** Between any two steps, `tester.reserve(range)` reserves one more range for good, such as a word that was named, or the buffer of a driver that starts late. As in the settings, it may be empty, overlap others or lie outside the region. `tester.settings.reserved` gains the range, unless it's empty or inside one that's listed.
+**Reserving more words.** Between any two steps, `tester.reserve(range)` reserves one more range for good, such as a word that was named, or the buffer of a driver that starts late. As in the settings, it may be empty, overlap others or lie outside the region.
+
+A range that's empty or inside a listed one leaves `tester.settings.reserved` alone. Any other is joined with each listed range that it overlaps or touches. Those leave the list, the joined range goes at its end, and the rest stay as they were given, in order. So a bad block takes one range, even if you reserve it a word at a time.
 
 This example reserves the words that are named, up to eight in the tester's life, and none for a line's step. After that it goes on testing, and only reports.
 
@@ -148,6 +150,7 @@ These hold for any test that `convert` accepts, and any settings that `Tester` a
 - A call is refused if no word would be free, and for no other reason. It then changes nothing.
 - Otherwise it reserves the range's words and no others, and no later step uses their addresses.
 - A range with no free word changes nothing but the settings' list.
+- If no two listed ranges overlap or touch, none do after a call. A range that overlaps or touches a listed one never makes the list longer.
 - A call never moves a round back to an earlier slice or far step, though narrowing may start again. It never ends a round that hasn't begun.
 - When a round ends, by a step or by a call, each word that's still free has been judged by a step whose verdict isn't `:mismatch`.
 - By then, two words that are still free have also been judged together, if they're a listed distance apart, were a checked line's pair when the round began, or are at most `overlap` apart with no reserved word between them. So once you reserve a word, `overlap` no longer covers two words on opposite sides of it.
@@ -170,6 +173,7 @@ These hold for any test that `convert` accepts, and any settings that `Tester` a
 - **Finding a dead line.** It's proved that its pair is judged, but only tested that a word of it is then named, on lines 0 to 4 with generated tests, contents and reserved ranges, and on a few higher lines with the classics.
 - **The order of far steps,** which words each one takes, the kind in its report, and that it's narrowed as a slice is. They're compared with a plain version.
 - **Just which steps follow a call of `reserve`,** and that a call ends the round whenever no slice or far step is left. They're compared with a plain version. It's also only tested that later rounds match a new tester's, that a round with calls in it ends and names its stuck words, and that a line which loses its pair is tested on the next.
+- **The order of the settings' list after a call,** and which of the given ranges are joined. They're compared with a plain version.
 - **The example of reserving.** Its limit, and that a dead line with a pair is reported in every round, are tried on lines 0 to 7 with the classics, and generated settings and stuck words.
 - **Which tests are accepted,** and that conversion keeps their sweeps. Both are compared with a plain version.
 - **How many steps narrowing takes.**
@@ -181,4 +185,6 @@ On one x86-64 core, bench/main.stet takes about 5 ns a word for MATS+, 8 ns for 
 
 The region's size doesn't affect the tester's size, or how long it takes to make one or to take a step. The tester grows with the number of reserved ranges plus the number of distances. Making one may go through the ranges once for each line and distance, which took 0.4 s for 100,000 ranges and 1,000 distances. A distance's step may go through them once to find the next partners.
 
-A call of `reserve` plans the round again, so it may go through the ranges once for each line and distance, and briefly holds both the old plan and the new. With lines checked, it took 6 µs for 10 ranges and 3 distances, 0.16 ms for 1,000 ranges and 3 distances, and 0.6 s for 100,000 ranges and 1,000 distances. That was on a slower machine, where March C- takes 22 ns a word. A range with no free word only takes a pass over the ranges.
+A call of `reserve` plans the round again, so it may go through the ranges once for each line and distance, and briefly holds both the old plan and the new. With lines checked, it took 6 µs for 10 ranges and 3 distances, 0.16 ms for 1,000 ranges and 3 distances, and 0.6 s for 100,000 ranges and 1,000 distances. That was on a slower machine, where March C- takes 22 ns a word. A range with no free word only takes a few passes over the ranges.
+
+A round that reserves a block of 262,144 bad words, each as it's named, takes about 0.6 s (test/bad_block.stet). Words that don't touch each add a range, and make every later call slower.

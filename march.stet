@@ -7,7 +7,7 @@ pub module
 
 import ./far { FarSchedule, are_paired, has_partner }
 import ./memory
-import ./schedule { Schedule, are_apart, is_apart, is_free, is_in_any }
+import ./schedule { Schedule, are_apart, is_apart, is_free, is_in_any, joined_with }
 import ./slices { test_slice }
 import ./sweeps
 import ./touches { slice_touches }
@@ -337,7 +337,8 @@ fn Tester.move_on(edit self, verdict: Verdict) -> Bool {
 
 // Reserves one more range for good, and lets the round carry on with the words that are still free.
 // Returns true if that leaves the round nothing to test, so that the next step starts a new one.
-// Fails with `:nothing_to_test`, and changes nothing, if no word would be free.
+// Fails with `:nothing_to_test`, and changes nothing, if no word would be free. In the settings'
+// list, the range is joined with each one that it overlaps or touches.
 //
 // It doesn't touch the memory under test. But it allocates, and may take as long as making a
 // tester.
@@ -419,11 +420,11 @@ pub fn Tester.reserve(edit self, range: Span) -> Bool fails BadSettings {
   if not @schedule.meets(range) {
     // Firmware may ask for the same words for years, so the list mustn't grow each time.
     is_listed = range.size() == 0 or @settings.reserved.any(listed => listed.encloses(range))
-    if not is_listed { @settings.reserved.push(range) }
+    if not is_listed { @settings.reserved = joined_with(@settings.reserved, range) }
     return false
   }
 
-  reserved = @settings.reserved + [range]
+  reserved = joined_with(@settings.reserved, range)
   var slices = Schedule.of(@settings.region, reserved, @schedule.width, @schedule.overlap)
     else fail :nothing_to_test
   var far_steps =

@@ -111,6 +111,9 @@ internal fn Span.meets(self, other: Span) -> Bool {
   max(@start, other.start) < min(@end, other.end)
 }
 
+// Whether they overlap, or one ends where the other starts.
+internal fn Span.touches(self, other: Span) -> Bool { @start <= other.end and other.start <= @end }
+
 internal fn Span.encloses(self, other: Span) -> Bool { @start <= other.start and other.end <= @end }
 
 Span is Shown {

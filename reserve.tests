@@ -140,7 +140,7 @@ test "asking for the same words again doesn't make the list grow" {
     }
   }
 
-  expect board.tester.settings.reserved == [span(30, 40), span(40, 50), span(35, 45)]
+  expect board.tester.settings.reserved == [span(30, 50)]
 }
 
 // Reserves these ranges, and returns what the settings then list.
@@ -157,6 +157,16 @@ test "a range is joined with the listed ones that it overlaps or touches, at the
   expect board.list_after([span(12, 15), span(50, 50)])
     == [span(10, 20), span(41, 44), span(128, 170)]
   expect board.list_after([span(20, 21)]) == [span(41, 44), span(128, 170), span(10, 21)]
+}
+
+test "only the given ranges that the new one touches are joined, and those may be empty" {
+  given = [span(10, 20), span(20, 30), span(35, 35), span(30, 32), span(60, 60), span(15, 25)]
+  var board = board_with(Settings { ..usual, reserved: given })
+  expect board.list_after([span(32, 35)])
+    == [span(10, 20), span(20, 30), span(60, 60), span(15, 25), span(30, 35)]
+
+  // This has no free word, but no one listed range has all of it.
+  expect board.list_after([span(12, 28)]) == [span(60, 60), span(30, 35), span(10, 30)]
 }
 
 test "narrowing carries on if its slice keeps every word" {

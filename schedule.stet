@@ -157,3 +157,43 @@ fn free_runs(region: Span, reserved: [Span]) -> List<Span> {
   if start < region.end { runs.push(Span { start, end: region.end }) }
   runs
 }
+
+// Adds a range at the end of a list, joined with each one there that it overlaps or touches. The
+// rest keep their order.
+pub fn joined_with(listed: [Span], range: Span) -> List<Span> {
+  claim every address: Size {
+    is_in_any(result, address) == (is_in_any(listed, address) or range.has(address))
+  }
+
+  claim if are_apart(listed) { are_apart(result) }
+  claim if any other in listed { not is_apart(other, range) } { result.size <= listed.size }
+
+  var ranges = List<Span>(), joined = range
+  ranges.reserve(listed.size + 1)
+  for at, other in listed {
+    invariant joined.encloses(range) and every address: Size {
+      (is_in_any(ranges, address) or joined.has(address))
+        == (is_in_any(listed[..at], address) or range.has(address))
+    }
+
+    invariant ranges.size < at or every done in listed[..at] { is_apart(done, range) }
+    invariant if are_apart(listed) {
+      are_apart(ranges) and every kept in ranges {
+        is_apart(kept, joined) and every later in listed[at..] { is_apart(kept, later) }
+      }
+    }
+
+    invariant if are_apart(listed) {
+      every later in listed[at..] { is_apart(later, joined) == is_apart(later, range) }
+    }
+
+    if other.touches(range) {
+      joined = Span { start: min(joined.start, other.start), end: max(joined.end, other.end) }
+    } else {
+      ranges.push(other)
+    }
+  }
+
+  ranges.push(joined)
+  ranges
+}
