@@ -82,6 +82,20 @@ test "March C- and March SS name a word that a near one disturbs" {
   }
 }
 
+test "a flip that's injected twice is named in every round" {
+  victim = Cell { address: 41, bit: 3 }
+  rise = Edge { cell: Cell { address: 40, bit: 1 }, to: true }
+  fault = each(Fault.flips_after_read(victim), :inverts(rise, victim))
+  var once = memory_with([21; 256], [fault]), twice = memory_with([21; 256], [fault, fault])
+  settings = Settings { region: span(0, 256), budget: 160, overlap: 4, checks_lines: true }
+  var tester = Tester(TransparentTest.convert(march_c_minus), settings), other = copy tester
+  for _ in 0..3 {
+    reports = finish_round(edit tester, edit twice)
+    expect suspects(reports) == [41]
+    expect reports == finish_round(edit other, edit once)
+  }
+}
+
 test "only March SS names a bit that a rewrite flips" {
   address = each(0..size)
   fault = Fault.flips_on_rewrite(Cell { address, bit: 0 })
