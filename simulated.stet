@@ -42,6 +42,11 @@ pub fn SimulatedMemory.new(take words: List<u32>) -> SimulatedMemory { Simulated
 // than 2^k words.
 pub fn SimulatedMemory.inject(edit self, fault: Fault) {
   require highest_address(fault) < @words.size
+  claim every other: Fault {
+    @faults.has(other) == (other == fault or (old @faults).has(other))
+  }
+
+  claim if (old @faults).has(fault) { identical(self, old self) }
 
   @faults.push(fault)
   @hold_stuck_cells()

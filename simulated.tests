@@ -1,5 +1,6 @@
 import sim
 import tasks
+import ./helpers { FaultPlan, fault_from, memory_with }
 
 const low = Cell { address: 0, bit: 0 }
 const victim = Cell { address: 1, bit: 4 }
@@ -98,6 +99,29 @@ test "every dead line applies before an alias, whichever was injected first" {
   }
 
   expect List.filled_by(8, address => memory.read(address)) == [10, 10, 10, 10, 13, 13, 13, 13]
+}
+
+test "injecting any of a memory's faults again changes no later access" (
+  words: [u32; 6],
+  plans: List<FaultPlan>,
+  accesses: List<(u8, u32?)>,
+) {
+  faults = plans.map(plan => fault_from(plan)) + each(List<Fault>(), [:dead_line(1)])
+  for fault in faults {
+    var once = memory_with(words, faults), twice = copy once
+    twice.inject(fault)
+    expect twice.words == once.words
+    for (at, written) in accesses {
+      if written is some(word) {
+        once.write(at % 6, word)
+        twice.write(at % 6, word)
+      } else {
+        expect twice.read(at % 6) == once.read(at % 6)
+      }
+
+      expect twice.words == once.words
+    }
+  }
 }
 
 // Injects dead line 2 and makes one access, in a task of its own so that a test can see it panic.
