@@ -46,6 +46,7 @@ README.md gives the limits that follow from these.
 - The tester remembers no findings. Until it's reserved, a faulty word is named again in each round, and once for each slice that has it.
 - Narrowing holds the round up until the slice is done, which takes about two steps a word at worst.
 - The tester doesn't know the memory's size. `SimulatedMemory` panics if the region goes past its end, and does so in the read-only pass, with nothing flipped.
+- Where simulated faults conflict, as when one bit is stuck at both values, injecting one of them again doesn't change which wins.
 
 ### Far steps
 - A round runs its slices, then the line steps, then the distance steps, and only then ends. A far step runs the whole converted test on just its own words, in address order, as if they were one slice.

@@ -157,6 +157,8 @@ These hold for any test that `convert` accepts, and any settings that `Tester` a
 
 **A step ends, doesn't panic and doesn't allocate.** That's proved with a small array that answers every address as the memory. It doesn't cover your own `read` and `write`, or `SimulatedMemory`'s.
 
+**Injecting a fault** that a `SimulatedMemory` already has changes nothing.
+
 **Tests and settings:**
 - Every converted test reads flipped data, and ends with the data as it began.
 - Settings are rejected for the first of these reasons that applies, and for no other:
@@ -178,7 +180,7 @@ These hold for any test that `convert` accepts, and any settings that `Tester` a
 - **Which tests are accepted,** and that conversion keeps their sweeps. Both are compared with a plain version.
 - **How many steps narrowing takes.**
 - **That your program can be released.** The scripts in test/ release this page's code, and a program with memories of its own, each from a new project.
-- **The faults of `SimulatedMemory`.** No proof uses them.
+- **What the faults of `SimulatedMemory` do.** No proof uses that.
 
 ## Speed
 On one x86-64 core, bench/main.stet takes about 5 ns a word for MATS+, 8 ns for March C- and 27 ns for March SS. March C- covers 256 MiB in about 0.6 s. Checking lines adds nothing that can be measured, and one distance makes it 1.8 s, or 26 ns a word. Those are the best of 12 runs on a noisy machine.

@@ -38,8 +38,8 @@ pub type SimulatedMemory {
 
 pub fn SimulatedMemory.new(take words: List<u32>) -> SimulatedMemory { SimulatedMemory { words } }
 
-// Adds a fault for good. Its addresses have to be inside the memory, and a dead line k needs more
-// than 2^k words.
+// Adds a fault for good, unless the memory already has it. Its addresses have to be inside the
+// memory, and a dead line k needs more than 2^k words.
 pub fn SimulatedMemory.inject(edit self, fault: Fault) {
   require highest_address(fault) < @words.size
   claim every other: Fault {
@@ -48,6 +48,7 @@ pub fn SimulatedMemory.inject(edit self, fault: Fault) {
 
   claim if (old @faults).has(fault) { identical(self, old self) }
 
+  if @faults.has(fault) { return }
   @faults.push(fault)
   @hold_stuck_cells()
 }
