@@ -1,9 +1,7 @@
 # Notes
 
 ## Open questions about the spec
-The owner has settled the earlier ones, which are under "Decided" below. These came with `reserve`:
-- **What if a range takes a word from a slice or far step that's being narrowed?** That one isn't finished, so it starts again with the words that are left, and judges them all. No bad word is skipped, but one that was named and not reserved may be named again.
-- **What if a range takes a word of a line's pair after that line's step?** The round doesn't go back, and the new pair waits for the next round. So in rules 8 and 9, a line's pair is the one that it has when its turn comes.
+None. The owner has settled the earlier ones, which are under "Decided" below.
 
 ## Rules that must always hold
 1. Whenever my firmware gets control back, healthy memory holds exactly what it held before.
@@ -35,6 +33,9 @@ README.md gives the limits that follow from these.
 - Only the budget limits a slice's width.
 - Only a word's value and its complement are written, so faults between the bits of one word needn't be found.
 - Narrowing sweeps the words that it isn't judging too, so that a word which disturbs another goes on doing so.
+- If a range takes a word from a slice or far step that's being narrowed, that one starts again with the words that are left. So a word that was named and not reserved may be named again.
+- A line's pair, in rules 8 and 9 too, is the one that it has when its turn comes. If it loses a word after that, the new pair waits for the next round.
+- Words on opposite sides of a newly reserved one are no longer tested together, unless a far step has both. So a fault between them may go unseen from then on, even one that narrowing was about to name.
 
 ### Tests and slices
 - The value in a test's first operation stands for each word's own contents. That operation may be a read, for a test that leaves out its opening write.

@@ -104,6 +104,7 @@ fn main() {
 
 - **The round carries on** with the words that are still free. The next slice starts where it would have, or at the first free word above that, and a distance's next step at the first such word that still has a partner. A line is tested on the pair that it has when its turn comes. Later rounds are just as a new tester would run them.
 - **Narrowing starts again** if the range takes a word from the slice that's being narrowed. So a word that was named there and not reserved may be named again.
+- **It can hide a fault between its neighbors,** since no slice spans a reserved word. Once you reserve word 41, a word 40 that disturbs word 42 goes unseen unless distance 2 is listed, even if narrowing was about to name it. The sweeps may then change word 42 with no report.
 - **It returns true if it ended the round,** by leaving it nothing more to test. No report then says `ends_round` for that round, and the next step starts a new one.
 - **It fails with `:nothing_to_test`,** and changes nothing, if no word would be free.
 - **It costs about as much as making a tester** (see Speed), and the budget doesn't limit that. It doesn't read or write the memory under test, but unlike a step, it allocates. So on a device, reserve all of the heap that the tester uses, since its data moves, and don't call it from an interrupt that can break into a step.

@@ -3,7 +3,7 @@
 import ./classics
 import ./helpers { finish_round, memory_with, one_range, span, suspects, two_ranges }
 import ./march { BadSettings, Report, Settings, Span, Tester, TransparentTest, Words }
-import ./simulated { Cell, SimulatedMemory }
+import ./simulated { Cell, Edge, SimulatedMemory }
 
 // With March C-, this gives 21 slices of up to 16 words.
 const usual = Settings { region: span(0, 256), budget: 160, overlap: 4 }
@@ -177,13 +177,26 @@ test "narrowing carries on if its slice keeps every word" {
   expect board.words(6) == one_range(44, 52) and board.step(6).verdict == :suspect(46)
 }
 
-test "a slice that loses a word while it's narrowed starts again, and no bad word is missed" {
+test "a slice that loses a word while it's narrowed starts again, and no stuck word is missed" {
   var board = board_with(usual, [41, 46])
   expect board.step(4).verdict == :mismatch and board.step(5).verdict == :suspect(41)
   expect not board.reserve_after(5, span(41, 42))
   expect board.step(6) == Report { words: one_range(36, 41), verdict: :passed, ends_round: false }
   expect board.step(7)
     == Report { words: one_range(42, 58), verdict: :suspect(46), ends_round: false }
+}
+
+test "a reserved word hides a fault between its neighbors, unless their distance is listed" {
+  is_listed = each(false, true)
+  distances: List<Size> = if is_listed { [2] } else { [] }
+  var board = board_with(Settings { ..usual, checks_lines: true, distances }, [41])
+  rise = Edge { cell: Cell { address: 40, bit: 0 }, to: true }
+  board.memory.inject(:forces(rise, Cell { address: 42, bit: 3 }, true))
+  expect board.step(9).verdict == :suspect(41)
+  expect not board.reserve_after(9, span(41, 42))
+  for _ in 0..2 { _ = board.finish() }
+  expect suspects(board.reports) == if is_listed { [41, 42] } else { [41] }
+  if not is_listed { expect board.memory.words[42] == 29 }
 }
 
 test "a dead line that loses a word of its pair is found on its new pair, and isn't gone back to" {
