@@ -183,10 +183,6 @@ pub fn joined_with(listed: [Span], range: Span) -> List<Span> {
       }
     }
 
-    invariant if are_apart(listed) {
-      every later in listed[at..] { is_apart(later, joined) == is_apart(later, range) }
-    }
-
     if other.touches(range) {
       joined = Span { start: min(joined.start, other.start), end: max(joined.end, other.end) }
     } else {

@@ -10,21 +10,29 @@ pub proof fn wrong_bits_show(address: Size, word: u32, bits: u32, times: Size) {
 
   hash_is_undone(address, word)
   hash_is_undone(address, word ^ bits)
+
+  // One read's error is the difference of two hashes.
   prove error.total == Int(hash_of(address, word ^ bits)) - hash_of(address, word)
+
+  // They differ, and each has 64 bits.
   prove if bits != 0 { 0 < error.total.abs() < (1 << 64) }
 
   // A Size is at most 2^56, so the whole error is too small to wrap.
   prove if bits != 0 and times >= 1 { 0 < (times * error.total).abs() < (1 << 120) }
 }
 
-// Whether an error fits a word can be told from the low 64 bits of its sums.
+// Whether an error fits a word can be told from the low 64 bits of its sums. Each user's release
+// proves this again, so it's kept apart from `lone_suspect`, where the search would be too long.
 proof fn fit_survives_wrapping(error: Sums, total: u64, weighted: u64, address: Size) {
   require wraps_to_zero(error.total - total), wraps_to_zero(error.weighted - weighted)
   claim error.fits(address) == (total *% u64(address) == weighted)
 
-  // Every program that uses the package proves this again, so these steps keep the search short.
   spec turns = (error.total - total).floor_div(1 << 64)
+
+  // Wrapping took whole turns off the total.
   prove error.total == total + turns * (1 << 64)
+
+  // They're still whole turns in the product.
   prove error.total * address == Int(total) * address + turns * address * (1 << 64)
 }
 
