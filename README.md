@@ -56,7 +56,7 @@ With the example's budget and overlap, and nothing reserved, a round of 256 word
 
 **Reserving more words.** Between any two steps, `tester.reserve(range)` reserves one more range for good, such as a word that was named, or the buffer of a driver that starts late. As in the settings, it may be empty, overlap others or lie outside the region.
 
-A range that's empty or inside a listed one leaves `tester.settings.reserved` alone. Any other is joined with each listed range that it overlaps or touches. Those leave the list, the joined range goes at its end, and the rest stay as they were given, in order. So a bad block takes one range, even if you reserve it a word at a time.
+A range that's empty or inside a listed one leaves `tester.settings.reserved` alone. Any other is joined with each listed range that it overlaps or touches. Those leave the list, the joined range goes at its end, and the rest stay as they were given, in order. So a bad block takes one range, even if you reserve it a word at a time. Joining changes no step.
 
 This example reserves the words that are named, up to eight in the tester's life, and none for a line's step. After that it goes on testing, and only reports.
 
@@ -130,7 +130,7 @@ Healthy memory never loses data. Faulty memory may lose it:
 So **how safe your data is depends on which faults your test finds, and March SS is the one to choose.** It finds the most of the classics. Say that bit 3 of word 41 flips after a read, and a rise of bit 1 of word 40 inverts it. MATS+ passes every step, while word 41 goes from 21 to 29, and so it does if reading word 40 sets that bit. March C- and March SS name the word in both cases, but some sets of three faults get past March C- too. No test rules out every loss, since faults can hide each other, or happen only once.
 
 ## What's proved
-These hold for any test that `convert` accepts, and any settings that `Tester` accepts. The claims are in proved.stet, and on `Tester` and `TransparentTest`. Here a far step's one or two ranges count as a slice.
+These hold for any test that `convert` accepts, and any settings that `Tester` accepts. The claims are in proved.stet, and on `Tester`, `TransparentTest` and `SimulatedMemory`. Here a far step's one or two ranges count as a slice.
 
 **On healthy memory,** after any number of steps, a `SimulatedMemory` holds exactly what it held before, and every step has passed it.
 
