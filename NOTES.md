@@ -4,23 +4,20 @@
 None. The owner has settled the earlier ones, which are under "Decided" below.
 
 ## Rules that must always hold
+A step is a slice or a far step, and these rules hold for both.
+
 1. Whenever my firmware gets control back, healthy memory holds exactly what it held before.
-2. A slice never makes more reads and writes than my budget, even on faulty memory.
-3. A slice never reads or writes a word that I reserved, or one outside the region that I gave.
+2. A step never makes more reads and writes than my budget, even on faulty memory.
+3. A step never reads or writes a word that I reserved, or one outside the region that I gave.
 4. No test runs that would leave my data flipped: it's rejected, or it gets a restoring sweep.
 5. Healthy memory is never reported as faulty.
-6. Every word that isn't reserved is tested in every round, and one with a stuck bit is named.
-7. It can run for years: a slice allocates nothing, keeps no copy of the memory, and counts nothing that could overflow.
-8. Two free words that are a listed distance apart are judged together by one step of every round, and so is each line's pair if lines are checked.
-9. With lines checked and one dead line as the only fault, every round names a word of that line's pair, if it has one, barring a signature's rare chance.
-10. Every rule for a slice holds for a far step. So it leaves healthy memory exactly as it was, keeps to my budget, and touches no word that's reserved or outside my region.
-11. Making a tester and taking a step stay quick, and the tester stays small, however large the region is.
-12. Every round that starts after I reserve a range is just as a new tester with the same reserved words would run it.
-13. Reserving never makes a round go back over slices that it has finished.
-14. A refused range, or one with no free word in it, changes none of the steps that follow.
-15. A program that uses the package as README.md shows can be released.
-16. If I follow README.md's example, it reserves at most eight words, and a dead line that still has a pair is reported in every round.
-17. Joining ranges changes no word's being reserved, and no step.
+6. Every round tests every free word, and names one with a stuck bit, barring a signature's rare miss.
+7. Every round has a step that judges two free words together if they're a listed distance apart, or a checked line's pair. If that line is dead, and is the only fault, the round names a word of the pair, barring a signature's rare miss.
+8. It can run for years, on a region of any size. A step allocates nothing, keeps no copy of the memory, and counts nothing that could overflow. Making a tester and taking a step stay quick, and the tester stays small.
+9. Reserving never makes a round go back over slices that it has finished, and every later round is just as a new tester with the same reserved words would run it.
+10. The steps depend on which words are reserved, and not on how they're listed. So joining ranges changes no word's being reserved and no step, and nor does a range that's refused or has no free word.
+11. A program that uses the package as README.md shows can be released.
+12. If I follow README.md's example of reserving, it reserves at most eight words, and a dead line that still has a pair is reported in every round.
 
 ## Other rules
 ### Decided
@@ -34,7 +31,7 @@ README.md gives the limits that follow from these.
 - Only a word's value and its complement are written, so faults between the bits of one word needn't be found.
 - Narrowing sweeps the words that it isn't judging too, so that a word which disturbs another goes on doing so.
 - If a range takes a word from a slice or far step that's being narrowed, that one starts again with the words that are left. So a word that was named and not reserved may be named again.
-- A line's pair, in rules 8 and 9 too, is the one that it has when its turn comes. If it loses a word after that, the new pair waits for the next round.
+- A line's pair, in rule 7 too, is the one that it has when its turn comes. If it loses a word after that, the new pair waits for the next round.
 - Words on opposite sides of a newly reserved one are no longer tested together, unless a far step has both. So a fault between them may go unseen from then on, even one that narrowing was about to name.
 
 ### Tests and slices
