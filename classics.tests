@@ -1,7 +1,7 @@
 // Tries every single fault in a small memory, to see that the classic tests still find what they're
 // known for once they're transparent and sliced.
 
-import ./helpers { finish_round, memory_with, span, suspects }
+import ./helpers { finish_round, memory_with, span, suspects, tester_of, usual, usual_memory }
 import ./march { Settings, Tester, TransparentTest }
 import ./simulated { Cell, Edge, Fault }
 
@@ -86,9 +86,8 @@ test "a flip that's injected twice is named in every round" {
   victim = Cell { address: 41, bit: 3 }
   rise = Edge { cell: Cell { address: 40, bit: 1 }, to: true }
   fault = each(Fault.flips_after_read(victim), :inverts(rise, victim))
-  var once = memory_with([21; 256], [fault]), twice = memory_with([21; 256], [fault, fault])
-  settings = Settings { region: span(0, 256), budget: 160, overlap: 4, checks_lines: true }
-  var tester = Tester(TransparentTest.convert(march_c_minus), settings), other = copy tester
+  var once = usual_memory([fault]), twice = usual_memory([fault, fault])
+  var tester = tester_of(usual), other = copy tester
   for _ in 0..3 {
     reports = finish_round(edit tester, edit twice)
     expect suspects(reports) == [41]
@@ -108,8 +107,7 @@ test "a bit that forces another in its own word is found for some contents" {
   rise = Edge { cell: Cell { address: 0, bit: 0 }, to: true }
   for word in 0..4 {
     var memory = memory_with([u32(word), 0], [:forces(rise, Cell { address: 0, bit: 1 }, true)])
-    var tester =
-      Tester(TransparentTest.convert(march_c_minus), Settings { region: span(0, 2), budget: 20 })
+    var tester = tester_of(Settings { region: span(0, 2), budget: 20 })
     expect (tester.step(edit memory).verdict == :suspect(0)) == (word == 0b01 or word == 0b10)
   }
 }

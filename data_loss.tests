@@ -3,8 +3,9 @@
 import ./classics
 import ./helpers {
   FaultPlan, MarchPlan, fault_from, finish_round, march_from, memory_with, span, suspects,
+  tester_of, usual, usual_memory,
 }
-import ./march { Memory, Report, Settings, Sweep, Tester, TransparentTest }
+import ./march { Memory, Report, Settings, Tester, TransparentTest }
 import ./simulated { Cell, Edge, Fault, SimulatedMemory }
 
 // Whether this step judged the word, and gave no sign that it may have lost its data.
@@ -19,13 +20,8 @@ const hidden_pair: List<Fault> = [
   :inverts(Edge { cell: Cell { address: 40, bit: 1 }, to: true }, Cell { address: 41, bit: 3 }),
 ]
 
-fn usual_tester(sweeps: [Sweep]) -> Tester {
-  settings = Settings { region: span(0, 256), budget: 160, overlap: 4, checks_lines: true }
-  Tester(TransparentTest.convert(sweeps), settings)
-}
-
 test "MATS+ passes two faults that hide each other, and loses a word of its slice" {
-  var tester = usual_tester(classics.mats_plus), memory = memory_with([21; 256], hidden_pair)
+  var tester = tester_of(usual, classics.mats_plus), memory = usual_memory(hidden_pair)
   var reports = List<Report>()
   for _ in 0..3 { reports.extend(finish_round(edit tester, edit memory)) }
   expect reports.size == 60 and reports.all(report => report.verdict is :passed)
@@ -33,8 +29,8 @@ test "MATS+ passes two faults that hide each other, and loses a word of its slic
 }
 
 test "March C- and March SS name that word in every round" {
-  var tester = usual_tester(each(classics.march_c_minus, classics.march_ss))
-  var memory = memory_with([21; 256], hidden_pair)
+  var tester = tester_of(usual, each(classics.march_c_minus, classics.march_ss))
+  var memory = usual_memory(hidden_pair)
   for _ in 0..3 {
     expect suspects(finish_round(edit tester, edit memory)) == [41]
   }
@@ -157,7 +153,7 @@ test "MATS+ passes a word that a read disturbs, and so does any classic if that 
   sweeps = each(classics.mats_plus, classics.march_c_minus, classics.march_ss)
   times = each(1, 100)
   settings = Settings { region: span(0, 2), budget: 44 }
-  var tester = Tester(TransparentTest.convert(sweeps), settings), memory = Disturbed { times }
+  var tester = tester_of(settings, sweeps), memory = Disturbed { times }
   verdict = tester.step(edit memory).verdict
   if times == 1 or sweeps == classics.mats_plus {
     expect verdict == :passed and memory.words == [21, 29]

@@ -1,8 +1,7 @@
 // Runs the tester at a device's scale: high addresses, thousands of words and wide slices.
 
-import ./classics
 import ./helpers {
-  Event, Recorder, finish_round, memory_with, one_range, span, suspects, two_ranges,
+  Event, Recorder, finish_round, memory_with, one_range, span, suspects, tester_of, two_ranges,
 }
 import ./march { Memory, Report, Settings, Span, Tester, TransparentTest }
 import ./simulated { Cell, Edge, Fault }
@@ -29,8 +28,7 @@ fn mapped_at(base: Size, stuck_offsets: [Size]) -> Mapped {
 
 // March C- in slices of this many words.
 fn tester_at(base: Size, width: Size) -> Tester {
-  settings = Settings { region: span(base, base + size), budget: 10 * width }
-  Tester(TransparentTest.convert(classics.march_c_minus), settings)
+  tester_of(Settings { region: span(base, base + size), budget: 10 * width })
 }
 
 // What March C- does to these words when they're healthy, written out by hand.
@@ -153,7 +151,7 @@ test "a word is named if one that disturbs it is a whole overlap away, at a slic
   memory.chip.memory.inject(:inverts(rise, Cell { address: victim, bit: 9 }))
 
   settings = Settings { region: span(base, base + size), budget: 3000, overlap: 100 }
-  var tester = Tester(TransparentTest.convert(classics.march_c_minus), settings)
+  var tester = tester_of(settings)
   expect suspects(finish_round(edit tester, edit memory)) == [base + victim]
 }
 
@@ -165,21 +163,15 @@ Sparse is Memory {
   fn write(edit self, address: Size, word: u32) { @written[address & ~@dead_lines] = word }
 }
 
-fn far_tester(settings: Settings) -> Tester {
-  Tester(TransparentTest.convert(classics.march_c_minus), Settings {
-    ..settings,
-    checks_lines: true,
-  })
-}
-
 test "eight words in two halves of a huge region are tested together" {
   line = each(39, 32, 55)
   half = 1 << line
-  var tester = far_tester(Settings {
+  var tester = tester_of(Settings {
     region: span(0, 2 * half),
     budget: 160,
     overlap: 4,
     reserved: [span(4, half), span(half + 4, 2 * half)],
+    checks_lines: true,
     distances: [half],
   })
 
@@ -200,10 +192,11 @@ test "eight words in two halves of a huge region are tested together" {
 
 test "the largest region is planned at once, with thousands of reserved ranges" {
   top = 1 << 56
-  var tester = far_tester(Settings {
+  var tester = tester_of(Settings {
     region: span(0, top),
     budget: 160,
     reserved: List.filled_by(5000, at => span(at << 43, (at << 43) + 1)),
+    checks_lines: true,
     distances: [1, 1024, top - 2, top - 1, top],
   })
 
@@ -213,10 +206,11 @@ test "the largest region is planned at once, with thousands of reserved ranges" 
 
 test "a round of the largest region carries on at its top, and ends when that's reserved too" {
   top = 1 << 56
-  var tester = far_tester(Settings {
+  var tester = tester_of(Settings {
     region: span(0, top),
     budget: 160,
     reserved: List.filled_by(5000, at => span(at << 43, (at << 43) + 1)),
+    checks_lines: true,
     distances: [1, top - 2, top],
   })
 

@@ -1,25 +1,17 @@
 import ./classics
 import ./helpers {
-  Ends, MarchPlan, Recorder, addresses_in, finish_round, march_from, memory_with, one_range, span,
-  span_between, suspects, two_ranges,
+  Ends, MarchPlan, Recorder, addresses_in, finish_round, march_from, memory_with, one_range,
+  slices_only, span, span_between, suspects, tester_of, two_ranges, usual, usual_memory,
 }
 import ./march { BadSettings, Report, Settings, Sweep, Tester, TransparentTest, Verdict }
 import ./simulated { Cell, Edge, Fault }
 
-// With March C-, this gives 21 slices of up to 16 words.
-const usual = Settings { region: span(0, 256), budget: 160, overlap: 4 }
-const with_lines = Settings { ..usual, checks_lines: true }
-
-fn tester_of(settings: Settings, march: [Sweep] = classics.march_c_minus) -> Tester {
-  Tester(TransparentTest.convert(march), settings)
-}
-
 fn round_with(
   settings: Settings,
   faults: [Fault],
-  march: [Sweep] = classics.march_c_minus,
+  sweeps: [Sweep] = classics.march_c_minus,
 ) -> List<Report> {
-  var tester = tester_of(settings, march), memory = memory_with([21; 256], faults)
+  var tester = tester_of(settings, sweeps), memory = usual_memory(faults)
   finish_round(edit tester, edit memory)
 }
 
@@ -35,10 +27,10 @@ fn findings(reports: [Report]) -> List<Text> {
 }
 
 test "a dead line passes every slice, and is found by its own step" {
-  slices = round_with(usual, [:dead_line(5)])
+  slices = round_with(slices_only, [:dead_line(5)])
   expect slices.size == 21 and findings(slices).is_empty()
 
-  reports = round_with(with_lines, [:dead_line(5)])
+  reports = round_with(usual, [:dead_line(5)])
   expect reports.size == 31
   expect reports.count(report => report.kind == :line(5)) == 3
   expect findings(reports) == [
@@ -49,14 +41,14 @@ test "a dead line passes every slice, and is found by its own step" {
 }
 
 test "MATS+ names the higher word of a dead line's pair at once" {
-  reports = round_with(Settings { ..with_lines, budget: 96 }, [:dead_line(5)], classics.mats_plus)
+  reports = round_with(Settings { ..usual, budget: 96 }, [:dead_line(5)], classics.mats_plus)
   expect reports.size == 29
   expect findings(reports) == ["27: line(5) on 0..1 and 32..33 is suspect(32)"]
 }
 
 test "a line's pair is the lowest that's free, and a line without one has no step" {
   reserved = [span(0, 3), span(32, 40), span(128, 256)]
-  reports = round_with(Settings { ..with_lines, reserved }, [])
+  reports = round_with(Settings { ..usual, reserved }, [])
   expect findings(reports).is_empty()
   expect reports[..10].all(report => report.kind is :slice)
   expect reports[10..].map(report => (report.kind, report.words)) == [
@@ -71,8 +63,8 @@ test "a line's pair is the lowest that's free, and a line without one has no ste
 }
 
 test "a round runs its slices, its lines and each distance once, and keeps the data" {
-  var tester = tester_of(Settings { ..with_lines, distances: [64, 16, 64] })
-  var memory = memory_with([21; 256], []), reports = List<Report>()
+  var tester = tester_of(Settings { ..usual, distances: [64, 16, 64] })
+  var memory = usual_memory(), reports = List<Report>()
   for step in 1..=84 {
     report = tester.step(edit memory)
     expect report.verdict == :passed and report.ends_round == (step == 83)
@@ -81,7 +73,7 @@ test "a round runs its slices, its lines and each distance once, and keeps the d
   }
 
   expect reports[..21]
-    == round_with(usual, []).map(report => Report { ..report, ends_round: false })
+    == round_with(slices_only, []).map(report => Report { ..report, ends_round: false })
   for line in 0..8 { expect reports[21 + line].kind == :line(line) }
   expect reports[21].words == one_range(0, 2) and reports[28].words == two_ranges(0, 1, 128, 129)
   expect reports[29..59].all(report => report.kind == :distance(16))
@@ -94,7 +86,7 @@ test "a round runs its slices, its lines and each distance once, and keeps the d
 fn rise_of(address: Size) -> Edge { Edge { cell: Cell { address, bit: 0 }, to: true } }
 
 test "a distance finds a word that's disturbed from beyond a reserved range" {
-  settings = Settings { ..usual, reserved: [span(32, 48)] }
+  settings = Settings { ..slices_only, reserved: [span(32, 48)] }
   fault = Fault.forces(rise_of(10), Cell { address: 74, bit: 3 }, true)
   slices = round_with(settings, [fault])
   expect slices.size == 20 and findings(slices).is_empty()
@@ -106,7 +98,7 @@ test "a distance finds a word that's disturbed from beyond a reserved range" {
 
 // The addresses that each step of a round reads or writes, in order.
 fn accesses_of(settings: Settings, faults: [Fault]) -> List<List<Size>> {
-  var tester = tester_of(settings), recorder = Recorder { memory: memory_with([21; 256], faults) }
+  var tester = tester_of(settings), recorder = Recorder { memory: usual_memory(faults) }
   var steps = List<List<Size>>()
   loop {
     recorder.events.clear()
@@ -117,7 +109,7 @@ fn accesses_of(settings: Settings, faults: [Fault]) -> List<List<Size>> {
 }
 
 test "a far step's mismatch is narrowed over its own words, and sweeps them all each time" {
-  settings = Settings { ..usual, distances: [64] }
+  settings = Settings { ..slices_only, distances: [64] }
   faults = [8, 12].map(address => Fault.inverts(rise_of(address + 64), Cell { address, bit: 0 }))
   reports = round_with(settings, faults)
   expect reports.size == 49
@@ -135,7 +127,13 @@ test "a far step's mismatch is narrowed over its own words, and sweeps them all 
 }
 
 test "a word that's also a partner is swept once, and a distance with no partners has no step" {
-  settings = Settings { ..usual, region: span(0, 20), reserved: [span(10, 11)], distances: [3, 20] }
+  settings = Settings {
+    ..slices_only,
+    region: span(0, 20),
+    reserved: [span(10, 11)],
+    distances: [3, 20],
+  }
+
   expect round_with(settings, []).map(report => (report.kind, report.words, report.verdict)) == [
     (:slice, one_range(0, 10), :passed),
     (:slice, one_range(11, 20), :passed),
@@ -152,9 +150,9 @@ test "a word that's also a partner is swept once, and a distance with no partner
 const never_left_flipped: List<Sweep> = [:either([:w0]), :up([:r0, :w1, :r1, :w0])]
 
 test "far steps that can't work are rejected" {
-  expect tester_of(Settings { ..usual, distances: [16, 0] }) fails BadSettings.zero_distance
+  expect tester_of(Settings { ..slices_only, distances: [16, 0] }) fails BadSettings.zero_distance
 
-  one_word = Settings { ..usual, budget: 19, overlap: 0 }
+  one_word = Settings { ..slices_only, budget: 19, overlap: 0 }
   expect tester_of(one_word) succeeds
   expect tester_of(Settings {
     ..one_word,
@@ -173,9 +171,9 @@ test "far steps that can't work are rejected" {
     distances: [64],
   }) succeeds
 
-  expect tester_of(usual, never_left_flipped) succeeds
-  expect tester_of(with_lines, never_left_flipped) fails BadSettings.no_sweep_ends_flipped
-  expect tester_of(Settings { ..usual, distances: [64] }, never_left_flipped) succeeds
+  expect tester_of(slices_only, never_left_flipped) succeeds
+  expect tester_of(usual, never_left_flipped) fails BadSettings.no_sweep_ends_flipped
+  expect tester_of(Settings { ..slices_only, distances: [64] }, never_left_flipped) succeeds
 }
 
 fn refusal_of(settings: Settings) -> Text {
@@ -184,7 +182,7 @@ fn refusal_of(settings: Settings) -> Text {
 }
 
 test "settings with several faults are rejected for the first, in its own words" {
-  var settings = Settings { ..with_lines, budget: 11, reserved: [span(0, 256)], distances: [0] }
+  var settings = Settings { ..usual, budget: 11, reserved: [span(0, 256)], distances: [0] }
   expect refusal_of(settings).starts_with("the budget has to cover one more word than the overlap")
   settings.overlap = 0
   expect refusal_of(settings) == "the region has no words that aren't reserved"
@@ -298,7 +296,7 @@ fn stuck(address: Size) -> Fault { :stuck(Cell { address, bit: 7 }, true) }
 // What a round finds in one slice that has as many words as these, and is stuck in the same places.
 fn findings_as_slice(addresses: [Size], broken: [Size]) -> List<(List<Size>, Verdict)> {
   faults = broken.filter_map(address => addresses.find(address)).map(at => stuck(at))
-  round_with(Settings { ..usual, region: span(0, addresses.size) }, faults).map(
+  round_with(Settings { ..slices_only, region: span(0, addresses.size) }, faults).map(
     report => (
       addresses_in(report.words).map(at => addresses[at]),
       if report.verdict is :suspect(at) { Verdict.suspect(addresses[at]) } else { report.verdict },

@@ -1,7 +1,17 @@
 // What the tests of several modules share.
 
-import ./march { Memory, Op, Report, Span, Sweep, Tester, Words }
+import ./classics
+import ./march { Memory, Op, Report, Settings, Span, Sweep, Tester, TransparentTest, Words }
 import ./simulated { Cell, Edge, Fault, SimulatedMemory }
+
+// With March C-, a round has 21 slices of up to 16 words, and then 8 steps for lines.
+pub const usual = Settings { region: span(0, 256), budget: 160, overlap: 4, checks_lines: true }
+pub const slices_only = Settings { ..usual, checks_lines: false }
+
+// March C- takes 10 accesses for each word.
+pub fn tester_of(settings: Settings, sweeps: [Sweep] = classics.march_c_minus) -> Tester {
+  Tester(TransparentTest.convert(sweeps), settings)
+}
 
 pub type Event = read(Size, u32) | wrote(Size, u32)
 
@@ -26,6 +36,9 @@ pub fn memory_with(words: [u32], faults: [Fault]) -> SimulatedMemory {
   for fault in faults { memory.inject(fault) }
   memory
 }
+
+// The 256 words of the usual region, which all hold 21 before the faults are injected.
+pub fn usual_memory(faults: [Fault] = []) -> SimulatedMemory { memory_with([21; 256], faults) }
 
 // Faults of a memory of six words. There are few cells, so that faults often meet.
 pub type Address = Int where 0 <= it < 6

@@ -1,20 +1,14 @@
-import ./classics
 import ./helpers {
   Ends, MarchPlan, Recorder, finish_round, march_from, memory_with, one_range, span, span_between,
-  suspects,
+  suspects, tester_of,
 }
 import ./simulated { Cell, Edge, SimulatedMemory }
-
-// March C- takes 10 accesses for each word.
-fn c_minus(settings: Settings) -> Tester {
-  Tester(TransparentTest.convert(classics.march_c_minus), settings)
-}
 
 fn stuck(address: Size) -> simulated.Fault { :stuck(Cell { address, bit: 7 }, true) }
 
 test "a round takes the widest slices that the budget allows, and names a stuck word" {
   var memory = memory_with([5; 12], [stuck(4)])
-  var tester = c_minus(Settings { region: span(0, 12), budget: 49, reserved: [span(7, 9)] })
+  var tester = tester_of(Settings { region: span(0, 12), budget: 49, reserved: [span(7, 9)] })
   for _ in 0..2 {
     expect finish_round(edit tester, edit memory) == [
       Report { words: one_range(0, 4), verdict: :passed, ends_round: false },
@@ -26,11 +20,11 @@ test "a round takes the widest slices that the budget allows, and names a stuck 
 
 test "settings that can't work are rejected" {
   region = span(0, 8)
-  expect c_minus(Settings { region, budget: 20 }) succeeds
-  expect c_minus(Settings { region, budget: 10, overlap: 0 }) succeeds
-  expect c_minus(Settings { region, budget: 19 }) fails BadSettings.budget_too_small(10)
-  expect c_minus(Settings { region, budget: 0 }) fails BadSettings.budget_too_small(10)
-  expect c_minus(Settings {
+  expect tester_of(Settings { region, budget: 20 }) succeeds
+  expect tester_of(Settings { region, budget: 10, overlap: 0 }) succeeds
+  expect tester_of(Settings { region, budget: 19 }) fails BadSettings.budget_too_small(10)
+  expect tester_of(Settings { region, budget: 0 }) fails BadSettings.budget_too_small(10)
+  expect tester_of(Settings {
     region,
     budget: 20,
     reserved: [region],
@@ -95,7 +89,7 @@ test "steps on faulty memory keep to the budget and to the free words" (
 
 test "a mismatch is reported at once, and then narrowed to its words" {
   var memory = memory_with([0; 8], [stuck(1), stuck(3)])
-  var tester = c_minus(Settings { region: span(0, 8), budget: 80 })
+  var tester = tester_of(Settings { region: span(0, 8), budget: 80 })
   expect finish_round(edit tester, edit memory) == [
     Report { words: one_range(0, 8), verdict: :mismatch, ends_round: false },
     Report { words: one_range(0, 4), verdict: :mismatch, ends_round: false },
@@ -124,20 +118,20 @@ test "narrowing finds words that a far one disturbs" {
   rise = Edge { cell: Cell { address: 15, bit: 0 }, to: true }
   var memory = memory_with([0; 16], [])
   for address in [2, 3] { memory.inject(:inverts(rise, Cell { address, bit: 9 })) }
-  var tester = c_minus(Settings { region: span(0, 16), budget: 160 })
+  var tester = tester_of(Settings { region: span(0, 16), budget: 160 })
   expect suspects(finish_round(edit tester, edit memory)) == [2, 3]
 }
 
 test "a slice that's all bad takes about two steps for each word" {
   var memory = memory_with([0; 100], List.filled_by(100, address => stuck(address)))
-  var tester = c_minus(Settings { region: span(0, 100), budget: 1000 })
+  var tester = tester_of(Settings { region: span(0, 100), budget: 1000 })
   reports = finish_round(edit tester, edit memory)
   expect suspects(reports).size == 100
   expect reports.size <= 2 * 100 + 7
 }
 
 test "a mismatch that doesn't come back is still reported, and accuses no word" {
-  var tester = c_minus(Settings { region: span(0, 8), budget: 80 })
+  var tester = tester_of(Settings { region: span(0, 8), budget: 80 })
   var faulty = memory_with([0; 8], [stuck(1), stuck(6)]), recovered = memory_with([0; 8], [])
   expect tester.step(edit faulty).verdict == :mismatch
   expect finish_round(edit tester, edit recovered).all(report => report.verdict == :passed)
@@ -150,7 +144,7 @@ test "any set of stuck words in a slice is named once each, in about two steps a
       .filled_by(10, address => Size(address))
       .filter(address => ((pattern >> address) & 1) == 1)
     var memory = memory_with([0; 10], broken.map(address => stuck(address)))
-    var tester = c_minus(Settings { region: span(0, 10), budget: 100 })
+    var tester = tester_of(Settings { region: span(0, 10), budget: 100 })
     reports = finish_round(edit tester, edit memory)
     expect suspects(reports) == broken
     expect reports.count(report => report.verdict is :suspect(_)) == broken.size
@@ -160,7 +154,7 @@ test "any set of stuck words in a slice is named once each, in about two steps a
 
 test "a stuck word that two slices share is named by both" {
   var memory = memory_with([0; 7], [stuck(3)])
-  var tester = c_minus(Settings { region: span(0, 7), budget: 40 })
+  var tester = tester_of(Settings { region: span(0, 7), budget: 40 })
   expect finish_round(edit tester, edit memory).map(report => report.verdict)
     == [:suspect(3), :suspect(3)]
 }

@@ -1,22 +1,17 @@
 // Reserves words between steps.
 
-import ./classics
-import ./helpers { finish_round, memory_with, one_range, span, suspects, two_ranges }
-import ./march { BadSettings, Report, Settings, Span, Tester, TransparentTest, Words }
+import ./helpers {
+  finish_round, one_range, slices_only, span, suspects, tester_of, two_ranges, usual, usual_memory,
+}
+import ./march { BadSettings, Report, Settings, Span, Tester, Words }
 import ./simulated { Cell, Edge, SimulatedMemory }
-
-// With March C-, this gives 21 slices of up to 16 words.
-const usual = Settings { region: span(0, 256), budget: 160, overlap: 4 }
 
 // A tester, its memory, and the reports of all its steps so far.
 data Board { tester: Tester, memory: SimulatedMemory, reports: List<Report> = [] }
 
-fn board_with(settings: Settings, stuck: [Size] = []) -> Board {
+fn Board.new(settings: Settings, stuck: [Size] = []) -> Board {
   faults = stuck.map(address => simulated.Fault.stuck(Cell { address, bit: 5 }, true))
-  Board {
-    tester: Tester(TransparentTest.convert(classics.march_c_minus), settings),
-    memory: memory_with([21; 256], faults),
-  }
+  Board { tester: tester_of(settings), memory: usual_memory(faults) }
 }
 
 // Runs up to this step, if it hasn't yet, and returns its report. Steps count from 1.
@@ -41,7 +36,7 @@ fn Board.finish(edit self) -> Size {
 fn Board.has_passed(self) -> Bool { @reports.all(report => report.verdict is :passed) }
 
 test "a word that's named and then reserved isn't named again" {
-  var board = board_with(usual, [41])
+  var board = Board(slices_only, [41])
   expect board.step(4)
     == Report { words: one_range(36, 52), verdict: :suspect(41), ends_round: false }
   expect not board.reserve_after(4, span(41, 42))
@@ -55,34 +50,34 @@ test "a word that's named and then reserved isn't named again" {
 }
 
 test "a range that's ahead is left out of this round, and the settings list it" {
-  var board = board_with(usual)
+  var board = Board(slices_only)
   expect not board.reserve_after(2, span(128, 160))
-  expect board.tester.settings == Settings { ..usual, reserved: [span(128, 160)] }
+  expect board.tester.settings == Settings { ..slices_only, reserved: [span(128, 160)] }
   expect board.finish() == 19 and board.has_passed()
   expect board.words(3) == one_range(24, 40)
   expect board.words(11) == one_range(120, 128) and board.words(12) == one_range(160, 176)
   expect board.words(19) == one_range(244, 256)
 
-  var fresh = board_with(board.tester.settings)
+  var fresh = Board(board.tester.settings)
   expect fresh.finish() == 19 and fresh.reports == board.reports
 }
 
 test "the next slice starts at the first free word from where it would have" {
-  var board = board_with(usual)
+  var board = Board(slices_only)
   expect not board.reserve_after(2, span(20, 30))
   expect board.words(3) == one_range(30, 46)
   expect board.finish() == 21
   expect board.words(22) == one_range(0, 16) and board.words(23) == one_range(12, 20)
   expect board.words(24) == one_range(30, 46) and board.has_passed()
 
-  board = board_with(usual)
+  board = Board(slices_only)
   expect not board.reserve_after(2, span(30, 34))
   expect board.words(3) == one_range(24, 30) and board.words(4) == one_range(34, 50)
   expect board.finish() == 22 and board.has_passed()
 }
 
 test "lines are tested on the pairs that are still free" {
-  var board = board_with(Settings { ..usual, checks_lines: true })
+  var board = Board(usual)
   expect not board.reserve_after(5, span(0, 3))
   expect not board.reserve_after(5, span(128, 300))
   expect board.finish() == 18
@@ -101,7 +96,7 @@ test "lines are tested on the pairs that are still free" {
 }
 
 test "a distance goes on from the first word that still has a partner" {
-  var board = board_with(Settings { ..usual, distances: [64] })
+  var board = Board(Settings { ..slices_only, distances: [64] })
   expect board.words(23) == two_ranges(8, 16, 72, 80)
   expect not board.reserve_after(23, span(80, 84))
   expect board.finish() == 45 and board.has_passed()
@@ -112,7 +107,7 @@ test "a distance goes on from the first word that still has a partner" {
 }
 
 test "a range that takes the rest of the round ends it" {
-  var board = board_with(usual)
+  var board = Board(slices_only)
   expect board.words(20) == one_range(228, 244)
   expect board.reserve_after(20, span(240, 256))
   expect board.finish() == 40 and board.has_passed()
@@ -120,10 +115,10 @@ test "a range that takes the rest of the round ends it" {
 }
 
 test "a refused range, or one with no free word, changes no step" {
-  var board = board_with(usual)
+  var board = Board(slices_only)
   expect board.reserve_after(2, span(0, 256)) fails BadSettings.nothing_to_test
   expect "{BadSettings.nothing_to_test}" == "the region has no words that aren't reserved"
-  expect board.tester.settings == usual
+  expect board.tester.settings == slices_only
 
   expect not board.reserve_after(2, span(50, 50))
   expect not board.reserve_after(2, span(300, 400))
@@ -133,7 +128,7 @@ test "a refused range, or one with no free word, changes no step" {
 }
 
 test "asking for the same words again doesn't make the list grow" {
-  var board = board_with(usual)
+  var board = Board(slices_only)
   for step in 1..100 {
     for range in [span(30, 40), span(40, 50), span(35, 45), span(31, 32 + step % 8), span(7, 7)] {
       expect not board.reserve_after(step, range)
@@ -150,7 +145,7 @@ fn Board.list_after(edit self, ranges: [Span]) -> List<Span> {
 }
 
 test "a range is joined with the listed ones that it overlaps or touches, at the list's end" {
-  var board = board_with(Settings { ..usual, reserved: [span(128, 160), span(10, 20)] })
+  var board = Board(Settings { ..slices_only, reserved: [span(128, 160), span(10, 20)] })
   expect board.list_after([span(41, 42), span(43, 44), span(42, 43)])
     == [span(128, 160), span(10, 20), span(41, 44)]
   expect board.list_after([span(150, 170)]) == [span(10, 20), span(41, 44), span(128, 170)]
@@ -161,7 +156,7 @@ test "a range is joined with the listed ones that it overlaps or touches, at the
 
 test "only the given ranges that the new one touches are joined, and those may be empty" {
   given = [span(10, 20), span(20, 30), span(35, 35), span(30, 32), span(60, 60), span(15, 25)]
-  var board = board_with(Settings { ..usual, reserved: given })
+  var board = Board(Settings { ..slices_only, reserved: given })
   expect board.list_after([span(32, 35)])
     == [span(10, 20), span(20, 30), span(60, 60), span(15, 25), span(30, 35)]
 
@@ -170,7 +165,7 @@ test "only the given ranges that the new one touches are joined, and those may b
 }
 
 test "narrowing carries on if its slice keeps every word" {
-  var plain = board_with(usual, [41, 46]), board = board_with(usual, [41, 46])
+  var plain = Board(slices_only, [41, 46]), board = Board(slices_only, [41, 46])
   expect board.step(4).verdict == :mismatch and board.step(5).verdict == :suspect(41)
   expect not board.reserve_after(5, each(span(0, 36), span(52, 60), span(45, 45), span(256, 300)))
   expect board.step(6) == plain.step(6)
@@ -178,7 +173,7 @@ test "narrowing carries on if its slice keeps every word" {
 }
 
 test "a slice that loses a word while it's narrowed starts again, and no stuck word is missed" {
-  var board = board_with(usual, [41, 46])
+  var board = Board(slices_only, [41, 46])
   expect board.step(4).verdict == :mismatch and board.step(5).verdict == :suspect(41)
   expect not board.reserve_after(5, span(41, 42))
   expect board.step(6) == Report { words: one_range(36, 41), verdict: :passed, ends_round: false }
@@ -189,7 +184,7 @@ test "a slice that loses a word while it's narrowed starts again, and no stuck w
 test "a reserved word hides a fault between its neighbors, unless their distance is listed" {
   is_listed = each(false, true)
   distances: List<Size> = if is_listed { [2] } else { [] }
-  var board = board_with(Settings { ..usual, checks_lines: true, distances }, [41])
+  var board = Board(Settings { ..usual, distances }, [41])
   rise = Edge { cell: Cell { address: 40, bit: 0 }, to: true }
   board.memory.inject(:forces(rise, Cell { address: 42, bit: 3 }, true))
   expect board.step(9).verdict == :suspect(41)
@@ -200,7 +195,7 @@ test "a reserved word hides a fault between its neighbors, unless their distance
 }
 
 test "a dead line that loses a word of its pair is found on its new pair, and isn't gone back to" {
-  var board = board_with(Settings { ..usual, checks_lines: true })
+  var board = Board(usual)
   board.memory.inject(:dead_line(5))
   expect board.step(27).verdict == :mismatch
   expect not board.reserve_after(27, span(0, 1))

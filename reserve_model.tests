@@ -1,10 +1,9 @@
 // Mixes steps and calls of `reserve` at random, on memory with stuck words.
 
-import ./classics
 import ./helpers {
-  Ends, Recorder, addresses_in, finish_round, memory_with, span, span_between, suspects,
+  Ends, Recorder, addresses_in, finish_round, memory_with, span, span_between, suspects, tester_of,
 }
-import ./march { BadSettings, Report, Settings, Span, StepKind, Tester, TransparentTest, Verdict }
+import ./march { BadSettings, Report, Settings, Span, StepKind, Tester, Verdict }
 import ./simulated { Cell, Fault }
 
 type Address = Int where 0 <= it < 24
@@ -28,7 +27,7 @@ type Choice = at(Address, Small) | near(Small, Small) | from(Address)
 data Turn { steps: u8, choice: Choice }
 
 fn Setup.tester(self) -> Tester {
-  Tester(TransparentTest.convert(classics.march_c_minus), Settings {
+  tester_of(Settings {
     region: span(1, 23),
     budget: 10 * (@overlap + 2 + @extra_width),
     overlap: @overlap,
@@ -262,7 +261,7 @@ test "the list agrees with a plain version, whatever it began as" (
   // The region goes past the given ranges, so some word is free. A call may still be refused.
   var listed = given.map(ends => span_between(ends))
   settings = Settings { region: span(4, 26), budget: 40, reserved: listed }
-  var tester = Tester(TransparentTest.convert(classics.march_c_minus), settings)
+  var tester = tester_of(settings)
   for choice in choices {
     range = choice.range(listed.last()?.end else 0)
     if answer_to(edit tester, range) is not none { listed = plain_list(listed, range) }

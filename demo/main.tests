@@ -1,5 +1,5 @@
 import system { FakeLog, FakeStdout }
-import ../helpers { memory_with, span, suspects }
+import ../helpers { span, suspects, tester_of, usual, usual_memory }
 import ../march { Line, Sweep }
 import ../simulated { Fault }
 
@@ -32,8 +32,6 @@ test "the thermostat keeps its count, reserves the three words that fail, and fi
   ]
 }
 
-const usual = Settings { region: span(0, 256), budget: 160, overlap: 4, checks_lines: true }
-
 // A round's reports, and the words that were reserved during it.
 data Round { reports: List<Report>, reserved: List<Size> }
 
@@ -43,8 +41,8 @@ fn three_rounds(
   faults: [Fault],
   sweeps: [Sweep] = classics.march_c_minus,
 ) -> List<Round> {
-  var monitor = Monitor { tester: Tester(TransparentTest.convert(sweeps), settings) }
-  var ram = memory_with([21; 256], faults), rounds = List<Round>()
+  var monitor = Monitor { tester: tester_of(settings, sweeps) }
+  var ram = usual_memory(faults), rounds = List<Round>()
   for _ in 0..3 {
     before = copy monitor.tester.settings
     var reports = List<Report>()
