@@ -1,7 +1,9 @@
 // Tries every single fault in a small memory, to see that the classic tests still find what they're
 // known for once they're transparent and sliced.
 
-import ./helpers { finish_round, memory_with, span, suspects, tester_of, usual, usual_memory }
+import ./helpers {
+  finish_round, memory_with, rise_of, span, suspects, tester_of, usual, usual_memory,
+}
 import ./march { Settings, Tester, TransparentTest }
 import ./simulated { Cell, Edge, Fault }
 
@@ -84,8 +86,7 @@ test "March C- and March SS name a word that a near one disturbs" {
 
 test "a flip that's injected twice is named in every round" {
   victim = Cell { address: 41, bit: 3 }
-  rise = Edge { cell: Cell { address: 40, bit: 1 }, to: true }
-  fault = each(Fault.flips_after_read(victim), :inverts(rise, victim))
+  fault = each(Fault.flips_after_read(victim), :inverts(rise_of(40, bit: 1), victim))
   var once = usual_memory([fault]), twice = usual_memory([fault, fault])
   var tester = tester_of(usual), other = copy tester
   for _ in 0..3 {
@@ -104,9 +105,9 @@ test "only March SS names a bit that a rewrite flips" {
 
 // A word's bits all flip together, so the firmware's data decides which pairs of values they take.
 test "a bit that forces another in its own word is found for some contents" {
-  rise = Edge { cell: Cell { address: 0, bit: 0 }, to: true }
   for word in 0..4 {
-    var memory = memory_with([u32(word), 0], [:forces(rise, Cell { address: 0, bit: 1 }, true)])
+    var memory =
+      memory_with([u32(word), 0], [:forces(rise_of(0), Cell { address: 0, bit: 1 }, true)])
     var tester = tester_of(Settings { region: span(0, 2), budget: 20 })
     expect (tester.step(edit memory).verdict == :suspect(0)) == (word == 0b01 or word == 0b10)
   }

@@ -2,7 +2,7 @@
 
 import ./classics
 import ./helpers {
-  FaultPlan, MarchPlan, fault_from, finish_round, march_from, memory_with, span, suspects,
+  FaultPlan, MarchPlan, fault_from, finish_round, march_from, memory_with, rise_of, span, suspects,
   tester_of, usual, usual_memory,
 }
 import ./march { Memory, Report, Settings, Tester, TransparentTest }
@@ -17,7 +17,7 @@ fn vouches_for(report: Report, address: Size) -> Bool {
 
 const hidden_pair: List<Fault> = [
   :flips_after_read(Cell { address: 41, bit: 3 }),
-  :inverts(Edge { cell: Cell { address: 40, bit: 1 }, to: true }, Cell { address: 41, bit: 3 }),
+  :inverts(rise_of(40, bit: 1), Cell { address: 41, bit: 3 }),
 ]
 
 test "MATS+ passes two faults that hide each other, and loses a word of its slice" {

@@ -1,10 +1,11 @@
 // Runs the tester at a device's scale: high addresses, thousands of words and wide slices.
 
 import ./helpers {
-  Event, Recorder, finish_round, memory_with, one_range, span, suspects, tester_of, two_ranges,
+  Event, Recorder, finish_round, memory_with, one_range, rise_of, span, stuck, suspects, tester_of,
+  two_ranges,
 }
 import ./march { Memory, Report, Settings, Span, Tester, TransparentTest }
-import ./simulated { Cell, Edge, Fault }
+import ./simulated { Cell }
 
 // A simulated memory whose first word is at `base`. Its faults and events count from that word.
 data Mapped { base: Size, chip: Recorder }
@@ -22,7 +23,7 @@ const bases: List<Size> = [0, 0x2000_0000, (1 << 32) - 3000, (1 << 56) - size]
 fn contents(offset: Int) -> u32 { u32.wrap(offset * 0x9e37_79b9) }
 
 fn mapped_at(base: Size, stuck_offsets: [Size]) -> Mapped {
-  faults = stuck_offsets.map(address => Fault.stuck(Cell { address, bit: address % 32 }, true))
+  faults = stuck_offsets.map(address => stuck(address, bit: address % 32))
   Mapped { base, chip: Recorder { memory: memory_with(List.filled_by(size, contents), faults) } }
 }
 
@@ -102,7 +103,7 @@ fn misreading(address: Size, held: u32, misread: u32) -> Mapped {
   memory.write(address, held)
   for bit in 0..32 {
     if (((held ^ misread) >> bit) & 1) == 0 { continue }
-    memory.chip.memory.inject(:stuck(Cell { address: 20, bit }, ((held >> bit) & 1) == 1))
+    memory.chip.memory.inject(stuck(20, bit, value: ((held >> bit) & 1) == 1))
   }
 
   memory
@@ -147,8 +148,7 @@ test "a word is named if one that disturbs it is a whole overlap away, at a slic
   lower = each(199, 200)  // The slices are 0..300, 200..500 and so on.
   (source, victim) = each((lower, lower + 100), (lower + 100, lower))
   var memory = mapped_at(base, [])
-  rise = Edge { cell: Cell { address: source, bit: 0 }, to: true }
-  memory.chip.memory.inject(:inverts(rise, Cell { address: victim, bit: 9 }))
+  memory.chip.memory.inject(:inverts(rise_of(source), Cell { address: victim, bit: 9 }))
 
   settings = Settings { region: span(base, base + size), budget: 3000, overlap: 100 }
   var tester = tester_of(settings)

@@ -1,10 +1,11 @@
 import ./classics
 import ./helpers {
-  Ends, MarchPlan, Recorder, addresses_in, finish_round, march_from, memory_with, one_range,
-  slices_only, span, span_between, suspects, tester_of, two_ranges, usual, usual_memory,
+  Ends, MarchPlan, Recorder, addresses_in, finish_round, is_free_word, march_from, memory_with,
+  one_range, rise_of, slices_only, span, span_between, stuck, stuck_words, suspects, tester_of,
+  two_ranges, usual, usual_memory,
 }
 import ./march { BadSettings, Report, Settings, Sweep, Tester, TransparentTest, Verdict }
-import ./simulated { Cell, Edge, Fault }
+import ./simulated { Cell, Fault }
 
 fn round_with(
   settings: Settings,
@@ -82,8 +83,6 @@ test "a round runs its slices, its lines and each distance once, and keeps the d
   expect reports[82].words == two_ranges(184, 192, 248, 256)
   expect reports[83].kind == :slice and reports[83].words == one_range(0, 16)
 }
-
-fn rise_of(address: Size) -> Edge { Edge { cell: Cell { address, bit: 0 }, to: true } }
 
 test "a distance finds a word that's disturbed from beyond a reserved range" {
   settings = Settings { ..slices_only, reserved: [span(32, 48)] }
@@ -196,15 +195,13 @@ test "settings with several faults are rejected for the first, in its own words"
     == "no sweep ends with the data flipped, so the test can't tell two addresses apart"
 }
 
-fn is_free(settings: Settings, address: Int) -> Bool {
-  settings.region.has(address) and not settings.reserved.any(range => range.has(address))
-}
-
 // The plain version tries every address.
 fn plain_pair(settings: Settings, line: Line) -> (Size, Size)? {
   for low in 0..settings.region.end {
     high = low ^ (1 << line)
-    if low < high and is_free(settings, low) and is_free(settings, high) { return (low, high) }
+    if low < high and is_free_word(settings, low) and is_free_word(settings, high) {
+      return (low, high)
+    }
   }
 
   none
@@ -223,7 +220,7 @@ fn plain_steps(settings: Settings, width: Size) -> List<(StepKind, List<Size>)> 
     if not settings.distances.has(distance) { continue }
     var lows = List<Size>()
     for address in 0..=settings.region.end {
-      has_partner = is_free(settings, address) and is_free(settings, address + distance)
+      has_partner = is_free_word(settings, address) and is_free_word(settings, address + distance)
       if lows.size == width / 2 or (lows.size > 0 and not has_partner) {
         partners = lows.map(low => Size(low + distance))
         steps.push((:distance(distance), Set.of(lows + partners).keys().sorted()))
@@ -291,8 +288,6 @@ test "each round's far steps are those of a plain version, and keep the data" (
   }
 }
 
-fn stuck(address: Size) -> Fault { :stuck(Cell { address, bit: 7 }, true) }
-
 // What a round finds in one slice that has as many words as these, and is stuck in the same places.
 fn findings_as_slice(addresses: [Size], broken: [Size]) -> List<(List<Size>, Verdict)> {
   faults = broken.filter_map(address => addresses.find(address)).map(at => stuck(at))
@@ -317,7 +312,7 @@ test "a far step is narrowed as a slice of that many words is" (
     }
   }
 
-  reports = round_with(settings, addresses.map(address => stuck(address)))
+  reports = round_with(settings, stuck_words(addresses))
   expect reports
       .filter(report => report.kind is not :slice)
       .map(report => (report.kind, addresses_in(report.words), report.verdict))

@@ -2,7 +2,7 @@
 
 import ./classics
 import ./march { Memory, Op, Report, Settings, Span, Sweep, Tester, TransparentTest, Words }
-import ./simulated { Cell, Edge, Fault, SimulatedMemory }
+import ./simulated { Bit, Cell, Edge, Fault, SimulatedMemory }
 
 // With March C-, a round has 21 slices of up to 16 words, and then 8 steps for lines.
 pub const usual = Settings { region: span(0, 256), budget: 160, overlap: 4, checks_lines: true }
@@ -39,6 +39,21 @@ pub fn memory_with(words: [u32], faults: [Fault]) -> SimulatedMemory {
 
 // The 256 words of the usual region, which all hold 21 before the faults are injected.
 pub fn usual_memory(faults: [Fault] = []) -> SimulatedMemory { memory_with([21; 256], faults) }
+
+pub fn stuck(address: Size, bit: Bit = 5, value: Bool = true) -> Fault {
+  :stuck(Cell { address, bit }, value)
+}
+
+pub fn stuck_words(addresses: [Size]) -> List<Fault> { addresses.map(address => stuck(address)) }
+
+pub fn rise_of(address: Size, bit: Bit = 0) -> Edge {
+  Edge { cell: Cell { address, bit }, to: true }
+}
+
+// This is the plain version of the spec function `is_free`, so it mustn't share any code with that.
+pub fn is_free_word(settings: Settings, address: Int) -> Bool {
+  settings.region.has(address) and not settings.reserved.any(range => range.has(address))
+}
 
 // Faults of a memory of six words. There are few cells, so that faults often meet.
 pub type Address = Int where 0 <= it < 6

@@ -1,10 +1,8 @@
 import ./helpers {
-  Ends, MarchPlan, Recorder, finish_round, march_from, memory_with, one_range, span, span_between,
-  suspects, tester_of,
+  Ends, MarchPlan, Recorder, finish_round, is_free_word, march_from, memory_with, one_range,
+  rise_of, span, span_between, stuck, suspects, tester_of,
 }
-import ./simulated { Cell, Edge, SimulatedMemory }
-
-fn stuck(address: Size) -> simulated.Fault { :stuck(Cell { address, bit: 7 }, true) }
+import ./simulated { Cell, SimulatedMemory }
 
 test "a round takes the widest slices that the budget allows, and names a stuck word" {
   var memory = memory_with([5; 12], [stuck(4)])
@@ -50,10 +48,6 @@ fn Setup.settings(self, march: TransparentTest) -> Settings {
   }
 }
 
-fn may_test(settings: Settings, address: Int) -> Bool {
-  settings.region.has(address) and not settings.reserved.any(range => range.has(address))
-}
-
 test "firmware that writes between steps keeps its data, and gets no alarm" (
   setup: Setup,
   words: [u32; 24],
@@ -82,7 +76,7 @@ test "steps on faulty memory keep to the budget and to the free words" (
     recorder.events.clear()
     report = tester.step(edit recorder)
     expect recorder.events.size <= settings.budget
-    expect recorder.events.all(event => may_test(settings, event.address()))
+    expect recorder.events.all(event => is_free_word(settings, event.address()))
     if report.ends_round { break }
   }
 }
@@ -110,14 +104,16 @@ test "a round names exactly the free words that are stuck" (
   var memory = memory_with(words, broken.map(address => stuck(address)))
   before = copy memory.words
   expect suspects(finish_round(edit tester, edit memory))
-    == Set.of(broken).keys().filter(address => may_test(settings, address)).sorted()
+    == Set.of(broken).keys().filter(address => is_free_word(settings, address)).sorted()
   expect memory.words == before
 }
 
 test "narrowing finds words that a far one disturbs" {
-  rise = Edge { cell: Cell { address: 15, bit: 0 }, to: true }
   var memory = memory_with([0; 16], [])
-  for address in [2, 3] { memory.inject(:inverts(rise, Cell { address, bit: 9 })) }
+  for address in [2, 3] {
+    memory.inject(:inverts(rise_of(15), Cell { address, bit: 9 }))
+  }
+
   var tester = tester_of(Settings { region: span(0, 16), budget: 160 })
   expect suspects(finish_round(edit tester, edit memory)) == [2, 3]
 }

@@ -1,17 +1,17 @@
 // Reserves words between steps.
 
 import ./helpers {
-  finish_round, one_range, slices_only, span, suspects, tester_of, two_ranges, usual, usual_memory,
+  finish_round, one_range, rise_of, slices_only, span, stuck_words, suspects, tester_of, two_ranges,
+  usual, usual_memory,
 }
 import ./march { BadSettings, Report, Settings, Span, Tester, Words }
-import ./simulated { Cell, Edge, SimulatedMemory }
+import ./simulated { Cell, SimulatedMemory }
 
 // A tester, its memory, and the reports of all its steps so far.
 data Board { tester: Tester, memory: SimulatedMemory, reports: List<Report> = [] }
 
-fn Board.new(settings: Settings, stuck: [Size] = []) -> Board {
-  faults = stuck.map(address => simulated.Fault.stuck(Cell { address, bit: 5 }, true))
-  Board { tester: tester_of(settings), memory: usual_memory(faults) }
+fn Board.new(settings: Settings, broken: [Size] = []) -> Board {
+  Board { tester: tester_of(settings), memory: usual_memory(stuck_words(broken)) }
 }
 
 // Runs up to this step, if it hasn't yet, and returns its report. Steps count from 1.
@@ -185,8 +185,7 @@ test "a reserved word hides a fault between its neighbors, unless their distance
   is_listed = each(false, true)
   distances: List<Size> = if is_listed { [2] } else { [] }
   var board = Board(Settings { ..usual, distances }, [41])
-  rise = Edge { cell: Cell { address: 40, bit: 0 }, to: true }
-  board.memory.inject(:forces(rise, Cell { address: 42, bit: 3 }, true))
+  board.memory.inject(:forces(rise_of(40), Cell { address: 42, bit: 3 }, true))
   expect board.step(9).verdict == :suspect(41)
   expect not board.reserve_after(9, span(41, 42))
   for _ in 0..2 { _ = board.finish() }

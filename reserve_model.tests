@@ -1,10 +1,10 @@
 // Mixes steps and calls of `reserve` at random, on memory with stuck words.
 
 import ./helpers {
-  Ends, Recorder, addresses_in, finish_round, memory_with, span, span_between, suspects, tester_of,
+  Ends, Recorder, addresses_in, finish_round, is_free_word, memory_with, span, span_between, stuck,
+  suspects, tester_of,
 }
 import ./march { BadSettings, Report, Settings, Span, StepKind, Tester, Verdict }
-import ./simulated { Cell, Fault }
 
 type Address = Int where 0 <= it < 24
 type Small = Int where 0 <= it <= 3
@@ -15,7 +15,7 @@ data Setup {
   extra_width: Small,
   checks_lines: Bool,
   distances: Few<Distance>,
-  stuck: Few<Address>,
+  broken: Few<Address>,
 }
 
 type Few<T> = List<T> where it.size <= 5
@@ -37,8 +37,7 @@ fn Setup.tester(self) -> Tester {
 }
 
 fn Setup.recorder(self) -> Recorder {
-  faults = @stuck.map(address => Fault.stuck(Cell { address, bit: 7 }, true))
-  Recorder { memory: memory_with([21; 24], faults) }
+  Recorder { memory: memory_with([21; 24], @broken.map(address => stuck(address))) }
 }
 
 fn Choice.range(self, next: Size) -> Span {
@@ -125,11 +124,11 @@ fn Plain.find_step(edit self) -> Bool {
 }
 
 // Returns the step's kind, the words that it judged, its verdict, and whether it ended the round.
-fn Plain.step(edit self, stuck: [Address]) -> (StepKind, List<Size>, Verdict, Bool) {
+fn Plain.step(edit self, broken: [Address]) -> (StepKind, List<Size>, Verdict, Bool) {
   kind = @kind()
   swept = @swept()
   words = copy swept[@skipped..].first_items(@judged else swept.size)
-  bad = words.filter(address => stuck.has(address))
+  bad = words.filter(address => broken.has(address))
   if bad.size > 1 {
     @judged = words.size.ceil_div(2)
     return (kind, words, :mismatch, false)
@@ -168,10 +167,6 @@ fn answer_to(edit tester: Tester, range: Span) -> Bool? {
   tester.reserve(range) catch :nothing_to_test { return none }
 }
 
-fn is_free(settings: Settings, address: Int) -> Bool {
-  settings.region.has(address) and not settings.reserved.any(range => range.has(address))
-}
-
 test "steps and calls agree with a plain version, and keep the data" (
   setup: Setup,
   turns: List<Turn>,
@@ -183,7 +178,7 @@ test "steps and calls agree with a plain version, and keep the data" (
       recorder.events.clear()
       swept = plain.swept()
       Report { kind, words, verdict, ends_round } = tester.step(edit recorder)
-      expect (kind, addresses_in(words), verdict, ends_round) == plain.step(setup.stuck)
+      expect (kind, addresses_in(words), verdict, ends_round) == plain.step(setup.broken)
       expect Set.of(recorder.events.map(event => event.address())).keys() == swept
       expect recorder.events.size <= tester.settings.budget and recorder.memory.words == before
     }
@@ -191,7 +186,7 @@ test "steps and calls agree with a plain version, and keep the data" (
     range = turn.choice.range(plain.start)
     expect answer_to(edit tester, range) == plain.reserve(range)
     for address in 0..30 {
-      expect is_free(tester.settings, address) == plain.free.has(address)
+      expect is_free_word(tester.settings, address) == plain.free.has(address)
     }
   }
 }
@@ -227,7 +222,7 @@ test "reserving each word as it's named finds every stuck one, and the next roun
     if report.ends_round { break }
   }
 
-  expect named == Set.of(setup.stuck).keys().filter(address => 1 <= address < 23).sorted()
+  expect named == Set.of(setup.broken).keys().filter(address => 1 <= address < 23).sorted()
   expect finish_round(edit tester, edit recorder).all(report => report.verdict is :passed)
 }
 

@@ -1,4 +1,5 @@
-import ./helpers { Ends, span, span_between }
+import ./helpers { Ends, is_free_word, span, span_between, usual }
+import ./march { Settings }
 
 fn Schedule.round(edit self) -> List<Span> {
   var slices = List<Span>()
@@ -60,7 +61,7 @@ test "each round covers just the free words, and puts near ones in one slice" (
 ) {
   region = span_between(ends)
   reserved = holes.first_items(each(0, 1, 3)).map(hole => span_between(hole))
-  is_free = List.filled_by(32, at => region.has(at) and not reserved.any(range => range.has(at)))
+  is_free = List.filled_by(32, at => is_free_word(Settings { ..usual, region, reserved }, at))
   width = overlap + 1 + extra
   var schedule = Schedule.of(region, reserved, width, overlap) else {
     expect not is_free.has(true)

@@ -1,9 +1,9 @@
 import ./classics
 import ./helpers {
   Event, FaultPlan, MarchPlan, Recorder, addresses_in, fault_from, march_from, memory_with,
-  one_range, span, two_ranges,
+  one_range, span, stuck, two_ranges,
 }
-import ./simulated { Cell, SimulatedMemory }
+import ./simulated { SimulatedMemory }
 
 const middle = one_range(1, 5)
 const both_sides = two_ranges(0, 2, 4, 6)
@@ -51,7 +51,7 @@ test "any test names a word with a stuck bit, and restores the rest" (
   words: [u32; 6],
   value: Bool,
 ) {
-  var memory = memory_with(words, [:stuck(Cell { address: 2, bit: 31 }, value)])
+  var memory = memory_with(words, [stuck(2, bit: 31, value: value)])
   before = copy memory.words
   verdict = test_slice(TransparentTest.convert(march_from(plan)), middle, middle, edit memory)
   expect verdict == :suspect(2)

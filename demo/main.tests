@@ -1,5 +1,7 @@
 import system { FakeLog, FakeStdout }
-import ../helpers { span, suspects, tester_of, usual, usual_memory }
+import ../helpers {
+  is_free_word, span, stuck, stuck_words, suspects, tester_of, usual, usual_memory,
+}
 import ../march { Line, Sweep }
 import ../simulated { Fault }
 
@@ -44,7 +46,7 @@ fn three_rounds(
   var monitor = Monitor { tester: tester_of(settings, sweeps) }
   var ram = usual_memory(faults), rounds = List<Round>()
   for _ in 0..3 {
-    before = copy monitor.tester.settings
+    free_before = free_words(monitor.tester.settings)
     var reports = List<Report>()
     loop {
       report = monitor.tester.step(edit ram)
@@ -53,19 +55,15 @@ fn three_rounds(
       if report.ends_round or call_ended_round { break }
     }
 
-    reserved = reserved_words(monitor.tester.settings).filter(word => not is_reserved(before, word))
+    reserved = free_before.filter(word => not is_free_word(monitor.tester.settings, word))
     rounds.push(Round { reports, reserved })
   }
 
   rounds
 }
 
-fn is_reserved(settings: Settings, word: Size) -> Bool {
-  settings.reserved.any(range => range.has(word))
-}
-
-fn reserved_words(settings: Settings) -> List<Size> {
-  List.filled_by(256, word => Size(word)).filter(word => is_reserved(settings, word))
+fn free_words(settings: Settings) -> List<Size> {
+  List.filled_by(256, word => Size(word)).filter(word => is_free_word(settings, word))
 }
 
 fn Round.named_by(self, line: Line) -> List<Size> {
@@ -84,10 +82,8 @@ test "a dead line that a distance sees costs eight words, and is reported in eve
   expect rounds.map(round => round.named_by(6)) == [[0, 64], [8, 72], [8, 72]]
 }
 
-fn stuck_word(address: Size) -> Fault { :stuck(Cell { address, bit: 5 }, true) }
-
 test "bad words after the eighth are only reported" {
-  rounds = three_rounds(usual, List.filled_by(10, at => stuck_word(100 + at)))
+  rounds = three_rounds(usual, List.filled_by(10, at => stuck(100 + at)))
   expect suspects(rounds[0].reports) == [100, 101, 102, 103, 104, 105, 106, 107, 108, 109]
   expect rounds[0].reserved == [100, 101, 102, 103, 104, 105, 106, 107]
   for later in rounds[1..] {
@@ -96,7 +92,7 @@ test "bad words after the eighth are only reported" {
 }
 
 test "a few bad words are all reserved, even one of a line's pair, and the next round is quiet" {
-  rounds = three_rounds(usual, [stuck_word(0), stuck_word(41), stuck_word(46)])
+  rounds = three_rounds(usual, stuck_words([0, 41, 46]))
   expect rounds[0].reserved == [0, 41, 46]
   expect rounds[1].reports.all(report => report.verdict is :passed)
 }
@@ -108,7 +104,7 @@ type Small = Int where 0 <= it < 8
 // A board with a dead line, and perhaps stuck words. Its top 16 words are always free at first.
 data Board {
   line: Small,
-  stuck: Few<Address>,
+  broken: Few<Address>,
   reserved: Few<(Address, Address)>,
   overlap: Small,
   extra_width: Small,
@@ -128,12 +124,11 @@ fn Board.settings(self, sweeps: [Sweep]) -> Settings {
 test "any dead line costs at most eight words, and is reported while it has a pair" (board: Board) {
   sweeps = each(classics.mats_plus, classics.march_c_minus, classics.march_ss)
   settings = board.settings(sweeps)
-  faults = board.stuck.map(address => stuck_word(address)) + [:dead_line(board.line)]
+  faults = board.broken.map(address => stuck(address)) + [:dead_line(board.line)]
   rounds = three_rounds(settings, faults, sweeps)
   expect rounds.sum(round => round.reserved.size) <= 8
 
-  var free =
-    Set.of(List.filled_by(256, word => word).filter(word => not is_reserved(settings, word)))
+  var free = Set.of(free_words(settings))
   for round in rounds {
     free.retain(word => not round.reserved.has(word))
     if free.any(word => free.has(word ^ (1 << board.line))) {
