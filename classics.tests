@@ -11,7 +11,12 @@ const size = 6
 const overlap = 2
 
 // The suspects of one round in slices of four words, for each way that two words can start out.
-fn findings(sweeps: [Sweep], fault: Fault, first: Size, second: Size) -> Set<List<Size>> {
+fn suspects_by_contents(
+  sweeps: [Sweep],
+  fault: Fault,
+  first: Size,
+  second: Size,
+) -> Set<List<Size>> {
   transparent = TransparentTest.convert(sweeps) catch _ { panic("a classic test converts") }
   settings = Settings { region: span(0, size), budget: 4 * transparent.accesses_per_word, overlap }
   var found = Set<List<Size>>()
@@ -28,7 +33,7 @@ fn findings(sweeps: [Sweep], fault: Fault, first: Size, second: Size) -> Set<Lis
 }
 
 fn always_names(sweeps: [Sweep], fault: Fault, victim: Size, other: Size) -> Bool {
-  findings(sweeps, fault, victim, other).keys() == [[victim]]
+  suspects_by_contents(sweeps, fault, victim, other).keys() == [[victim]]
 }
 
 test "every classic test names a bit that's stuck, blocked or flipped by a read" {
@@ -62,7 +67,8 @@ test "MATS+ names the higher of two aliased addresses, and the others name both"
     fault = Fault.aliased(from, to)
     expect always_names(mats_plus, fault, max(from, to), min(from, to))
     for sweeps in [march_c_minus, march_ss] {
-      expect findings(sweeps, fault, from, to).keys() == [[min(from, to), max(from, to)]]
+      expect suspects_by_contents(sweeps, fault, from, to).keys()
+        == [[min(from, to), max(from, to)]]
     }
   }
 }
@@ -100,7 +106,7 @@ test "only March SS names a bit that a rewrite flips" {
   address = each(0..size)
   fault = Fault.flips_on_rewrite(Cell { address, bit: 0 })
   expect always_names(march_ss, fault, address, address)
-  expect findings(march_c_minus, fault, address, address).all(found => found.is_empty())
+  expect suspects_by_contents(march_c_minus, fault, address, address).all(found => found.is_empty())
 }
 
 // A word's bits all flip together, so the firmware's data decides which pairs of values they take.

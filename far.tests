@@ -1,8 +1,8 @@
 import ./classics
 import ./helpers {
-  Ends, MarchPlan, Recorder, addresses_in, finish_round, is_free_word, march_from, memory_with,
-  one_range, rise_of, slices_only, span, span_between, stuck, stuck_words, suspects, tester_of,
-  two_ranges, usual, usual_memory,
+  Below, Ends, MarchPlan, Recorder, addresses_in, finish_round, is_free_word, march_from,
+  memory_with, one_range, rise_of, slices_only, span, span_between, stuck, stuck_words, suspects,
+  tester_of, two_ranges, usual, usual_memory,
 }
 import ./march { BadSettings, Report, Settings, Sweep, Tester, TransparentTest, Verdict }
 import ./simulated { Cell, Fault }
@@ -234,14 +234,12 @@ fn plain_steps(settings: Settings, width: Size) -> List<(StepKind, List<Size>)> 
   steps
 }
 
-type Address = Int where 0 <= it < 48
 type Distance = Int where 1 <= it <= 50
-type Small = Int where 0 <= it <= 4
 type Width = Int where 2 <= it <= 13
 
 data Setup {
-  start: Small,
-  holes: List<(Address, Small)>,
+  start: Below<5>,
+  holes: List<(Below<48>, Below<5>)>,
   width: Width,
   checks_lines: Bool,
   distances: List<Distance>,
@@ -301,7 +299,7 @@ fn findings_as_slice(addresses: [Size], broken: [Size]) -> List<(List<Size>, Ver
 
 test "a far step is narrowed as a slice of that many words is" (
   setup: Setup,
-  broken: List<Address>,
+  broken: List<Below<48>>,
 ) {
   settings = setup.settings(TransparentTest.convert(classics.march_c_minus))
   addresses = broken.map(address => Size(address))

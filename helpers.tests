@@ -55,9 +55,12 @@ pub fn is_free_word(settings: Settings, address: Int) -> Bool {
   settings.region.has(address) and not settings.reserved.any(range => range.has(address))
 }
 
+// Generated numbers and lists are kept small, so that the things which they stand for often meet.
+pub type Below<limit> = Int where 0 <= it < limit
+pub type Few<T, most> = List<T> where it.size <= most
+
 // Faults of a memory of six words. There are few cells, so that faults often meet.
-pub type Address = Int where 0 <= it < 6
-pub data Spot { address: Address, is_top_bit: Bool }
+pub data Spot { address: Below<6>, is_top_bit: Bool }
 pub data FaultPlan { kind: Kind, spot: Spot, other: Spot, edge_to: Bool, value: Bool }
 pub type Kind = stuck | blocked | inverts | forces | flips_after_read | flips_on_rewrite | aliased
 
@@ -79,7 +82,7 @@ pub fn fault_from(plan: FaultPlan) -> Fault {
 // Random lists of operations seldom make sense, so a test is generated from these.
 pub type Move = read | rewrite | flip
 pub data SweepPlan { is_descending: Bool, first: Move, rest: List<Move> }
-pub type MarchPlan = List<SweepPlan> where it.size <= 5
+pub type MarchPlan = Few<SweepPlan, 5>
 
 // Any plan gives a test that converts, since the last sweep reads both values.
 pub fn march_from(plan: [SweepPlan], starts_from_ones: Bool = false) -> List<Sweep> {

@@ -1,5 +1,5 @@
 import ./helpers {
-  Ends, MarchPlan, Recorder, finish_round, is_free_word, march_from, memory_with, one_range,
+  Below, Ends, MarchPlan, Recorder, finish_round, is_free_word, march_from, memory_with, one_range,
   rise_of, span, span_between, stuck, suspects, tester_of,
 }
 import ./simulated { Cell, SimulatedMemory }
@@ -32,9 +32,7 @@ test "settings that can't work are rejected" {
   expect "{BadSettings.nothing_to_test}" == "the region has no words that aren't reserved"
 }
 
-type Address = Int where 0 <= it < 24
-type Small = Int where 0 <= it <= 4
-data Setup { plan: MarchPlan, hole: Ends, other_hole: Ends, overlap: Small, spare_accesses: u8 }
+data Setup { plan: MarchPlan, hole: Ends, other_hole: Ends, overlap: Below<5>, spare_accesses: u8 }
 
 // Word 22 is always free, and the region leaves out the first and last of the 24.
 fn Setup.settings(self, march: TransparentTest) -> Settings {
@@ -51,7 +49,7 @@ fn Setup.settings(self, march: TransparentTest) -> Settings {
 test "firmware that writes between steps keeps its data, and gets no alarm" (
   setup: Setup,
   words: [u32; 24],
-  writes: List<(Address, u32)>,
+  writes: List<(Below<24>, u32)>,
 ) {
   march = TransparentTest.convert(march_from(setup.plan))
   var tester = Tester(march, setup.settings(march))
@@ -66,7 +64,7 @@ test "firmware that writes between steps keeps its data, and gets no alarm" (
 
 test "steps on faulty memory keep to the budget and to the free words" (
   setup: Setup,
-  broken: List<Address>,
+  broken: List<Below<24>>,
 ) {
   march = TransparentTest.convert(march_from(setup.plan))
   settings = setup.settings(march)
@@ -96,7 +94,7 @@ test "a mismatch is reported at once, and then narrowed to its words" {
 test "a round names exactly the free words that are stuck" (
   setup: Setup,
   words: [u32; 24],
-  broken: List<Address>,
+  broken: List<Below<24>>,
 ) {
   march = TransparentTest.convert(march_from(setup.plan))
   settings = setup.settings(march)

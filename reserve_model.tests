@@ -1,27 +1,23 @@
 // Mixes steps and calls of `reserve` at random, on memory with stuck words.
 
 import ./helpers {
-  Ends, Recorder, addresses_in, finish_round, is_free_word, memory_with, span, span_between, stuck,
-  suspects, tester_of,
+  Below, Ends, Few, Recorder, addresses_in, finish_round, is_free_word, memory_with, span,
+  span_between, stuck, suspects, tester_of,
 }
 import ./march { BadSettings, Report, Settings, Span, StepKind, Tester, Verdict }
 
-type Address = Int where 0 <= it < 24
-type Small = Int where 0 <= it <= 3
 type Distance = Int where 1 <= it <= 20
 
 data Setup {
-  overlap: Small,
-  extra_width: Small,
+  overlap: Below<4>,
+  extra_width: Below<4>,
   checks_lines: Bool,
-  distances: Few<Distance>,
-  broken: Few<Address>,
+  distances: Few<Distance, 5>,
+  broken: Few<Below<24>, 5>,
 }
 
-type Few<T> = List<T> where it.size <= 5
-
 // Most ranges are short, so that some words stay free. `near` counts from the next step's start.
-type Choice = at(Address, Small) | near(Small, Small) | from(Address)
+type Choice = at(Below<24>, Below<4>) | near(Below<4>, Below<4>) | from(Below<24>)
 
 // Some steps, and then a call.
 data Turn { steps: u8, choice: Choice }
@@ -124,7 +120,7 @@ fn Plain.find_step(edit self) -> Bool {
 }
 
 // Returns the step's kind, the words that it judged, its verdict, and whether it ended the round.
-fn Plain.step(edit self, broken: [Address]) -> (StepKind, List<Size>, Verdict, Bool) {
+fn Plain.step(edit self, broken: [Below<24>]) -> (StepKind, List<Size>, Verdict, Bool) {
   kind = @kind()
   swept = @swept()
   words = copy swept[@skipped..].first_items(@judged else swept.size)
@@ -191,7 +187,7 @@ test "steps and calls agree with a plain version, and keep the data" (
   }
 }
 
-test "the round after a call is a new tester's" (setup: Setup, turns: Few<Turn>) {
+test "the round after a call is a new tester's" (setup: Setup, turns: Few<Turn, 5>) {
   var tester = setup.tester(), recorder = setup.recorder(), last_start = 0
   for turn in turns {
     var is_between_rounds = false
@@ -250,7 +246,7 @@ fn plain_list(listed: [Span], range: Span) -> List<Span> {
 }
 
 test "the list agrees with a plain version, whatever it began as" (
-  given: Few<Ends>,
+  given: Few<Ends, 5>,
   choices: List<Choice>,
 ) {
   // The region goes past the given ranges, so some word is free. A call may still be refused.

@@ -1,4 +1,4 @@
-import ./helpers { Ends, is_free_word, span, span_between, usual }
+import ./helpers { Below, Ends, is_free_word, span, span_between, usual }
 import ./march { Settings }
 
 fn Schedule.round(edit self) -> List<Span> {
@@ -51,13 +51,11 @@ test "a schedule resumes at an address or the next free word, and its next round
   expect schedule.round() == [span(1, 5), span(4, 6), span(9, 13), span(12, 14)]
 }
 
-type Small = Int where 0 <= it <= 6
-
 test "each round covers just the free words, and puts near ones in one slice" (
   ends: Ends,
   holes: List<Ends>,
-  overlap: Small,
-  extra: Small,
+  overlap: Below<7>,
+  extra: Below<7>,
 ) {
   region = span_between(ends)
   reserved = holes.first_items(each(0, 1, 3)).map(hole => span_between(hole))

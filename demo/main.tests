@@ -1,6 +1,6 @@
 import system { FakeLog, FakeStdout }
 import ../helpers {
-  is_free_word, span, stuck, stuck_words, suspects, tester_of, usual, usual_memory,
+  Below, Few, is_free_word, span, stuck, stuck_words, suspects, tester_of, usual, usual_memory,
 }
 import ../march { Line, Sweep }
 import ../simulated { Fault }
@@ -97,21 +97,17 @@ test "a few bad words are all reserved, even one of a line's pair, and the next 
   expect rounds[1].reports.all(report => report.verdict is :passed)
 }
 
-type Few<T> = List<T> where it.size <= 4
-type Address = Int where 0 <= it < 240
-type Small = Int where 0 <= it < 8
-
 // A board with a dead line, and perhaps stuck words. Its top 16 words are always free at first.
-data Board {
-  line: Small,
-  broken: Few<Address>,
-  reserved: Few<(Address, Address)>,
-  overlap: Small,
-  extra_width: Small,
-  distance: Address,
+data Setup {
+  line: Below<8>,
+  broken: Few<Below<240>, 4>,
+  reserved: Few<(Below<240>, Below<240>), 4>,
+  overlap: Below<8>,
+  extra_width: Below<8>,
+  distance: Below<240>,
 }
 
-fn Board.settings(self, sweeps: [Sweep]) -> Settings {
+fn Setup.settings(self, sweeps: [Sweep]) -> Settings {
   Settings {
     ..usual,
     budget: (@overlap + 2 + @extra_width) * TransparentTest.convert(sweeps).accesses_per_word,
@@ -121,18 +117,18 @@ fn Board.settings(self, sweeps: [Sweep]) -> Settings {
   }
 }
 
-test "any dead line costs at most eight words, and is reported while it has a pair" (board: Board) {
+test "any dead line costs at most eight words, and is reported while it has a pair" (setup: Setup) {
   sweeps = each(classics.mats_plus, classics.march_c_minus, classics.march_ss)
-  settings = board.settings(sweeps)
-  faults = board.broken.map(address => stuck(address)) + [:dead_line(board.line)]
+  settings = setup.settings(sweeps)
+  faults = setup.broken.map(address => stuck(address)) + [:dead_line(setup.line)]
   rounds = three_rounds(settings, faults, sweeps)
   expect rounds.sum(round => round.reserved.size) <= 8
 
   var free = Set.of(free_words(settings))
   for round in rounds {
     free.retain(word => not round.reserved.has(word))
-    if free.any(word => free.has(word ^ (1 << board.line))) {
-      expect not round.named_by(board.line).is_empty()
+    if free.any(word => free.has(word ^ (1 << setup.line))) {
+      expect not round.named_by(setup.line).is_empty()
     }
 
     // Only a word that a slice or a distance named is reserved.
