@@ -1,31 +1,11 @@
 import ./classics
 import ./helpers {
-  Below, Ends, MarchPlan, Recorder, addresses_in, finish_round, is_free_word, march_from,
-  memory_with, one_range, rise_of, slices_only, span, span_between, stuck, stuck_words, suspects,
-  tester_of, two_ranges, usual, usual_memory,
+  Below, Ends, MarchPlan, Recorder, addresses_in, findings, finish_round, is_free_word, march_from,
+  memory_with, never_left_flipped, one_range, rise_of, round_with, slices_only, span, span_between,
+  stuck, stuck_words, suspects, tester_of, two_ranges, usual, usual_memory,
 }
-import ./march { BadSettings, Report, Settings, Sweep, Tester, TransparentTest, Verdict }
+import ./march { BadSettings, Report, Settings, Tester, TransparentTest, Verdict }
 import ./simulated { Cell, Fault }
-
-fn round_with(
-  settings: Settings,
-  faults: [Fault],
-  sweeps: [Sweep] = classics.march_c_minus,
-) -> List<Report> {
-  var tester = tester_of(settings, sweeps), memory = usual_memory(faults)
-  finish_round(edit tester, edit memory)
-}
-
-// The steps that didn't pass, counting from 1.
-fn findings(reports: [Report]) -> List<Text> {
-  var found = List<Text>()
-  for at, report in reports {
-    if report.verdict is :passed { continue }
-    found.push("{at + 1}: {report.kind} on {report.words} is {report.verdict}")
-  }
-
-  found
-}
 
 test "a dead line passes every slice, and is found by its own step" {
   slices = round_with(slices_only, [:dead_line(5)])
@@ -145,8 +125,6 @@ test "a word that's also a partner is swept once, and a distance with no partner
   expect steps.map(step => step.size) == [100, 90, 100, 40, 90]
   expect not steps.any(step => step.has(10))
 }
-
-const never_left_flipped: List<Sweep> = [:either([:w0]), :up([:r0, :w1, :r1, :w0])]
 
 test "far steps that can't work are rejected" {
   expect tester_of(Settings { ..slices_only, distances: [16, 0] }) fails BadSettings.zero_distance

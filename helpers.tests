@@ -8,6 +8,9 @@ import ./simulated { Bit, Cell, Edge, Fault, SimulatedMemory }
 pub const usual = Settings { region: span(0, 256), budget: 160, overlap: 4, checks_lines: true }
 pub const slices_only = Settings { ..usual, checks_lines: false }
 
+// No sweep of this test ends with the data flipped.
+pub const never_left_flipped: List<Sweep> = [:either([:w0]), :up([:r0, :w1, :r1, :w0])]
+
 // March C- takes 10 accesses for each word.
 pub fn tester_of(settings: Settings, sweeps: [Sweep] = classics.march_c_minus) -> Tester {
   Tester(TransparentTest.convert(sweeps), settings)
@@ -141,6 +144,27 @@ pub fn finish_round(edit tester: Tester, edit memory: any Memory) -> List<Report
     reports.push(report)
     if report.ends_round { return reports }
   }
+}
+
+// The reports of a first round on the usual memory.
+pub fn round_with(
+  settings: Settings,
+  faults: [Fault],
+  sweeps: [Sweep] = classics.march_c_minus,
+) -> List<Report> {
+  var tester = tester_of(settings, sweeps), memory = usual_memory(faults)
+  finish_round(edit tester, edit memory)
+}
+
+// The steps that didn't pass, counting from 1.
+pub fn findings(reports: [Report]) -> List<Text> {
+  var found = List<Text>()
+  for at, report in reports {
+    if report.verdict is :passed { continue }
+    found.push("{at + 1}: {report.kind} on {report.words} is {report.verdict}")
+  }
+
+  found
 }
 
 // The words that were named, in order and without repeats.

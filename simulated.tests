@@ -1,6 +1,6 @@
 import sim
 import tasks
-import ./helpers { FaultPlan, fault_from, memory_with }
+import ./helpers { FaultPlan, fault_from, memory_with, stuck, usual_memory }
 
 const low = Cell { address: 0, bit: 0 }
 const victim = Cell { address: 1, bit: 4 }
@@ -122,6 +122,20 @@ test "injecting any of a memory's faults again changes no later access" (
       expect twice.words == once.words
     }
   }
+}
+
+test "the later of two stuck values wins, even if the earlier is injected again" {
+  var memory = usual_memory([stuck(41, bit: 5, value: true)])
+  expect memory.read(41) == 53
+  memory.inject(stuck(41, bit: 5, value: false))
+  expect memory.read(41) == 21
+  memory.inject(stuck(41, bit: 5, value: true))
+  expect memory.read(41) == 21
+}
+
+test "the earlier of an address's two aliases wins" {
+  var memory = memory_with([10, 11, 12], [:aliased(0, 1), :aliased(0, 2)])
+  expect memory.read(0) == 11
 }
 
 // Injects dead line 2 and makes one access, in a task of its own so that a test can see it panic.

@@ -2,7 +2,7 @@ import system { FakeLog, FakeStdout }
 import ../helpers {
   Below, Few, is_free_word, span, stuck, stuck_words, suspects, tester_of, usual, usual_memory,
 }
-import ../march { Line, Sweep }
+import ../march { BadSettings, Line, Sweep }
 import ../simulated { Fault }
 
 test "the thermostat keeps its count, reserves the three words that fail, and finds a dead line" {
@@ -95,6 +95,18 @@ test "a few bad words are all reserved, even one of a line's pair, and the next 
   rounds = three_rounds(usual, stuck_words([0, 41, 46]))
   expect rounds[0].reserved == [0, 41, 46]
   expect rounds[1].reports.all(report => report.verdict is :passed)
+}
+
+test "retiring the last free word fails, and reserves nothing" {
+  settings = Settings { ..usual, region: span(41, 42) }
+  var monitor = Monitor { tester: tester_of(settings) }, ram = usual_memory([stuck(41)])
+  report = monitor.tester.step(edit ram)
+  expect report.verdict == :suspect(41)
+  with Console = FakeStdout.new() {
+    expect monitor.retire_suspect(report) fails BadSettings.nothing_to_test
+  }
+
+  expect monitor.tester.settings == settings and monitor.words_to_spare == 8
 }
 
 // A board with a dead line, and perhaps stuck words. Its top 16 words are always free at first.
