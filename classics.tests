@@ -1,9 +1,7 @@
 // Tries every single fault in a small memory, to see that the classic tests still find what they're
 // known for once they're transparent and sliced.
 
-import ./helpers {
-  finish_round, memory_with, rise_of, span, suspects, tester_of, usual, usual_memory,
-}
+import ./helpers { finish_round, memory_with, rise_of, span, suspects, tester_of }
 import ./march { Settings, Tester, TransparentTest }
 import ./simulated { Cell, Edge, Fault }
 
@@ -87,18 +85,6 @@ test "March C- and March SS name a word that a near one disturbs" {
         expect always_names(sweeps, fault, address, source)
       }
     }
-  }
-}
-
-test "a flip that's injected twice is named in every round" {
-  victim = Cell { address: 41, bit: 3 }
-  fault = each(Fault.flips_after_read(victim), :inverts(rise_of(40, bit: 1), victim))
-  var once = usual_memory([fault]), twice = usual_memory([fault, fault])
-  var tester = tester_of(usual), other = copy tester
-  for _ in 0..3 {
-    reports = finish_round(edit tester, edit twice)
-    expect suspects(reports) == [41]
-    expect reports == finish_round(edit other, edit once)
   }
 }
 

@@ -35,7 +35,8 @@ pub data Settings {
   // The most reads and writes that one step may make, together.
   budget: Size,
   // How many words each slice shares with the next. Two words that are at most this far apart are
-  // tested together, which is what it takes to see one disturb the other.
+  // tested together, which is what it takes to see one disturb the other. But no slice spans a
+  // reserved word, so this doesn't cover two words that have one between them.
   overlap: Size = 1,
   // Words that must never be read or written, such as a DMA buffer or the tester's own stack.
   reserved: List<Span> = [],

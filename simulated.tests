@@ -1,6 +1,9 @@
 import sim
 import tasks
-import ./helpers { FaultPlan, fault_from, memory_with, stuck, usual_memory }
+import ./helpers {
+  FaultPlan, fault_from, finish_round, memory_with, rise_of, stuck, suspects, tester_of, usual,
+  usual_memory,
+}
 
 const low = Cell { address: 0, bit: 0 }
 const victim = Cell { address: 1, bit: 4 }
@@ -121,6 +124,18 @@ test "injecting any of a memory's faults again changes no later access" (
 
       expect twice.words == once.words
     }
+  }
+}
+
+test "a flip that's injected twice is named in every round" {
+  cell = Cell { address: 41, bit: 3 }
+  fault = each(Fault.flips_after_read(cell), :inverts(rise_of(40, bit: 1), cell))
+  var once = usual_memory([fault]), twice = usual_memory([fault, fault])
+  var tester = tester_of(usual), other = copy tester
+  for _ in 0..3 {
+    reports = finish_round(edit tester, edit twice)
+    expect suspects(reports) == [41]
+    expect reports == finish_round(edit other, edit once)
   }
 }
 

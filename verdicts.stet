@@ -7,7 +7,8 @@ import ./words { Words }
 
 pub type Verdict =
   | passed
-  // This word read back wrong, and the others didn't.
+  // The signatures point to this word. It read back wrong and the others didn't, unless by rare
+  // chance the wrong reads of several words have passed for its own. It may then be healthy.
   | suspect(Size)
   // These words need narrowing: several read back wrong or, by rare chance, one that the signatures
   // can't place.
