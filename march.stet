@@ -5,6 +5,8 @@
 
 pub module
 
+part march_terms, settings
+
 import ./far { FarSchedule, are_paired, has_partner }
 import ./memory
 import ./schedule { Schedule, are_apart, is_apart, is_free, is_in_any, joined_with }
@@ -29,55 +31,6 @@ pub type BadTest = transparent.BadTest
 pub type StepKind = far.StepKind
 pub type Verdict = verdicts.Verdict
 
-pub data Settings {
-  // The words to test.
-  region: Span,
-  // The most reads and writes that one step may make, together.
-  budget: Size,
-  // How many words each slice shares with the next. Two words that are at most this far apart are
-  // tested together, which is what it takes to see one disturb the other. But no slice spans a
-  // reserved word, so this doesn't cover two words that have one between them.
-  overlap: Size = 1,
-  // Words that must never be read or written, such as a DMA buffer or the tester's own stack.
-  reserved: List<Span> = [],
-  // Whether each round also has a step for each address line, on the lowest two free words whose
-  // addresses differ in that bit alone.
-  checks_lines: Bool = false,
-  // Each round also tests every free word together with the free ones that are this far above it.
-  // The length of a row is one such distance.
-  distances: List<Size> = [],
-}
-
-fn Settings.has_far_steps(self) -> Bool { @checks_lines or not @distances.is_empty() }
-
-pub type BadSettings =
-  // The budget has to cover one more word than the overlap, at this many accesses for each.
-  | budget_too_small(Size)
-  | nothing_to_test
-  | zero_distance
-  // A far step takes at least two words, at this many accesses for each.
-  | budget_under_two_words(Size)
-  // Such a test restores each word before it reads the next, so it can't see that they're the same.
-  | no_sweep_ends_flipped
-
-BadSettings is Shown {
-  fn text(self) -> Text {
-    match self {
-      :budget_too_small(cost) => {
-        "the budget has to cover one more word than the overlap, at {cost} accesses for each"
-      }
-      :nothing_to_test => "the region has no words that aren't reserved"
-      :zero_distance => "a distance has to be at least one word"
-      :budget_under_two_words(cost) => {
-        "to test far words, the budget has to cover two words, at {cost} accesses for each"
-      }
-      :no_sweep_ends_flipped => {
-        "no sweep ends with the data flipped, so the test can't tell two addresses apart"
-      }
-    }
-  }
-}
-
 // What one step found.
 pub data Report {
   kind: StepKind = :slice,
@@ -86,11 +39,6 @@ pub data Report {
   verdict: Verdict,
   // Whether every slice and far step has now had its turn, so that the next step starts again.
   ends_round: Bool,
-}
-
-// Whether the report passes this word or names it.
-pub spec fn Report.settles(self, address: Int) -> Bool {
-  @words.has(address) and @verdict is not :mismatch
 }
 
 // Works through a region one slice at a time, for as long as it's stepped.
@@ -119,92 +67,6 @@ pub type Tester {
     }
   }
   claim @watched.start < @watched.end <= @next_slice().size()
-
-// The words that the next step sweeps.
-pub spec fn Tester.next_slice(self) -> Words {
-  claim every address: Size {
-    not result.has(address) or is_free(@settings.region, @settings.reserved, address)
-  }
-
-  words_to_sweep(@schedule, @far)
-}
-
-fn words_to_sweep(slices: Schedule, far_steps: FarSchedule) -> Words {
-  if far_steps.step is some(step) { step.words() } else { Words { first: slices.slice } }
-}
-
-spec fn Tester.watches_all(self) -> Bool { @watched.size() == @next_slice().size() }
-
-// Whether this word is free, and this round hasn't got past it yet.
-pub spec fn Tester.is_due(self, address: Int) -> Bool {
-  is_free(@settings.region, @settings.reserved, address)
-    and @far.step is none
-    and address >= @schedule.slice.start + @watched.start
-}
-
-// Whether this round is past where a step of this kind that starts at this word would be.
-pub spec fn Tester.is_past(self, kind: StepKind, address: Size) -> Bool {
-  step = @far.step else return kind is :slice and address < @schedule.slice.start
-  kind is :slice or not step.is_up_to(kind, address)
-}
-
-// Whether these two words are at most the overlap apart, and they and those between them are free.
-pub spec fn Settings.are_near(self, low: Size, high: Size) -> Bool {
-  low <= high <= low + @overlap and every address: Size {
-    address < low or address > high or is_free(@region, @reserved, address)
-  }
-}
-
-// Whether two words are near, and a step that judges both is still to come in this round.
-pub spec fn Tester.are_due_together(self, low: Size, high: Size) -> Bool {
-  @settings.are_near(low, high)
-    and @far.step is none
-    and low >= @schedule.slice.start
-    and (high >= @schedule.slice.end or @watches_all())
-}
-
-// The free words, in order.
-pub spec fn Tester.free_runs(self) -> [Span] { @far.runs }
-
-// Whether two free words are this listed distance apart, or are the pair of this checked line.
-pub spec fn Tester.pairs(self, kind: StepKind, low: Size, high: Size) -> Bool {
-  are_paired(@far.runs, @settings.checks_lines, @settings.distances, kind, low, high)
-}
-
-// Whether two words are free, and this round still has a far step of this kind that judges both.
-pub spec fn Tester.are_due_as_pair(self, kind: StepKind, low: Size, high: Size) -> Bool {
-  has_partner(@far.runs, low, high - low)
-    and (@far.has_later(kind, low, high)
-      or (@far.step is some(step) and @watches_all() and step.has_pair(kind, low, high)))
-}
-
-// Whether every free word is due, and the next step judges a whole slice.
-pub spec fn Tester.is_starting_round(self) -> Bool {
-  @far.step is none and @watches_all() and every address: Size {
-    @is_due(address) == is_free(@settings.region, @settings.reserved, address)
-  }
-}
-
-// A number that each step of a round makes smaller.
-pub spec fn Tester.work_left(self) -> Int {
-  claim result > 0
-
-  @later_work() * 3 * @schedule.width + @narrowing_left()
-}
-
-// A number that's smaller for each slice and far step of a round than for the one before.
-spec fn Tester.later_work(self) -> Int {
-  claim result >= 0
-
-  later_slices = @settings.region.end - @schedule.slice.start - 1
-  @far.work_left() + if @far.step is none { later_slices } else { 0 }
-}
-
-spec fn Tester.narrowing_left(self) -> Int {
-  claim 0 < result <= 3 * @schedule.width
-
-  2 * (@next_slice().size() - @watched.start) + @watched.size()
-}
 
 pub fn Tester.new(take march: TransparentTest, take settings: Settings) -> Tester
     fails BadSettings {
@@ -334,6 +196,10 @@ fn Tester.move_on(edit self, verdict: Verdict) -> Bool {
   @watched = Span { start: 0, end: words_to_sweep(@schedule, @far).size() }
   prove ends_round or @later_work() < (old self).later_work()
   ends_round
+}
+
+fn words_to_sweep(slices: Schedule, far_steps: FarSchedule) -> Words {
+  if far_steps.step is some(step) { step.words() } else { Words { first: slices.slice } }
 }
 
 // Reserves one more range for good, and lets the round carry on with the words that are still free.

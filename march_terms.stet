@@ -1,0 +1,90 @@
+// The terms in which the tester's claims are stated. None of this is compiled.
+
+part of march
+
+// Whether the report passes this word or names it.
+pub spec fn Report.settles(self, address: Int) -> Bool {
+  @words.has(address) and @verdict is not :mismatch
+}
+
+// The words that the next step sweeps.
+pub spec fn Tester.next_slice(self) -> Words {
+  claim every address: Size {
+    not result.has(address) or is_free(@settings.region, @settings.reserved, address)
+  }
+
+  words_to_sweep(@schedule, @far)
+}
+
+spec fn Tester.watches_all(self) -> Bool { @watched.size() == @next_slice().size() }
+
+// Whether this word is free, and this round hasn't got past it yet.
+pub spec fn Tester.is_due(self, address: Int) -> Bool {
+  is_free(@settings.region, @settings.reserved, address)
+    and @far.step is none
+    and address >= @schedule.slice.start + @watched.start
+}
+
+// Whether this round is past where a step of this kind that starts at this word would be.
+pub spec fn Tester.is_past(self, kind: StepKind, address: Size) -> Bool {
+  step = @far.step else return kind is :slice and address < @schedule.slice.start
+  kind is :slice or not step.is_up_to(kind, address)
+}
+
+// Whether these two words are at most the overlap apart, and they and those between them are free.
+pub spec fn Settings.are_near(self, low: Size, high: Size) -> Bool {
+  low <= high <= low + @overlap and every address: Size {
+    address < low or address > high or is_free(@region, @reserved, address)
+  }
+}
+
+// Whether two words are near, and a step that judges both is still to come in this round.
+pub spec fn Tester.are_due_together(self, low: Size, high: Size) -> Bool {
+  @settings.are_near(low, high)
+    and @far.step is none
+    and low >= @schedule.slice.start
+    and (high >= @schedule.slice.end or @watches_all())
+}
+
+// The free words, in order.
+pub spec fn Tester.free_runs(self) -> [Span] { @far.runs }
+
+// Whether two free words are this listed distance apart, or are the pair of this checked line.
+pub spec fn Tester.pairs(self, kind: StepKind, low: Size, high: Size) -> Bool {
+  are_paired(@far.runs, @settings.checks_lines, @settings.distances, kind, low, high)
+}
+
+// Whether two words are free, and this round still has a far step of this kind that judges both.
+pub spec fn Tester.are_due_as_pair(self, kind: StepKind, low: Size, high: Size) -> Bool {
+  has_partner(@far.runs, low, high - low)
+    and (@far.has_later(kind, low, high)
+      or (@far.step is some(step) and @watches_all() and step.has_pair(kind, low, high)))
+}
+
+// Whether every free word is due, and the next step judges a whole slice.
+pub spec fn Tester.is_starting_round(self) -> Bool {
+  @far.step is none and @watches_all() and every address: Size {
+    @is_due(address) == is_free(@settings.region, @settings.reserved, address)
+  }
+}
+
+// A number that each step of a round makes smaller.
+pub spec fn Tester.work_left(self) -> Int {
+  claim result > 0
+
+  @later_work() * 3 * @schedule.width + @narrowing_left()
+}
+
+// A number that's smaller for each slice and far step of a round than for the one before.
+spec fn Tester.later_work(self) -> Int {
+  claim result >= 0
+
+  later_slices = @settings.region.end - @schedule.slice.start - 1
+  @far.work_left() + if @far.step is none { later_slices } else { 0 }
+}
+
+spec fn Tester.narrowing_left(self) -> Int {
+  claim 0 < result <= 3 * @schedule.width
+
+  2 * (@next_slice().size() - @watched.start) + @watched.size()
+}
