@@ -3,7 +3,7 @@
 part far_proofs
 
 import ./memory { Line, Span }
-import ./schedule { is_ascending, is_in_any }
+import ./ranges { is_ascending, is_in_any }
 import ./words { Words }
 
 // What a step tests.

@@ -9,7 +9,8 @@ part march_terms, settings
 
 import ./far { FarSchedule, are_paired, has_partner }
 import ./memory
-import ./schedule { Schedule, are_apart, is_apart, is_free, is_in_any, joined_with }
+import ./ranges { are_apart, is_apart, is_free, is_in_any, list_with }
+import ./schedule { Schedule }
 import ./slices { test_slice }
 import ./sweeps
 import ./touches { slice_touches }
@@ -284,32 +285,29 @@ pub fn Tester.reserve(edit self, range: Span) -> Bool fails BadSettings {
     }
   }
 
-  if not @schedule.meets(range) {
-    // Firmware may ask for the same words for years, so the list mustn't grow each time.
-    is_listed = range.size() == 0 or @settings.reserved.any(listed => listed.encloses(range))
-    if not is_listed { @settings.reserved = joined_with(@settings.reserved, range) }
-    return false
-  }
+  reserved = list_with(@settings.reserved, range) else return false
+  var ends_round = false
+  if @schedule.meets(range) {
+    var slices = Schedule.of(@settings.region, reserved, @schedule.width, @schedule.overlap)
+      else fail :nothing_to_test
+    var far_steps =
+      FarSchedule(slices.runs, slices.width, @settings.checks_lines, @settings.distances)
+    ends_round = if @far.step is some(pending) {
+      far_steps.resume(pending)
+    } else {
+      slices.resume(@schedule.slice.start) and far_steps.advance()
+    }
 
-  reserved = joined_with(@settings.reserved, range)
-  var slices = Schedule.of(@settings.region, reserved, @schedule.width, @schedule.overlap)
-    else fail :nothing_to_test
-  var far_steps =
-    FarSchedule(slices.runs, slices.width, @settings.checks_lines, @settings.distances)
-  ends_round = if @far.step is some(pending) {
-    far_steps.resume(pending)
-  } else {
-    slices.resume(@schedule.slice.start) and far_steps.advance()
-  }
+    // Narrowing counts positions in one slice or far step, so it starts again if that has changed.
+    slice = words_to_sweep(slices, far_steps)
+    if slice != words_to_sweep(@schedule, @far) or far_steps.step != @far.step {
+      @watched = Span { start: 0, end: slice.size() }
+    }
 
-  // Narrowing counts positions in one slice or far step, so it starts again if that has changed.
-  slice = words_to_sweep(slices, far_steps)
-  if slice != words_to_sweep(@schedule, @far) or far_steps.step != @far.step {
-    @watched = Span { start: 0, end: slice.size() }
+    @schedule = slices
+    @far = far_steps
   }
 
   @settings.reserved = reserved
-  @schedule = slices
-  @far = far_steps
   ends_round
 }

@@ -3,7 +3,7 @@
 import ./far { is_line_pair, starts_pair }
 import ./march { Line, Memory, Settings, Span, StepKind, Tester }
 import ./memory { Touch, is_preserved }
-import ./schedule { is_free }
+import ./ranges { is_free }
 import ./simulated { SimulatedMemory }
 import ./touches { slice_touches }
 import ./verdicts { is_right_about }
