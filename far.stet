@@ -10,7 +10,7 @@ import ./words { Words }
 pub type StepKind = slice | line(Line) | distance(Size)
 
 // A round takes its kinds of step in the order of this number.
-fn StepKind.rank(self) -> Int {
+internal fn StepKind.rank(self) -> Int {
   match self {
     :slice => -1
     :line(line) => line
@@ -73,61 +73,23 @@ pub fn FarStep.words(self) -> Words {
   Words { first: Span { start: @lows.start, end: partners.end } }
 }
 
-// Goes through the lines that have a pair, and then the distances that have partners. A distance
-// may take any number of steps, so only its first is stored, and each of the rest is worked out
-// from the one before.
-pub type FarSchedule {
-  pub readonly runs: List<Span>,
-  pub readonly half_width: Size,
-  // The first step of each line and distance.
-  openings: List<FarStep>,
-  // How many of those this round has got to.
-  opened: Size = 0,
-  // This is none while the round is on its slices.
-  pub readonly step: FarStep? = none,
-}
-  claim are_runs(@runs)
-  claim @opened <= @openings.size and (@step is none) == (@opened == 0)
-  claim every opening in @openings { opening.fits(@runs, @half_width) }
-  claim are_in_order(@openings)
-  claim if @step is some(step) {
-    step.fits(@runs, @half_width) and step.kind == @openings[@opened - 1].kind
-  }
-
-// Whether one of each round's far steps of this kind has both of these words, if they're free.
-pub spec fn FarSchedule.plans(self, kind: StepKind, low: Size, high: Size) -> Bool {
-  any_leads_to(@openings, 0, kind, low, high)
-}
-
-// The same, of this round's steps after the current one.
-pub spec fn FarSchedule.has_later(self, kind: StepKind, low: Size, high: Size) -> Bool {
-  any_leads_to(@openings, @opened, kind, low, high)
-    or (@step is some(step) and step.leads_to(kind, low, high) and low >= step.lows.end)
-}
-
-// A number that each far step of a round makes smaller.
-pub spec fn FarSchedule.work_left(self) -> Int {
-  claim result >= 0
-
-  within_distance = if @step is some(step) { (1 << 56) - 1 - step.lows.start } else { 0 }
-  (@openings.size - @opened) * (1 << 56) + within_distance
-}
-
-// `runs` are the free words in order, and `width` is the most words that a step may take.
-pub fn FarSchedule.new(
+// The first step of each line that has a pair, and then of each distance that has partners. `runs`
+// are the free words in order, and a step takes up to `half_width` of them with their partners.
+pub fn opening_steps(
   runs: [Span],
-  width: Size,
+  half_width: Size,
   checks_lines: Bool,
   distances: [Size],
-) -> FarSchedule {
-  require width >= 2 or (not checks_lines and distances.is_empty())
+) -> List<FarStep> {
+  require half_width >= 1 or (not checks_lines and distances.is_empty())
   proved require are_runs(runs)
-  claim result.runs == runs and result.half_width == width / 2 and result.step is none
+  claim are_in_order(result) and every opening in result { opening.fits(runs, half_width) }
   claim every kind: StepKind, low: Size, high: Size {
-    if are_paired(runs, checks_lines, distances, kind, low, high) { result.plans(kind, low, high) }
+    if are_paired(runs, checks_lines, distances, kind, low, high) {
+      any_leads_to(result, 0, kind, low, high)
+    }
   }
 
-  half_width = width / 2
   var openings = if checks_lines { line_steps(runs) } else { [] }
   var ascending = distances.sorted()
   ascending.dedup()
@@ -145,64 +107,7 @@ pub fn FarSchedule.new(
     if distance_step(runs, half_width, distance, 0) is some(step) { openings.push(step) }
   }
 
-  FarSchedule { runs, half_width, openings }
-}
-
-// Moves on to the next far step. Returns true if there's none, which ends the round.
-pub fn FarSchedule.advance(edit self) -> Bool {
-  claim @runs == old @runs and @half_width == old @half_width
-  claim result == (@step is none)
-  claim result or @work_left() < (old self).work_left()
-  claim @openings == old @openings
-
-  // It passes over no pair.
-  claim every kind: StepKind, low: Size, high: Size {
-    if (old self).has_later(kind, low, high) and has_partner(@runs, low, high - low) {
-      @step is some(step) and (@has_later(kind, low, high) or step.has_pair(kind, low, high))
-    }
-  }
-
-  if @step is some(done) and done.kind is :distance(_) {
-    @step = distance_step(@runs, @half_width, done.distance, done.lows.end)
-    if @step is not none { return false }
-  }
-
-  @step = @openings.get(@opened)
-  @opened = if @step is none { 0 } else { @opened + 1 }
-  @step is none
-}
-
-// Moves a new schedule to where another had got to, before some words were reserved. A line is
-// tested on the pair that it has now, and a distance goes on from the same word or above. Returns
-// true if no far step is left, which ends the round.
-pub fn FarSchedule.resume(edit self, pending: FarStep) -> Bool {
-  proved require @step is none
-  claim @runs == old @runs and @half_width == old @half_width and @openings == old @openings
-  claim result == (@step is none)
-
-  // It doesn't go back, and passes over no pair.
-  claim if @step is some(step) { pending.is_up_to(step.kind, step.lows.start) }
-  claim every kind: StepKind, low: Size, high: Size {
-    if @plans(kind, low, high)
-        and has_partner(@runs, low, high - low)
-        and pending.is_up_to(kind, low) {
-      @step is some(step) and (@has_later(kind, low, high) or step.has_pair(kind, low, high))
-    }
-  }
-
-  for at, opening in @openings {
-    if opening.kind.rank() < pending.kind.rank() { continue }
-    @step = if opening.kind == pending.kind and opening.kind is :distance(_) {
-      distance_step(@runs, @half_width, opening.distance, pending.lows.start) else continue
-    } else {
-      opening
-    }
-
-    @opened = at + 1
-    return false
-  }
-
-  true
+  openings
 }
 
 fn line_steps(runs: [Span]) -> List<FarStep> {
@@ -255,7 +160,7 @@ fn lowest_pair(runs: [Span], line: Line) -> Size? {
 }
 
 // The first step of a distance that starts at or above `from`.
-fn distance_step(runs: [Span], half_width: Size, distance: Size, from: Size) -> FarStep? {
+pub fn distance_step(runs: [Span], half_width: Size, distance: Size, from: Size) -> FarStep? {
   require half_width >= 1
   proved require are_runs(runs)
   claim if result is some(step) {

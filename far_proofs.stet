@@ -1,4 +1,4 @@
-// The definitions that the proofs in far.stet use. None of this is compiled.
+// The definitions that the proofs in far.stet and round.stet use. None of this is compiled.
 
 part of far
 
@@ -7,7 +7,7 @@ spec fn are_runs(runs: [Span]) -> Bool {
 }
 
 // Whether its words are free, there are few enough of them, and a distance's are that far apart.
-spec fn FarStep.fits(self, runs: [Span], half_width: Size) -> Bool {
+pub spec fn FarStep.fits(self, runs: [Span], half_width: Size) -> Bool {
   @lows.size() <= half_width
     and (@kind is not :distance(listed) or listed == @distance)
     and every address: Size {
@@ -15,7 +15,7 @@ spec fn FarStep.fits(self, runs: [Span], half_width: Size) -> Bool {
     }
 }
 
-spec fn are_in_order(steps: [FarStep]) -> Bool {
+pub spec fn are_in_order(steps: [FarStep]) -> Bool {
   every later in 0..steps.size {
     every earlier in 0..later { steps[earlier].kind.rank() < steps[later].kind.rank() }
   }
@@ -23,14 +23,20 @@ spec fn are_in_order(steps: [FarStep]) -> Bool {
 
 // Whether this step is of that kind and has these two free words, or a later one of its distance
 // will.
-spec fn FarStep.leads_to(self, kind: StepKind, low: Size, high: Size) -> Bool {
+pub spec fn FarStep.leads_to(self, kind: StepKind, low: Size, high: Size) -> Bool {
   @kind == kind
     and high == low + @distance
     and low >= @lows.start
     and (low < @lows.end or @kind is :distance(_))
 }
 
-spec fn any_leads_to(steps: [FarStep], from: Size, kind: StepKind, low: Size, high: Size) -> Bool {
+pub spec fn any_leads_to(
+  steps: [FarStep],
+  from: Size,
+  kind: StepKind,
+  low: Size,
+  high: Size,
+) -> Bool {
   any at in from..steps.size { steps[at].leads_to(kind, low, high) }
 }
 

@@ -7,9 +7,10 @@ pub module
 
 part march_terms, settings
 
-import ./far { FarSchedule, are_paired, has_partner }
+import ./far { are_paired, has_partner }
 import ./memory
 import ./ranges { are_apart, is_apart, is_free, is_in_any, list_with }
+import ./round { Round }
 import ./schedule { Schedule }
 import ./slices { test_slice }
 import ./sweeps
@@ -46,25 +47,24 @@ pub data Report {
 pub type Tester {
   pub readonly march: TransparentTest,
   pub readonly settings: Settings,
-  schedule: Schedule,
-  far: FarSchedule,
+  round: Round,
   // The positions in the slice that the next step judges. Those before have had their verdicts.
   watched: Span,
 }
   // Slices are as wide as the budget allows.
   claim 0
-    <= @settings.budget - @schedule.width * @march.accesses_per_word
+    <= @settings.budget - @round.slices.width * @march.accesses_per_word
     < @march.accesses_per_word
-  claim @schedule.overlap == @settings.overlap
+  claim @round.slices.overlap == @settings.overlap
   claim every address: Size {
-    @schedule.covers(address) == is_free(@settings.region, @settings.reserved, address)
+    @round.slices.covers(address) == is_free(@settings.region, @settings.reserved, address)
   }
-  claim @schedule.width >= 2 or not @settings.has_far_steps()
-  claim @far.runs == @schedule.runs and @far.half_width == @schedule.width / 2
-  claim @far.step is none or @schedule.skips(0, @schedule.slice.start)
+  claim @round.slices.width >= 2 or not @settings.has_far_steps()
   claim every kind: StepKind, low: Size, high: Size {
-    if are_paired(@far.runs, @settings.checks_lines, @settings.distances, kind, low, high) {
-      @far.plans(kind, low, high)
+    if are_paired(
+      @round.slices.runs, @settings.checks_lines, @settings.distances, kind, low, high,
+    ) {
+      @round.plans(kind, low, high)
     }
   }
   claim @watched.start < @watched.end <= @next_slice().size()
@@ -95,7 +95,7 @@ pub fn Tester.new(take march: TransparentTest, take settings: Settings) -> Teste
 
   width = settings.budget / march.accesses_per_word
   if width <= settings.overlap { fail :budget_too_small(march.accesses_per_word) }
-  plan = Schedule.of(settings.region, settings.reserved, width, settings.overlap)
+  slices = Schedule.of(settings.region, settings.reserved, width, settings.overlap)
     else fail :nothing_to_test
   if settings.distances.has(0) { fail :zero_distance }
   if settings.has_far_steps() and width < 2 {
@@ -106,13 +106,8 @@ pub fn Tester.new(take march: TransparentTest, take settings: Settings) -> Teste
     fail :no_sweep_ends_flipped
   }
 
-  Tester {
-    far: FarSchedule(plan.runs, width, settings.checks_lines, settings.distances),
-    watched: Span { start: 0, end: plan.slice.size() },
-    schedule: plan,
-    march,
-    settings,
-  }
+  round = Round(slices, settings.checks_lines, settings.distances)
+  Tester { watched: Span { start: 0, end: round.words().size() }, round, march, settings }
 }
 
 // Tests one slice, or some far words as if they were one. Nothing else may use those words until it
@@ -164,8 +159,8 @@ pub fn Tester.step(edit self, edit ram: any Memory) -> Report {
     }
   }
 
-  kind = @far.step?.kind else :slice
-  slice = words_to_sweep(@schedule, @far)
+  kind = @round.kind()
+  slice = @round.words()
   judged = slice.at(@watched)
   verdict = test_slice(@march, slice, judged, edit ram)
   Report { kind, words: judged, verdict, ends_round: @move_on(verdict) }
@@ -183,24 +178,19 @@ fn Tester.move_on(edit self, verdict: Verdict) -> Bool {
   }
 
   // Doubling crosses a healthy stretch in a few steps, with no stack of the halves that are left.
-  size = words_to_sweep(@schedule, @far).size()
+  size = @round.words().size()
   if end < size {
     @watched = Span { start: end, end: min(end + 2 * (end - start), size) }
     return false
   }
 
-  prove @schedule.covers(@schedule.slice.start) and @schedule.slice.start < @settings.region.end
+  prove @round.slices.covers(@round.slices.slice.start)
+    and @round.slices.slice.start < @settings.region.end
 
-  // The slices wait at their start while the far steps run.
-  slices_are_done = @far.step is not none or @schedule.advance()
-  ends_round = slices_are_done and @far.advance()
-  @watched = Span { start: 0, end: words_to_sweep(@schedule, @far).size() }
+  ends_round = @round.advance()
+  @watched = Span { start: 0, end: @round.words().size() }
   prove ends_round or @later_work() < (old self).later_work()
   ends_round
-}
-
-fn words_to_sweep(slices: Schedule, far_steps: FarSchedule) -> Words {
-  if far_steps.step is some(step) { step.words() } else { Words { first: slices.slice } }
 }
 
 // Reserves one more range for good, and lets the round carry on with the words that are still free.
@@ -287,25 +277,18 @@ pub fn Tester.reserve(edit self, range: Span) -> Bool fails BadSettings {
 
   reserved = list_with(@settings.reserved, range) else return false
   var ends_round = false
-  if @schedule.meets(range) {
-    var slices = Schedule.of(@settings.region, reserved, @schedule.width, @schedule.overlap)
+  if @round.slices.meets(range) {
+    slices = Schedule.of(@settings.region, reserved, @round.slices.width, @settings.overlap)
       else fail :nothing_to_test
-    var far_steps =
-      FarSchedule(slices.runs, slices.width, @settings.checks_lines, @settings.distances)
-    ends_round = if @far.step is some(pending) {
-      far_steps.resume(pending)
-    } else {
-      slices.resume(@schedule.slice.start) and far_steps.advance()
-    }
+    var resumed = Round(slices, @settings.checks_lines, @settings.distances)
+    ends_round = resumed.resume(@round)
 
     // Narrowing counts positions in one slice or far step, so it starts again if that has changed.
-    slice = words_to_sweep(slices, far_steps)
-    if slice != words_to_sweep(@schedule, @far) or far_steps.step != @far.step {
-      @watched = Span { start: 0, end: slice.size() }
+    if resumed.words() != @round.words() or resumed.far_step != @round.far_step {
+      @watched = Span { start: 0, end: resumed.words().size() }
     }
 
-    @schedule = slices
-    @far = far_steps
+    @round = resumed
   }
 
   @settings.reserved = reserved

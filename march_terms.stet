@@ -13,7 +13,7 @@ pub spec fn Tester.next_slice(self) -> Words {
     not result.has(address) or is_free(@settings.region, @settings.reserved, address)
   }
 
-  words_to_sweep(@schedule, @far)
+  @round.words()
 }
 
 spec fn Tester.watches_all(self) -> Bool { @watched.size() == @next_slice().size() }
@@ -21,13 +21,13 @@ spec fn Tester.watches_all(self) -> Bool { @watched.size() == @next_slice().size
 // Whether this word is free, and this round hasn't got past it yet.
 pub spec fn Tester.is_due(self, address: Int) -> Bool {
   is_free(@settings.region, @settings.reserved, address)
-    and @far.step is none
-    and address >= @schedule.slice.start + @watched.start
+    and @round.far_step is none
+    and address >= @round.slices.slice.start + @watched.start
 }
 
 // Whether this round is past where a step of this kind that starts at this word would be.
 pub spec fn Tester.is_past(self, kind: StepKind, address: Size) -> Bool {
-  step = @far.step else return kind is :slice and address < @schedule.slice.start
+  step = @round.far_step else return kind is :slice and address < @round.slices.slice.start
   kind is :slice or not step.is_up_to(kind, address)
 }
 
@@ -41,29 +41,29 @@ pub spec fn Settings.are_near(self, low: Size, high: Size) -> Bool {
 // Whether two words are near, and a step that judges both is still to come in this round.
 pub spec fn Tester.are_due_together(self, low: Size, high: Size) -> Bool {
   @settings.are_near(low, high)
-    and @far.step is none
-    and low >= @schedule.slice.start
-    and (high >= @schedule.slice.end or @watches_all())
+    and @round.far_step is none
+    and low >= @round.slices.slice.start
+    and (high >= @round.slices.slice.end or @watches_all())
 }
 
 // The free words, in order.
-pub spec fn Tester.free_runs(self) -> [Span] { @far.runs }
+pub spec fn Tester.free_runs(self) -> [Span] { @round.slices.runs }
 
 // Whether two free words are this listed distance apart, or are the pair of this checked line.
 pub spec fn Tester.pairs(self, kind: StepKind, low: Size, high: Size) -> Bool {
-  are_paired(@far.runs, @settings.checks_lines, @settings.distances, kind, low, high)
+  are_paired(@round.slices.runs, @settings.checks_lines, @settings.distances, kind, low, high)
 }
 
 // Whether two words are free, and this round still has a far step of this kind that judges both.
 pub spec fn Tester.are_due_as_pair(self, kind: StepKind, low: Size, high: Size) -> Bool {
-  has_partner(@far.runs, low, high - low)
-    and (@far.has_later(kind, low, high)
-      or (@far.step is some(step) and @watches_all() and step.has_pair(kind, low, high)))
+  has_partner(@round.slices.runs, low, high - low)
+    and (@round.has_later(kind, low, high)
+      or (@round.far_step is some(step) and @watches_all() and step.has_pair(kind, low, high)))
 }
 
 // Whether every free word is due, and the next step judges a whole slice.
 pub spec fn Tester.is_starting_round(self) -> Bool {
-  @far.step is none and @watches_all() and every address: Size {
+  @round.far_step is none and @watches_all() and every address: Size {
     @is_due(address) == is_free(@settings.region, @settings.reserved, address)
   }
 }
@@ -72,19 +72,19 @@ pub spec fn Tester.is_starting_round(self) -> Bool {
 pub spec fn Tester.work_left(self) -> Int {
   claim result > 0
 
-  @later_work() * 3 * @schedule.width + @narrowing_left()
+  @later_work() * 3 * @round.slices.width + @narrowing_left()
 }
 
 // A number that's smaller for each slice and far step of a round than for the one before.
 spec fn Tester.later_work(self) -> Int {
   claim result >= 0
 
-  later_slices = @settings.region.end - @schedule.slice.start - 1
-  @far.work_left() + if @far.step is none { later_slices } else { 0 }
+  later_slices = @settings.region.end - @round.slices.slice.start - 1
+  @round.far_work_left() + if @round.far_step is none { later_slices } else { 0 }
 }
 
 spec fn Tester.narrowing_left(self) -> Int {
-  claim 0 < result <= 3 * @schedule.width
+  claim 0 < result <= 3 * @round.slices.width
 
   2 * (@next_slice().size() - @watched.start) + @watched.size()
 }

@@ -35,16 +35,16 @@ test "the thermostat keeps its count, reserves the three words that fail, and fi
 }
 
 // A round's reports, and the words that were reserved during it.
-data Round { reports: List<Report>, reserved: List<Size> }
+data Outcome { reports: List<Report>, reserved: List<Size> }
 
 // Runs three rounds, and retires suspects after every step.
 fn three_rounds(
   settings: Settings,
   faults: [Fault],
   sweeps: [Sweep] = classics.march_c_minus,
-) -> List<Round> {
+) -> List<Outcome> {
   var monitor = Monitor { tester: tester_of(settings, sweeps) }
-  var ram = usual_memory(faults), rounds = List<Round>()
+  var ram = usual_memory(faults), rounds = List<Outcome>()
   for _ in 0..3 {
     free_before = free_words(monitor.tester.settings)
     var reports = List<Report>()
@@ -56,7 +56,7 @@ fn three_rounds(
     }
 
     reserved = free_before.filter(word => not is_free_word(monitor.tester.settings, word))
-    rounds.push(Round { reports, reserved })
+    rounds.push(Outcome { reports, reserved })
   }
 
   rounds
@@ -66,7 +66,7 @@ fn free_words(settings: Settings) -> List<Size> {
   List.filled_by(256, word => Size(word)).filter(word => is_free_word(settings, word))
 }
 
-fn Round.named_by(self, line: Line) -> List<Size> {
+fn Outcome.named_by(self, line: Line) -> List<Size> {
   suspects(@reports.filter(report => report.kind == :line(line)))
 }
 
