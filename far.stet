@@ -2,25 +2,26 @@
 
 part far_proofs
 
-import ./memory { Line, Span }
+import ./memory { Line, Span, address_end, line_count }
 import ./ranges { is_ascending, is_in_any }
 import ./words { Words }
 
 // What a step tests.
 pub type StepKind = slice | line(Line) | distance(Size)
 
-// A round takes its kinds of step in the order of this number.
+// A round takes its kinds of step in the order of this number. The lines use up the numbers below
+// `line_count`, so the distances count on from there.
 internal fn StepKind.rank(self) -> Int {
   match self {
     :slice => -1
     :line(line) => line
-    :distance(distance) => 56 + distance
+    :distance(distance) => line_count + distance
   }
 }
 
 // Tests the words in `lows` together with their partners, which are `distance` above them.
 pub data FarStep { kind: StepKind, lows: Span, distance: Size }
-  where lows.start < lows.end <= (1 << 56) - distance
+  where lows.start < lows.end <= address_end - distance
 
 // Whether this word and the one that's `distance` above it are both free.
 pub spec fn has_partner(runs: [Span], address: Int, distance: Int) -> Bool {
@@ -95,7 +96,7 @@ pub fn opening_steps(
   ascending.dedup()
   for at, distance in ascending {
     invariant are_in_order(openings) and every opening in openings {
-      every later in ascending[at..] { opening.kind.rank() < 56 + later }
+      every later in ascending[at..] { opening.kind.rank() < StepKind.distance(later).rank() }
     }
 
     invariant every kind: StepKind, low: Size, high: Size {
@@ -121,7 +122,7 @@ fn line_steps(runs: [Span]) -> List<FarStep> {
   }
 
   var steps = List<FarStep>()
-  for line in 0..56 {
+  for line in 0..line_count {
     invariant are_in_order(steps)
       and every step in steps { step.kind is :line(done) and done < line }
     invariant every kind: StepKind, low: Size, high: Size {
@@ -149,8 +150,8 @@ fn lowest_pair(runs: [Span], line: Line) -> Size? {
   distance = 1 << line
   var from = 0
   loop {
-    decreases (1 << 56) - from
-    invariant 0 <= from <= (1 << 56)
+    decreases address_end - from
+    invariant 0 <= from <= address_end
       and every address: Size { address >= from or not starts_pair(runs, line, address) }
 
     low = (try partnered_words(runs, distance, from)).start
@@ -183,7 +184,7 @@ pub fn distance_step(runs: [Span], half_width: Size, distance: Size, from: Size)
 fn partnered_words(runs: [Span], distance: Size, from: Size) -> Span? {
   proved require are_runs(runs)
   claim if result is some(lows) {
-    from <= lows.start < lows.end <= (1 << 56) - distance and every address: Size {
+    from <= lows.start < lows.end <= address_end - distance and every address: Size {
       not lows.has(address) or has_partner(runs, address, distance)
     }
   }

@@ -68,11 +68,12 @@ pub spec fn Tester.is_starting_round(self) -> Bool {
   }
 }
 
-// A number that each step of a round makes smaller.
+// A number that each step of a round makes smaller. Narrowing starts afresh at each slice or far
+// step, so moving on to one has to count for as much as narrowing ever can.
 pub spec fn Tester.work_left(self) -> Int {
   claim result > 0
 
-  @later_work() * 3 * @round.slices.width + @narrowing_left()
+  @later_work() * @most_narrowing() + @narrowing_left()
 }
 
 // A number that's smaller for each slice and far step of a round than for the one before.
@@ -83,8 +84,15 @@ spec fn Tester.later_work(self) -> Int {
   @round.far_work_left() + if @round.far_step is none { later_slices } else { 0 }
 }
 
+// A number that each step of narrowing makes smaller. A mismatch shrinks the part that's judged.
+// Any other verdict settles that part, and the next may be twice as large. So a word without a
+// verdict counts twice, to outweigh that growth.
 spec fn Tester.narrowing_left(self) -> Int {
-  claim 0 < result <= 3 * @round.slices.width
+  claim 0 < result <= @most_narrowing()
 
-  2 * (@next_slice().size() - @watched.start) + @watched.size()
+  without_verdict = @next_slice().size() - @watched.start
+  2 * without_verdict + @watched.size()
 }
+
+// That's largest at the start of a full slice, where no word has a verdict and all are judged.
+spec fn Tester.most_narrowing(self) -> Int { 2 * @round.slices.width + @round.slices.width }

@@ -96,8 +96,12 @@ pub spec fn flipped_word<M: Memory>(memory: M, address: Size) -> u32 {
   memory.word_at(address) ^ ~stuck_at(memory, address)
 }
 
-// An address line, by the bit of an address that it carries. Every address is below 2^56.
-pub type Line = Int where 0 <= it < 56
+// An address is a Size, so it has this many bits, and is below `address_end`.
+internal const line_count = 56
+internal const address_end = 1 << line_count
+
+// An address line, by the bit of an address that it carries.
+pub type Line = Int where 0 <= it < line_count
 
 // The addresses from `start` up to `end`, which isn't included.
 pub data Span { start: Size, end: Size } where start <= end

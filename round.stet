@@ -4,6 +4,7 @@ import ./far {
   FarStep, StepKind, any_leads_to, are_in_order, are_paired, distance_step, has_partner,
   opening_steps,
 }
+import ./memory { address_end }
 import ./schedule { Schedule }
 import ./words { Words }
 
@@ -133,10 +134,11 @@ pub spec fn Round.has_later(self, kind: StepKind, low: Size, high: Size) -> Bool
     or (@far_step is some(step) and step.leads_to(kind, low, high) and low >= step.lows.end)
 }
 
-// A number that each far step of a round makes smaller.
+// A number that each far step of a round makes smaller. A line or distance that's still to come
+// counts for every address, which is more than the current one can have left above its start.
 pub spec fn Round.far_work_left(self) -> Int {
   claim result >= 0
 
-  within_distance = if @far_step is some(step) { (1 << 56) - 1 - step.lows.start } else { 0 }
-  (@openings.size - @opened) * (1 << 56) + within_distance
+  addresses_left = if @far_step is some(step) { address_end - 1 - step.lows.start } else { 0 }
+  (@openings.size - @opened) * address_end + addresses_left
 }

@@ -1,6 +1,6 @@
 // Decides which words each slice covers.
 
-import ./memory { Span }
+import ./memory { Span, address_end }
 import ./ranges { free_runs, is_ascending, is_free, is_in_any }
 
 // Goes through the runs of unreserved words in overlapping slices, and then starts again. A slice
@@ -59,7 +59,7 @@ pub fn Schedule.advance(edit self) -> Bool {
 
   // It only moves forward within a round, and passes over no word.
   claim if result {
-    @skips(old @slice.end, 1 << 56) and @skips(0, @slice.start)
+    @skips(old @slice.end, address_end) and @skips(0, @slice.start)
   } else {
     @slice.start > old @slice.start and @skips(old @slice.end, @slice.start)
   }
@@ -88,7 +88,7 @@ pub fn Schedule.advance(edit self) -> Bool {
 pub fn Schedule.resume(edit self, address: Size) -> Bool {
   claim @runs == old @runs and @width == old @width and @overlap == old @overlap
   claim if result {
-    @skips(address, 1 << 56) and @slice == old @slice
+    @skips(address, address_end) and @slice == old @slice
   } else {
     @slice.start >= address and @skips(address, @slice.start)
   }

@@ -3,8 +3,8 @@
 part slices_proofs
 
 import ./memory {
-  Memory, Span, accesses_between, after_write, flipped_word, has_logged, is_flipped, is_preserved,
-  is_steady, keeps_faults, stuck_at,
+  Memory, Span, accesses_between, address_end, after_write, flipped_word, has_logged, is_flipped,
+  is_preserved, is_steady, keeps_faults, stuck_at,
 }
 import ./signature { Signature, Sums, sums_of, wrong_bits_show }
 import ./touches { prediction_touches, slice_touches, sweep_touches, word_touches }

@@ -307,7 +307,7 @@ proof fn pass_grows<M: Memory>(
   start: Size,
   address: Size,
 ) {
-  require accesses.size >= 1, start <= address < (1 << 56)
+  require accesses.size >= 1, start <= address < address_end
   claim signed_word(
     signed_pass(before, memory, accesses, watched, start, address),
     memory,
