@@ -1,7 +1,7 @@
 // Tests live memory without erasing it, and without a copy of it.
 //
 // Convert a march test with `TransparentTest.convert`, make a `Tester` of it, and call `step`
-// whenever there's time for one slice.
+// whenever there's time for one.
 
 pub module
 
@@ -12,9 +12,9 @@ import ./memory
 import ./ranges { are_apart, is_apart, is_free, is_in_any, list_with }
 import ./round { Round }
 import ./schedule { Schedule }
-import ./slices { test_slice }
+import ./steps { test_words }
 import ./sweeps
-import ./touches { slice_touches }
+import ./touches { step_touches }
 import ./transparent { is_flipped_after }
 import ./verdicts { is_right_about }
 import ./words
@@ -43,13 +43,13 @@ pub data Report {
   ends_round: Bool,
 }
 
-// Works through a region one slice at a time, for as long as it's stepped.
+// Works through a region one step at a time, for as long as it's stepped.
 pub type Tester {
   pub readonly march: TransparentTest,
   pub readonly settings: Settings,
   round: Round,
-  // The positions in the slice that the next step judges. Those before have had their verdicts.
-  watched: Span,
+  // Which of its words the next step judges, counting from 0. Those before have had their verdicts.
+  judged_positions: Span,
 }
   // Slices are as wide as the budget allows.
   claim 0
@@ -67,7 +67,7 @@ pub type Tester {
       @round.plans(kind, low, high)
     }
   }
-  claim @watched.start < @watched.end <= @next_slice().size()
+  claim @judged_positions.start < @judged_positions.end <= @round.words().size()
 
 pub fn Tester.new(take march: TransparentTest, take settings: Settings) -> Tester
     fails BadSettings {
@@ -107,16 +107,16 @@ pub fn Tester.new(take march: TransparentTest, take settings: Settings) -> Teste
   }
 
   round = Round(slices, settings.checks_lines, settings.distances)
-  Tester { watched: Span { start: 0, end: round.words().size() }, round, march, settings }
+  Tester { judged_positions: Span { start: 0, end: round.words().size() }, round, march, settings }
 }
 
-// Tests one slice, or some far words as if they were one. Nothing else may use those words until it
-// returns, so firmware masks its interrupts around the call. Between calls, the memory is the
-// caller's to change.
+// Takes one step, which is a slice or a far step. Nothing else may use its words until it returns,
+// so firmware masks its interrupts around the call. Between calls, the memory is the caller's to
+// change.
 //
-// After a `:mismatch`, the next steps repeat the slice and judge smaller parts of it, until each of
-// its words has passed or been named. They still sweep the whole slice, so that a word which
-// disturbs another goes on doing so.
+// A step *sweeps* all of its words, and *judges* those in its report. After a `:mismatch`, the next
+// steps sweep the same words and judge smaller parts of them, until each has passed or been named.
+// They sweep them all so that a word which disturbs another goes on doing so.
 pub fn Tester.step(edit self, edit ram: any Memory) -> Report {
   spec swept = (old self).next_slice()
 
@@ -125,10 +125,10 @@ pub fn Tester.step(edit self, edit ram: any Memory) -> Report {
   claim memory.accesses_between(old ram, ram) <= old @settings.budget
   claim @settings == old @settings and identical(@march, old @march)
 
-  // It runs the whole test on a slice, and reports on some of those words.
-  claim memory.has_logged(old ram, ram, slice_touches(@march.sweeps, swept))
+  // It runs the whole test on its words, and judges some of them.
+  claim memory.has_logged(old ram, ram, step_touches(@march.sweeps, swept))
   claim swept.has_part(result.words)
-  claim if (old self).watches_all() { result.words == swept }
+  claim if (old self).judges_all() { result.words == swept }
   claim every bad: Size {
     is_right_about(result.verdict, result.words, @march, old ram, bad)
   }
@@ -160,27 +160,27 @@ pub fn Tester.step(edit self, edit ram: any Memory) -> Report {
   }
 
   kind = @round.kind()
-  slice = @round.words()
-  judged = slice.at(@watched)
-  verdict = test_slice(@march, slice, judged, edit ram)
+  words = @round.words()
+  judged = words.at(@judged_positions)
+  verdict = test_words(@march, words, judged, edit ram)
   Report { kind, words: judged, verdict, ends_round: @move_on(verdict) }
 }
 
-// Chooses what the next step watches. Returns true if the round has ended.
+// Chooses what the next step judges. Returns true if the round has ended.
 fn Tester.move_on(edit self, verdict: Verdict) -> Bool {
-  proved require verdict is not :mismatch or @watched.size() > 1
+  proved require verdict is not :mismatch or @judged_positions.size() > 1
   claim if result { @is_starting_round() } else { @work_left() < (old self).work_left() }
 
-  Span { start, end } = @watched
+  Span { start, end } = @judged_positions
   if verdict is :mismatch {
-    @watched = Span { start, end: start + (end - start).ceil_div(2) }
+    @judged_positions = Span { start, end: start + (end - start).ceil_div(2) }
     return false
   }
 
   // Doubling crosses a healthy stretch in a few steps, with no stack of the halves that are left.
   size = @round.words().size()
   if end < size {
-    @watched = Span { start: end, end: min(end + 2 * (end - start), size) }
+    @judged_positions = Span { start: end, end: min(end + 2 * (end - start), size) }
     return false
   }
 
@@ -188,7 +188,7 @@ fn Tester.move_on(edit self, verdict: Verdict) -> Bool {
     and @round.slices.slice.start < @settings.region.end
 
   ends_round = @round.advance()
-  @watched = Span { start: 0, end: @round.words().size() }
+  @judged_positions = Span { start: 0, end: @round.words().size() }
   prove ends_round or @later_work() < (old self).later_work()
   ends_round
 }
@@ -285,7 +285,7 @@ pub fn Tester.reserve(edit self, range: Span) -> Bool fails BadSettings {
 
     // Narrowing counts positions in one slice or far step, so it starts again if that has changed.
     if resumed.words() != @round.words() or resumed.far_step != @round.far_step {
-      @watched = Span { start: 0, end: resumed.words().size() }
+      @judged_positions = Span { start: 0, end: resumed.words().size() }
     }
 
     @round = resumed

@@ -7,7 +7,8 @@ pub spec fn Report.settles(self, address: Int) -> Bool {
   @words.has(address) and @verdict is not :mismatch
 }
 
-// The words that the next step sweeps.
+// The words that the next step sweeps, even if it's a far step. Everywhere else, "slice" leaves
+// those out, but callers' claims may use this name.
 pub spec fn Tester.next_slice(self) -> Words {
   claim every address: Size {
     not result.has(address) or is_free(@settings.region, @settings.reserved, address)
@@ -16,13 +17,13 @@ pub spec fn Tester.next_slice(self) -> Words {
   @round.words()
 }
 
-spec fn Tester.watches_all(self) -> Bool { @watched.size() == @next_slice().size() }
+spec fn Tester.judges_all(self) -> Bool { @judged_positions.size() == @round.words().size() }
 
 // Whether this word is free, and this round hasn't got past it yet.
 pub spec fn Tester.is_due(self, address: Int) -> Bool {
   is_free(@settings.region, @settings.reserved, address)
     and @round.far_step is none
-    and address >= @round.slices.slice.start + @watched.start
+    and address >= @round.slices.slice.start + @judged_positions.start
 }
 
 // Whether this round is past where a step of this kind that starts at this word would be.
@@ -43,7 +44,7 @@ pub spec fn Tester.are_due_together(self, low: Size, high: Size) -> Bool {
   @settings.are_near(low, high)
     and @round.far_step is none
     and low >= @round.slices.slice.start
-    and (high >= @round.slices.slice.end or @watches_all())
+    and (high >= @round.slices.slice.end or @judges_all())
 }
 
 // The free words, in order.
@@ -58,12 +59,12 @@ pub spec fn Tester.pairs(self, kind: StepKind, low: Size, high: Size) -> Bool {
 pub spec fn Tester.are_due_as_pair(self, kind: StepKind, low: Size, high: Size) -> Bool {
   has_partner(@round.slices.runs, low, high - low)
     and (@round.has_later(kind, low, high)
-      or (@round.far_step is some(step) and @watches_all() and step.has_pair(kind, low, high)))
+      or (@round.far_step is some(step) and @judges_all() and step.has_pair(kind, low, high)))
 }
 
-// Whether every free word is due, and the next step judges a whole slice.
+// Whether every free word is due, and the next step judges all of its slice.
 pub spec fn Tester.is_starting_round(self) -> Bool {
-  @round.far_step is none and @watches_all() and every address: Size {
+  @round.far_step is none and @judges_all() and every address: Size {
     @is_due(address) == is_free(@settings.region, @settings.reserved, address)
   }
 }
@@ -90,8 +91,8 @@ spec fn Tester.later_work(self) -> Int {
 spec fn Tester.narrowing_left(self) -> Int {
   claim 0 < result <= @most_narrowing()
 
-  without_verdict = @next_slice().size() - @watched.start
-  2 * without_verdict + @watched.size()
+  without_verdict = @round.words().size() - @judged_positions.start
+  2 * without_verdict + @judged_positions.size()
 }
 
 // That's largest at the start of a full slice, where no word has a verdict and all are judged.

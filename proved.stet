@@ -5,7 +5,7 @@ import ./march { Line, Memory, Settings, Span, StepKind, Tester }
 import ./memory { Touch, is_preserved }
 import ./ranges { is_free }
 import ./simulated { SimulatedMemory }
-import ./touches { slice_touches }
+import ./touches { step_touches }
 import ./verdicts { is_right_about }
 
 // However many steps run, healthy memory passes them all, and holds exactly what it did.
@@ -121,15 +121,15 @@ pub fn step_on_any_memory(edit tester: Tester) -> Int {
   bus.accesses
 }
 
-// Whatever the memory answers, a step reads each word of a slice, then makes all of the test's
-// accesses to them in order, and makes no others. The words that it reports on are in that slice.
+// Whatever the memory answers, a step reads each of its words, then makes all of the test's
+// accesses to them in order, and makes no others. The words that it judges are among those.
 pub fn step_runs_the_test(edit tester: Tester) -> ProofOnly<Bool> {
   claim result
 
-  spec slice = tester.next_slice()
+  spec swept = tester.next_slice()
   var bus = CountedBus {}
   words = tester.step(edit bus).words
-  proof_only(bus.touches == slice_touches(tester.march.sweeps, slice) and slice.has_part(words))
+  proof_only(bus.touches == step_touches(tester.march.sweeps, swept) and swept.has_part(words))
 }
 
 // Whatever the memory answers, a round ends, and leaves the tester at the start of the next, as

@@ -1,20 +1,20 @@
-// The reads and writes that testing a slice has to make, in order. Only claims use this.
+// The reads and writes that a step has to make, in order. Only claims use this.
 
 import ./memory { Touch }
 import ./transparent { Access, RelativeSweep }
 import ./words { Words }
 
 // The read-only pass, and then each sweep.
-pub spec fn slice_touches(sweeps: [RelativeSweep], slice: Words) -> [Touch] {
-  prediction_touches(slice.first.start, slice.first.end)
-    + prediction_touches(slice.rest().start, slice.rest().end)
-    + sweeps.flat_map(sweep => slice_sweep_touches(sweep, slice))
+pub spec fn step_touches(sweeps: [RelativeSweep], swept: Words) -> [Touch] {
+  prediction_touches(swept.first.start, swept.first.end)
+    + prediction_touches(swept.rest().start, swept.rest().end)
+    + sweeps.flat_map(sweep => step_sweep_touches(sweep, swept))
 }
 
-// A sweep crosses a slice's gap, and keeps its order.
-pub spec fn slice_sweep_touches(sweep: RelativeSweep, slice: Words) -> [Touch] {
-  lower = sweep_touches(sweep.accesses, sweep.is_descending, slice.first.start, slice.first.end)
-  upper = sweep_touches(sweep.accesses, sweep.is_descending, slice.rest().start, slice.rest().end)
+// A sweep crosses the gap between a step's ranges, and keeps its order.
+pub spec fn step_sweep_touches(sweep: RelativeSweep, swept: Words) -> [Touch] {
+  lower = sweep_touches(sweep.accesses, sweep.is_descending, swept.first.start, swept.first.end)
+  upper = sweep_touches(sweep.accesses, sweep.is_descending, swept.rest().start, swept.rest().end)
   if sweep.is_descending { upper + lower } else { lower + upper }
 }
 

@@ -15,7 +15,7 @@ pub type TransparentTest {
   pub readonly sweeps: List<RelativeSweep>,
   // The reads that the sweeps make of each word.
   pub readonly reads_per_word: Size,
-  // All that one word takes from a slice's budget, including the read that makes the prediction.
+  // All that one word takes from a step's budget, including the read that makes the prediction.
   pub readonly accesses_per_word: Size,
 } where accesses_per_word >= 1
   // Each sweep expects what the one before it left, and the last leaves the original data.

@@ -1,4 +1,4 @@
-// What a slice's test can find, and what that has to be when one word has stuck bits.
+// What a step can find, and what that has to be when one word has stuck bits.
 
 import ./memory { Memory, Span, is_steady, stuck_at }
 import ./signature { Sums, sums_of }

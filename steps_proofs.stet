@@ -1,6 +1,6 @@
-// The definitions and lemmas that the claims in slices.stet use. None of this is compiled.
+// The definitions and lemmas that the claims in steps.stet use. None of this is compiled.
 
-part of slices
+part of steps
 
 // Whether these accesses leave a healthy word the other way up.
 spec fn net_flips(accesses: [Access]) -> Bool {
@@ -13,9 +13,9 @@ spec fn net_flips(accesses: [Access]) -> Bool {
 spec data View { is_flipped: Bool, reads_flipped: Bool }
 
 // What one read of a word adds to a signature. A stuck bit is wrong when it should have flipped.
-spec fn word_sums<M: Memory>(memory: M, view: View, watched: Span, address: Size) -> Sums {
+spec fn word_sums<M: Memory>(memory: M, view: View, judged: Span, address: Size) -> Sums {
   word = word_if(view.is_flipped, memory, address)
-  if watched.has(address) {
+  if judged.has(address) {
     sums_of(address, if view.reads_flipped { word ^ stuck_at(memory, address) } else { word })
   } else {
     Sums {}
@@ -23,12 +23,11 @@ spec fn word_sums<M: Memory>(memory: M, view: View, watched: Span, address: Size
 }
 
 // What one read of each word from `start` up to `end` adds.
-spec fn pass_sums<M: Memory>(memory: M, view: View, watched: Span, start: Size, end: Size) -> Sums {
+spec fn pass_sums<M: Memory>(memory: M, view: View, judged: Span, start: Size, end: Size) -> Sums {
   decreases end
 
   if end <= start { return Sums {} }
-  pass_sums(memory, view, watched, start, end - 1)
-    .plus(1, word_sums(memory, view, watched, end - 1))
+  pass_sums(memory, view, judged, start, end - 1).plus(1, word_sums(memory, view, judged, end - 1))
 }
 
 spec fn plain_read(is_flipped: Bool) -> View { View { is_flipped, reads_flipped: false } }
@@ -44,7 +43,7 @@ spec fn signed_word<M: Memory>(
   before: Sums,
   memory: M,
   accesses: [Access],
-  watched: Span,
+  judged: Span,
   address: Size,
 ) -> Sums {
   require accesses.size >= 1
@@ -53,8 +52,8 @@ spec fn signed_word<M: Memory>(
     before,
     read_count(accesses),
     flipped_read_count(accesses),
-    word_sums(memory, plain_read(accesses[0].is_flipped), watched, address),
-    word_sums(memory, flipped_read(accesses[0].is_flipped), watched, address),
+    word_sums(memory, plain_read(accesses[0].is_flipped), judged, address),
+    word_sums(memory, flipped_read(accesses[0].is_flipped), judged, address),
   )
 }
 
@@ -63,7 +62,7 @@ spec fn signed_pass<M: Memory>(
   before: Sums,
   memory: M,
   accesses: [Access],
-  watched: Span,
+  judged: Span,
   start: Size,
   end: Size,
 ) -> Sums {
@@ -73,8 +72,8 @@ spec fn signed_pass<M: Memory>(
     before,
     read_count(accesses),
     flipped_read_count(accesses),
-    pass_sums(memory, plain_read(accesses[0].is_flipped), watched, start, end),
-    pass_sums(memory, flipped_read(accesses[0].is_flipped), watched, start, end),
+    pass_sums(memory, plain_read(accesses[0].is_flipped), judged, start, end),
+    pass_sums(memory, flipped_read(accesses[0].is_flipped), judged, start, end),
   )
 }
 
@@ -84,24 +83,24 @@ spec fn is_signed<M: Memory>(
   after: Signature,
   memory: M,
   accesses: [Access],
-  watched: Span,
+  judged: Span,
   start: Size,
   end: Size,
 ) -> Bool {
   require accesses.size >= 1
 
   not is_steady(memory)
-    or after.exact == signed_pass(before.exact, memory, accesses, watched, start, end)
+    or after.exact == signed_pass(before.exact, memory, accesses, judged, start, end)
 }
 
-// Whether a slice has had its read-only pass and these sweeps, and nothing else has been touched.
-spec fn has_swept<M: Memory>(before: M, after: M, slice: Words, done: [RelativeSweep]) -> Bool {
-  accesses_between(before, after) <= slice.size() * (1 + done.sum(sweep => sweep.accesses.size))
-    and has_logged(before, after, slice_touches(done, slice))
+// Whether these words have had their read-only pass and these sweeps, and no other accesses.
+spec fn has_swept<M: Memory>(before: M, after: M, swept: Words, done: [RelativeSweep]) -> Bool {
+  accesses_between(before, after) <= swept.size() * (1 + done.sum(sweep => sweep.accesses.size))
+    and has_logged(before, after, step_touches(done, swept))
     and if is_steady(before) {
       keeps_faults(before, after) and every address: Size {
         after.word_at(address)
-          == word_if(is_flipped_after(done) and slice.has(address), before, address)
+          == word_if(is_flipped_after(done) and swept.has(address), before, address)
       }
     } else {
       true
@@ -113,7 +112,7 @@ spec fn word_if<M: Memory>(is_flipped: Bool, memory: M, address: Size) -> u32 {
 }
 
 spec fn range_sums<M: Memory>(test: RangeTest, memory: M, view: View) -> Sums {
-  pass_sums(memory, view, test.watched, test.range.start, test.range.end)
+  pass_sums(memory, view, test.judged, test.range.start, test.range.end)
 }
 
 spec fn has_prediction<M: Memory>(
@@ -135,7 +134,7 @@ spec fn is_predicted<M: Memory>(
   words: Words,
 ) -> Bool {
   test.range == range
-    and test.watched == words.part_of(range)
+    and test.judged == words.part_of(range)
     and has_prediction(test, memory, transparent)
 }
 
@@ -151,21 +150,21 @@ spec fn has_signed<M: Memory>(test: RangeTest, memory: M, done: [RelativeSweep])
     )
 }
 
-// If no word is watched, whether a signature is empty. If one is, whether it points at that one.
-spec fn is_placed(signature: Signature, watched: Span) -> Bool {
-  if watched.end == watched.start { return signature.exact == Sums {} }
-  watched.end != watched.start + 1 or signature.exact.is_all_at(watched.start)
+// If no word is judged, whether a signature is empty. If one is, whether it points at that one.
+spec fn is_placed(signature: Signature, judged: Span) -> Bool {
+  if judged.end == judged.start { return signature.exact == Sums {} }
+  judged.end != judged.start + 1 or signature.exact.is_all_at(judged.start)
 }
 
 // A descending sweep adds up to what an ascending one does.
-proof fn sums_from_front<M: Memory>(memory: M, view: View, watched: Span, start: Size, end: Size) {
+proof fn sums_from_front<M: Memory>(memory: M, view: View, judged: Span, start: Size, end: Size) {
   require start < end
   decreases end
-  claim pass_sums(memory, view, watched, start, end)
-    == pass_sums(memory, view, watched, start + 1, end)
-      .plus(1, word_sums(memory, view, watched, start))
+  claim pass_sums(memory, view, judged, start, end)
+    == pass_sums(memory, view, judged, start + 1, end)
+      .plus(1, word_sums(memory, view, judged, start))
 
-  if start + 1 < end { sums_from_front(memory, view, watched, start, end - 1) }
+  if start + 1 < end { sums_from_front(memory, view, judged, start, end - 1) }
 }
 
 // Whether a steady memory's words in this range have been flipped or kept, whatever the rest hold.
@@ -185,55 +184,55 @@ proof fn range_ignores_flips<M: Memory>(test: RangeTest, before: M, after: M, fl
         == range_sums(test, before, flipped_read(false))
   }
 
-  sums_ignore_flips(before, after, plain_read(flips), test.watched, test.range, test.range.end)
-  sums_ignore_flips(before, after, flipped_read(flips), test.watched, test.range, test.range.end)
+  sums_ignore_flips(before, after, plain_read(flips), test.judged, test.range, test.range.end)
+  sums_ignore_flips(before, after, flipped_read(flips), test.judged, test.range, test.range.end)
 }
 
 proof fn sums_ignore_flips<M: Memory>(
   before: M,
   after: M,
   view: View,
-  watched: Span,
-  slice: Span,
+  judged: Span,
+  range: Span,
   end: Size,
 ) {
-  require end <= slice.end, is_flipped_in(before, after, slice, view.is_flipped)
+  require end <= range.end, is_flipped_in(before, after, range, view.is_flipped)
   decreases end
   claim if is_steady(before) {
-    pass_sums(after, view, watched, slice.start, end)
-      == pass_sums(before, View { ..view, is_flipped: false }, watched, slice.start, end)
+    pass_sums(after, view, judged, range.start, end)
+      == pass_sums(before, View { ..view, is_flipped: false }, judged, range.start, end)
   }
 
-  if slice.start < end {
-    sums_ignore_flips(before, after, view, watched, slice, end - 1)
+  if range.start < end {
+    sums_ignore_flips(before, after, view, judged, range, end - 1)
   }
 }
 
 // Flipping healthy memory changes nothing that's signed.
-proof fn healthy_sums_agree<M: Memory>(memory: M, watched: Span, start: Size, end: Size) {
+proof fn healthy_sums_agree<M: Memory>(memory: M, judged: Span, start: Size, end: Size) {
   decreases end
   claim if memory.is_healthy() {
-    pass_sums(memory, plain_read(false), watched, start, end)
-      == pass_sums(memory, flipped_read(false), watched, start, end)
+    pass_sums(memory, plain_read(false), judged, start, end)
+      == pass_sums(memory, flipped_read(false), judged, start, end)
   }
 
-  if start < end { healthy_sums_agree(memory, watched, start, end - 1) }
+  if start < end { healthy_sums_agree(memory, judged, start, end - 1) }
 }
 
-spec fn watched_error<M: Memory>(memory: M, watched: Span, bad: Size) -> Sums {
-  if watched.has(bad) { stuck_error(memory, bad) } else { Sums {} }
+spec fn judged_error<M: Memory>(memory: M, judged: Span, bad: Size) -> Sums {
+  if judged.has(bad) { stuck_error(memory, bad) } else { Sums {} }
 }
 
 // Only a word with stuck bits makes a flipped pass differ from a plain one.
-proof fn error_of_pass<M: Memory>(memory: M, watched: Span, bad: Size, start: Size, end: Size) {
+proof fn error_of_pass<M: Memory>(memory: M, judged: Span, bad: Size, start: Size, end: Size) {
   decreases end
-  claim if has_one_bad_word(memory, watched, bad) {
-    pass_sums(memory, plain_read(false), watched, start, end)
-        .error_in(pass_sums(memory, flipped_read(false), watched, start, end))
-      == if start <= bad < end { watched_error(memory, watched, bad) } else { Sums {} }
+  claim if has_one_bad_word(memory, judged, bad) {
+    pass_sums(memory, plain_read(false), judged, start, end)
+        .error_in(pass_sums(memory, flipped_read(false), judged, start, end))
+      == if start <= bad < end { judged_error(memory, judged, bad) } else { Sums {} }
   }
 
-  if start < end { error_of_pass(memory, watched, bad, start, end - 1) }
+  if start < end { error_of_pass(memory, judged, bad, start, end - 1) }
 }
 
 // After all the sweeps, a range's signatures differ by just what a lone bad word's stuck bits add.
@@ -248,13 +247,13 @@ proof fn error_shows_stuck_bits<M: Memory>(
   spec flips = flipped_reads(transparent.sweeps)
 
   claim if memory.is_healthy() { error == Sums {} }
-  claim every bad: Size { shows_stuck_bits(error, flips, memory, test.watched, bad) }
+  claim every bad: Size { shows_stuck_bits(error, flips, memory, test.judged, bad) }
 
-  healthy_sums_agree(memory, test.watched, test.range.start, test.range.end)
-  prove every bad: Size { shows_stuck_bits(error, flips, memory, test.watched, bad) } by {
-    error_of_pass(memory, test.watched, bad, test.range.start, test.range.end)
+  healthy_sums_agree(memory, test.judged, test.range.start, test.range.end)
+  prove every bad: Size { shows_stuck_bits(error, flips, memory, test.judged, bad) } by {
+    error_of_pass(memory, test.judged, bad, test.range.start, test.range.end)
     flipped_reads_are_few(transparent.sweeps)
-    word_error_shows(error, flips, memory, test.watched, bad)
+    word_error_shows(error, flips, memory, test.judged, bad)
   }
 }
 
@@ -262,27 +261,21 @@ spec fn shows_stuck_bits<M: Memory>(
   error: Sums,
   flips: Int,
   memory: M,
-  watched: Span,
+  judged: Span,
   bad: Size,
 ) -> Bool {
-  if not has_one_bad_word(memory, watched, bad) { return true }
-  if not watched.has(bad) or stuck_at(memory, bad) == 0 { return error == Sums {} }
+  if not has_one_bad_word(memory, judged, bad) { return true }
+  if not judged.has(bad) or stuck_at(memory, bad) == 0 { return error == Sums {} }
   error == Sums {}.plus(flips, stuck_error(memory, bad))
     and error.fits(bad)
     and not error.is_hidden()
 }
 
-proof fn word_error_shows<M: Memory>(
-  error: Sums,
-  flips: Size,
-  memory: M,
-  watched: Span,
-  bad: Size,
-) {
+proof fn word_error_shows<M: Memory>(error: Sums, flips: Size, memory: M, judged: Span, bad: Size) {
   require flips >= 1
-  require not has_one_bad_word(memory, watched, bad)
-    or error == Sums {}.plus(flips, watched_error(memory, watched, bad))
-  claim shows_stuck_bits(error, flips, memory, watched, bad)
+  require not has_one_bad_word(memory, judged, bad)
+    or error == Sums {}.plus(flips, judged_error(memory, judged, bad))
+  claim shows_stuck_bits(error, flips, memory, judged, bad)
 
   wrong_bits_show(bad, memory.word_at(bad), stuck_at(memory, bad), flips)
   prove stuck_error(memory, bad).is_all_at(bad)
@@ -303,18 +296,18 @@ proof fn pass_grows<M: Memory>(
   before: Sums,
   memory: M,
   accesses: [Access],
-  watched: Span,
+  judged: Span,
   start: Size,
   address: Size,
 ) {
   require accesses.size >= 1, start <= address < address_end
   claim signed_word(
-    signed_pass(before, memory, accesses, watched, start, address),
+    signed_pass(before, memory, accesses, judged, start, address),
     memory,
     accesses,
-    watched,
+    judged,
     address,
-  ) == signed_pass(before, memory, accesses, watched, start, address + 1)
+  ) == signed_pass(before, memory, accesses, judged, start, address + 1)
 }
 
 // Writing a word or its complement only ever leaves one of two values.
@@ -326,9 +319,9 @@ proof fn writes_toggle(word: u32, stuck: u32) {
   claim ~other == (word ^ stuck) and (other ^ stuck) == ~word
 }
 
-proof fn one_word_fits(predicted: Signature, actual: Signature, watched: Span) {
-  require is_placed(predicted, watched), is_placed(actual, watched)
-  claim if watched.end == watched.start + 1 {
-    predicted.exact.error_in(actual.exact).fits_only(watched.start, watched.start, watched.end)
+proof fn one_word_fits(predicted: Signature, actual: Signature, judged: Span) {
+  require is_placed(predicted, judged), is_placed(actual, judged)
+  claim if judged.end == judged.start + 1 {
+    predicted.exact.error_in(actual.exact).fits_only(judged.start, judged.start, judged.end)
   }
 }

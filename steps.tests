@@ -8,10 +8,10 @@ import ./simulated { SimulatedMemory }
 const middle = one_range(1, 5)
 const both_sides = two_ranges(0, 2, 4, 6)
 
-test "a slice reads each word once, and then sweeps in the test's order" {
+test "a step reads each word once, and then sweeps in the test's order" {
   var recorder = Recorder { memory: SimulatedMemory([9, 0x0f, 0xf0, 9]) }
-  slice = one_range(1, 3)
-  verdict = test_slice(TransparentTest.convert(classics.mats_plus), slice, slice, edit recorder)
+  swept = one_range(1, 3)
+  verdict = test_words(TransparentTest.convert(classics.mats_plus), swept, swept, edit recorder)
   expect verdict == :passed
 
   predict: List<Event> = [:read(1, 0x0f), :read(2, 0xf0)]
@@ -25,10 +25,10 @@ test "a slice reads each word once, and then sweeps in the test's order" {
   expect recorder.events == predict + up + down + predict
 }
 
-test "a slice with a gap is swept in address order, and the gap is left alone" {
+test "two ranges are swept in address order, and the gap between them is left alone" {
   var recorder = Recorder { memory: SimulatedMemory([9; 6]) }
   march = TransparentTest.convert(classics.mats_plus)
-  expect test_slice(march, both_sides, both_sides, edit recorder) == :passed
+  expect test_words(march, both_sides, both_sides, edit recorder) == :passed
   expect recorder.events.map(event => event.address())
     == [0, 1, 4, 5, 0, 0, 1, 1, 4, 4, 5, 5, 5, 5, 4, 4, 1, 1, 0, 0, 0, 1, 4, 5]
 }
@@ -40,8 +40,8 @@ test "any test passes healthy memory, and restores it" (
 ) {
   transparent = TransparentTest.convert(march_from(plan, from_ones))
   var recorder = Recorder { memory: SimulatedMemory(words) }
-  slice = each(middle, both_sides)
-  expect test_slice(transparent, slice, slice, edit recorder) == :passed
+  swept = each(middle, both_sides)
+  expect test_words(transparent, swept, swept, edit recorder) == :passed
   expect recorder.memory.words == words
   expect recorder.events.size == 4 * transparent.accesses_per_word
 }
@@ -53,18 +53,18 @@ test "any test names a word with a stuck bit, and restores the rest" (
 ) {
   var memory = memory_with(words, [stuck(2, bit: 31, value: value)])
   before = copy memory.words
-  verdict = test_slice(TransparentTest.convert(march_from(plan)), middle, middle, edit memory)
+  verdict = test_words(TransparentTest.convert(march_from(plan)), middle, middle, edit memory)
   expect verdict == :suspect(2)
   expect memory.words == before
 }
 
-// The plain version keeps a copy of the slice, and compares every read with it.
+// The plain version keeps a copy of the words, and compares every read with it.
 fn misread_words(
   transparent: TransparentTest,
-  slice: Words,
+  swept: Words,
   edit memory: SimulatedMemory,
 ) -> Set<Int> {
-  ascending = addresses_in(slice)
+  ascending = addresses_in(swept)
   var backup = Map<Int, u32>(), misread = Set<Int>()
   for address in ascending { backup[address] = memory.read(address) }
   for sweep in transparent.sweeps {
@@ -92,19 +92,19 @@ test "signatures judge faulty memory as a copy of it would" (
   faults: List<FaultPlan>,
 ) {
   transparent = TransparentTest.convert(march_from(plan))
-  slice = each(middle, both_sides)
-  watched = slice.at(each(span(0, 4), span(1, 3), span(3, 4)))
+  swept = each(middle, both_sides)
+  judged = swept.at(each(span(0, 4), span(1, 3), span(3, 4)))
   var memory = memory_with(words, faults.map(fault => fault_from(fault)))
   var model = copy memory
 
-  misread = misread_words(transparent, slice, edit model).filter(address => watched.has(address))
+  misread = misread_words(transparent, swept, edit model).filter(address => judged.has(address))
   expected: Verdict = match misread.keys() {
     [] => :passed
     [address] => :suspect(address)
     else => :mismatch
   }
 
-  expect test_slice(transparent, slice, watched, edit memory) == expected
+  expect test_words(transparent, swept, judged, edit memory) == expected
   expect memory.words == model.words
 }
 
@@ -126,7 +126,7 @@ test "a word that's misread just once is named, whichever read that is" (words: 
   transparent = TransparentTest.convert(each(classics.mats_plus, classics.march_ss))
   for reads_before in 0..middle.size() * (1 + transparent.reads_per_word) {
     var glitch = Glitch { memory: SimulatedMemory(words), reads_before }
-    verdict = test_slice(transparent, middle, middle, edit glitch)
+    verdict = test_words(transparent, middle, middle, edit glitch)
     expect verdict is :suspect(address) and glitch.misread == address
   }
 }
