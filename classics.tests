@@ -15,15 +15,15 @@ fn suspects_by_contents(
   first: Size,
   second: Size,
 ) -> Set<List<Size>> {
-  transparent = TransparentTest.convert(sweeps) catch _ { panic("a classic test converts") }
-  settings = Settings { region: span(0, size), budget: 4 * transparent.accesses_per_word, overlap }
+  march = TransparentTest.convert(sweeps) catch _ { panic("a classic test converts") }
+  settings = Settings { region: span(0, size), budget: 4 * march.accesses_per_word, overlap }
   var found = Set<List<Size>>()
   for contents in 0..4 {
     var words = [u32(0x1234_5678); size]
     if (contents & 1) != 0 { words[first] = ~words[first] }
     if (contents & 2) != 0 { words[second] = ~words[second] }
     var memory = memory_with(words, [fault])
-    var tester = Tester(transparent, settings) catch _ { panic("the settings are valid") }
+    var tester = Tester(march, settings) catch _ { panic("the settings are valid") }
     found.add(suspects(finish_round(edit tester, edit memory)))
   }
 

@@ -2,7 +2,7 @@
 
 import ./classics
 import ./helpers {
-  FaultPlan, MarchPlan, fault_from, finish_round, march_from, memory_with, rise_of, span, suspects,
+  FaultPlan, MarchPlan, fault_from, finish_round, memory_with, rise_of, span, suspects, sweeps_from,
   tester_of, usual, usual_memory,
 }
 import ./march { Memory, Report, Settings, Tester, TransparentTest }
@@ -49,7 +49,7 @@ test "with any test and any faults, a word that passes keeps its data, unless a 
   words: [u32; 6],
   faults: List<FaultPlan>,
 ) {
-  march = TransparentTest.convert(march_from(plan))
+  march = TransparentTest.convert(sweeps_from(plan))
   var memory = memory_with(words, faults.map(fault => fault_from(fault)))
   var tester = Tester(march, Settings {
     region: span(0, 6),

@@ -1,8 +1,8 @@
 import ./classics
 import ./helpers {
-  Below, Ends, MarchPlan, Recorder, addresses_in, findings, finish_round, is_free_word, march_from,
-  memory_with, never_left_flipped, one_range, rise_of, round_with, slices_only, span, span_between,
-  stuck, stuck_words, suspects, tester_of, two_ranges, usual, usual_memory,
+  Below, Ends, MarchPlan, Recorder, addresses_in, findings, finish_round, is_free_word, memory_with,
+  never_left_flipped, one_range, rise_of, round_with, slices_only, span, span_between, stuck,
+  stuck_words, suspects, sweeps_from, tester_of, two_ranges, usual, usual_memory,
 }
 import ./march { BadSettings, Report, Settings, Tester, TransparentTest, Verdict }
 import ./simulated { Cell, Fault }
@@ -239,7 +239,7 @@ test "each round's far steps are those of a plain version, and keep the data" (
   plan: MarchPlan,
   words: [u32; 49],
 ) {
-  march = TransparentTest.convert(march_from(plan))
+  march = TransparentTest.convert(sweeps_from(plan))
   settings = setup.settings(march)
   var tester = Tester(march, settings), recorder = Recorder { memory: memory_with(words, []) }
   for _ in 0..2 {
@@ -301,7 +301,7 @@ test "any test that's accepted names a word of a dead line's pair in every round
   hole: Ends,
   words: [u32; 26],
 ) {
-  march = TransparentTest.convert(march_from(plan, from_ones))
+  march = TransparentTest.convert(sweeps_from(plan, from_ones))
   settings = Settings {
     region: span(0, 26),
     budget: 3 * march.accesses_per_word,

@@ -88,17 +88,17 @@ pub data SweepPlan { is_descending: Bool, first: Move, rest: List<Move> }
 pub type MarchPlan = Few<SweepPlan, 5>
 
 // Any plan gives a test that converts, since the last sweep reads both values.
-pub fn march_from(plan: [SweepPlan], starts_from_ones: Bool = false) -> List<Sweep> {
+pub fn sweeps_from(plan: [SweepPlan], starts_from_ones: Bool = false) -> List<Sweep> {
   var is_one = starts_from_ones
-  var march: List<Sweep> = [:either([op_for(:rewrite, edit is_one)])]
+  var sweeps: List<Sweep> = [:either([op_for(:rewrite, edit is_one)])]
   for sweep in plan {
     var ops = [op_for(sweep.first, edit is_one)].list()
     for move in sweep.rest { ops.push(op_for(move, edit is_one)) }
-    march.push(if sweep.is_descending { :down(ops) } else { :up(ops) })
+    sweeps.push(if sweep.is_descending { :down(ops) } else { :up(ops) })
   }
 
-  march.push(:up([Move.read, :flip, :read].map(move => op_for(move, edit is_one))))
-  march
+  sweeps.push(:up([Move.read, :flip, :read].map(move => op_for(move, edit is_one))))
+  sweeps
 }
 
 fn op_for(move: Move, edit is_one: Bool) -> Op {

@@ -196,7 +196,7 @@ fn Tester.move_on(edit self, verdict: Verdict) -> Bool {
 // Reserves one more range for good, and lets the round carry on with the words that are still free.
 // Returns true if that leaves the round nothing to test, so that the next step starts a new one.
 // Fails with `:nothing_to_test`, and changes nothing, if no word would be free. In the settings'
-// list, the range is joined with each one that it overlaps or touches.
+// list, the range is joined with each one that it overlaps or adjoins.
 //
 // It doesn't touch the memory under test. But it allocates, and may take as long as making a
 // tester.

@@ -1,6 +1,6 @@
 import ./helpers {
-  Below, Ends, MarchPlan, Recorder, finish_round, is_free_word, march_from, memory_with, one_range,
-  rise_of, span, span_between, stuck, suspects, tester_of,
+  Below, Ends, MarchPlan, Recorder, finish_round, is_free_word, memory_with, one_range, rise_of,
+  span, span_between, stuck, suspects, sweeps_from, tester_of,
 }
 import ./simulated { Cell, SimulatedMemory }
 
@@ -51,7 +51,7 @@ test "firmware that writes between steps keeps its data, and gets no alarm" (
   words: [u32; 24],
   writes: List<(Below<24>, u32)>,
 ) {
-  march = TransparentTest.convert(march_from(setup.plan))
+  march = TransparentTest.convert(sweeps_from(setup.plan))
   var tester = Tester(march, setup.settings(march))
   var memory = SimulatedMemory(words), expected = words
   for (address, word) in writes {
@@ -66,7 +66,7 @@ test "steps on faulty memory keep to the budget and to the free words" (
   setup: Setup,
   broken: List<Below<24>>,
 ) {
-  march = TransparentTest.convert(march_from(setup.plan))
+  march = TransparentTest.convert(sweeps_from(setup.plan))
   settings = setup.settings(march)
   var tester = Tester(march, settings)
   var recorder = Recorder { memory: memory_with([0; 24], broken.map(address => stuck(address))) }
@@ -96,7 +96,7 @@ test "a round names exactly the free words that are stuck" (
   words: [u32; 24],
   broken: List<Below<24>>,
 ) {
-  march = TransparentTest.convert(march_from(setup.plan))
+  march = TransparentTest.convert(sweeps_from(setup.plan))
   settings = setup.settings(march)
   var tester = Tester(march, settings)
   var memory = memory_with(words, broken.map(address => stuck(address)))

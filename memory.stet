@@ -116,7 +116,9 @@ internal fn Span.meets(self, other: Span) -> Bool {
 }
 
 // Whether they overlap, or one ends where the other starts.
-internal fn Span.touches(self, other: Span) -> Bool { @start <= other.end and other.start <= @end }
+internal fn Span.overlaps_or_adjoins(self, other: Span) -> Bool {
+  @start <= other.end and other.start <= @end
+}
 
 internal fn Span.encloses(self, other: Span) -> Bool { @start <= other.start and other.end <= @end }
 

@@ -39,7 +39,7 @@ pub fn list_with(listed: [Span], range: Span) -> List<Span>? {
   joined_with(listed, range)
 }
 
-// Adds a range at the end of a list, joined with each one there that it overlaps or touches. The
+// Adds a range at the end of a list, joined with each one there that it overlaps or adjoins. The
 // rest keep their order.
 fn joined_with(listed: [Span], range: Span) -> List<Span> {
   claim every address: Size {
@@ -64,7 +64,7 @@ fn joined_with(listed: [Span], range: Span) -> List<Span> {
       }
     }
 
-    if other.touches(range) {
+    if other.overlaps_or_adjoins(range) {
       joined = Span { start: min(joined.start, other.start), end: max(joined.end, other.end) }
     } else {
       ranges.push(other)

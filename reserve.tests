@@ -144,7 +144,7 @@ fn Board.list_after(edit self, ranges: [Span]) -> List<Span> {
   @tester.settings.reserved
 }
 
-test "a range is joined with the listed ones that it overlaps or touches, at the list's end" {
+test "a range is joined with each listed one that it overlaps or adjoins, at the list's end" {
   var board = Board(Settings { ..slices_only, reserved: [span(128, 160), span(10, 20)] })
   expect board.list_after([span(41, 42), span(43, 44), span(42, 43)])
     == [span(128, 160), span(10, 20), span(41, 44)]
@@ -154,7 +154,7 @@ test "a range is joined with the listed ones that it overlaps or touches, at the
   expect board.list_after([span(20, 21)]) == [span(41, 44), span(128, 170), span(10, 21)]
 }
 
-test "only the given ranges that the new one touches are joined, and those may be empty" {
+test "only the given ranges that the new one overlaps or adjoins are joined, and those may be empty" {
   given = [span(10, 20), span(20, 30), span(35, 35), span(30, 32), span(60, 60), span(15, 25)]
   var board = Board(Settings { ..slices_only, reserved: given })
   expect board.list_after([span(32, 35)])

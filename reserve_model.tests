@@ -227,7 +227,7 @@ fn boundaries(range: Span) -> List<Size> {
   List.filled_by(range.size() + 1, at => Size(range.start + at))
 }
 
-// The plain version of the list. Two ranges overlap or touch if they share a boundary.
+// The plain version of the list. Two ranges overlap or adjoin if they share a boundary.
 fn plain_list(listed: [Span], range: Span) -> List<Span> {
   own = Set.of(boundaries(range))
   if own.size == 1 or listed.any(other => Set.of(boundaries(other)).has_all(own)) { return listed }

@@ -18,7 +18,7 @@ import ./words { Words }
 // Tests all of the words in `swept`, and gives a verdict on those in `judged`, which may be just a
 // part. Two ranges are swept in address order, as if there were no gap between them.
 pub fn test_words(
-  transparent: TransparentTest,
+  march: TransparentTest,
   swept: Words,
   judged: Words,
   edit memory: any Memory,
@@ -26,45 +26,45 @@ pub fn test_words(
   proved require swept.has_part(judged)
   claim is_preserved(old memory, memory)
   claim if (old memory).is_healthy() { result is :passed }
-  claim accesses_between(old memory, memory) <= swept.size() * transparent.accesses_per_word
-  claim has_logged(old memory, memory, step_touches(transparent.sweeps, swept))
-  claim every bad: Size { is_right_about(result, judged, transparent, old memory, bad) }
+  claim accesses_between(old memory, memory) <= swept.size() * march.accesses_per_word
+  claim has_logged(old memory, memory, step_touches(march.sweeps, swept))
+  claim every bad: Size { is_right_about(result, judged, march, old memory, bad) }
 
   claim if result is :suspect(address) { judged.has(address) }
 
   // Whatever the memory answers, one word gets a verdict. That's why narrowing ends.
   claim if judged.size() == 1 { result is not :mismatch }
 
-  var lower = RangeTest.begin(transparent, swept.first, judged, edit memory)
+  var lower = RangeTest.begin(march, swept.first, judged, edit memory)
 
   // A fault never stops the sweeps early, since that would leave the healthy words flipped. Most
   // steps have one range, and they're a few percent faster in a loop of their own.
   second = swept.second else {
-    for at, sweep in transparent.sweeps {
-      spec done = transparent.sweeps[..at]
+    for at, sweep in march.sweeps {
+      spec done = march.sweeps[..at]
 
       invariant has_swept(old memory, memory, swept, done)
       invariant has_signed(lower, old memory, done)
-      invariant is_predicted(lower, old memory, transparent, swept.first, judged)
+      invariant is_predicted(lower, old memory, march, swept.first, judged)
 
       proof range_ignores_flips(lower, old memory, memory, is_flipped_after(done))
       lower.run(sweep, edit memory)
     }
 
-    proof error_shows_stuck_bits(lower, old memory, transparent)
+    proof error_shows_stuck_bits(lower, old memory, march)
     return lower.verdict()
   }
 
   spec between = memory
-  var upper = RangeTest.begin(transparent, second, judged, edit memory)
+  var upper = RangeTest.begin(march, second, judged, edit memory)
   proof range_ignores_flips(upper, old memory, between, false)
-  for at, sweep in transparent.sweeps {
-    spec done = transparent.sweeps[..at]
+  for at, sweep in march.sweeps {
+    spec done = march.sweeps[..at]
 
     invariant has_swept(old memory, memory, swept, done)
     invariant has_signed(lower, old memory, done) and has_signed(upper, old memory, done)
-    invariant is_predicted(lower, old memory, transparent, swept.first, judged)
-    invariant is_predicted(upper, old memory, transparent, second, judged)
+    invariant is_predicted(lower, old memory, march, swept.first, judged)
+    invariant is_predicted(upper, old memory, march, second, judged)
 
     if sweep.is_descending {
       proof range_ignores_flips(upper, old memory, memory, is_flipped_after(done))
@@ -79,8 +79,8 @@ pub fn test_words(
     }
   }
 
-  proof error_shows_stuck_bits(lower, old memory, transparent)
-  proof error_shows_stuck_bits(upper, old memory, transparent)
+  proof error_shows_stuck_bits(lower, old memory, march)
+  proof error_shows_stuck_bits(upper, old memory, march)
   lower.verdict().along_with(upper.verdict())
 }
 
@@ -91,13 +91,13 @@ type RangeTest { range: Span, judged: Span, predicted: Signature, actual: Signat
   claim is_placed(@predicted, @judged) and is_placed(@actual, @judged)
 
 fn RangeTest.begin(
-  transparent: TransparentTest,
+  march: TransparentTest,
   range: Span,
   words: Words,
   edit memory: any Memory,
 ) -> RangeTest {
   judged = words.part_of(range)
-  predicted = predict(range, judged, edit memory).repeated(transparent.reads_per_word)
+  predicted = predict(range, judged, edit memory).repeated(march.reads_per_word)
   RangeTest { range, judged, predicted, actual: Signature.empty() }
 }
 

@@ -1,7 +1,7 @@
 import ./classics
 import ./helpers {
-  Event, FaultPlan, MarchPlan, Recorder, addresses_in, fault_from, march_from, memory_with,
-  one_range, span, stuck, two_ranges,
+  Event, FaultPlan, MarchPlan, Recorder, addresses_in, fault_from, memory_with, one_range, span,
+  stuck, sweeps_from, two_ranges,
 }
 import ./simulated { SimulatedMemory }
 
@@ -38,12 +38,12 @@ test "any test passes healthy memory, and restores it" (
   from_ones: Bool,
   words: [u32; 6],
 ) {
-  transparent = TransparentTest.convert(march_from(plan, from_ones))
+  march = TransparentTest.convert(sweeps_from(plan, from_ones))
   var recorder = Recorder { memory: SimulatedMemory(words) }
   swept = each(middle, both_sides)
-  expect test_words(transparent, swept, swept, edit recorder) == :passed
+  expect test_words(march, swept, swept, edit recorder) == :passed
   expect recorder.memory.words == words
-  expect recorder.events.size == 4 * transparent.accesses_per_word
+  expect recorder.events.size == 4 * march.accesses_per_word
 }
 
 test "any test names a word with a stuck bit, and restores the rest" (
@@ -53,21 +53,17 @@ test "any test names a word with a stuck bit, and restores the rest" (
 ) {
   var memory = memory_with(words, [stuck(2, bit: 31, value: value)])
   before = copy memory.words
-  verdict = test_words(TransparentTest.convert(march_from(plan)), middle, middle, edit memory)
+  verdict = test_words(TransparentTest.convert(sweeps_from(plan)), middle, middle, edit memory)
   expect verdict == :suspect(2)
   expect memory.words == before
 }
 
 // The plain version keeps a copy of the words, and compares every read with it.
-fn misread_words(
-  transparent: TransparentTest,
-  swept: Words,
-  edit memory: SimulatedMemory,
-) -> Set<Int> {
+fn misread_words(march: TransparentTest, swept: Words, edit memory: SimulatedMemory) -> Set<Int> {
   ascending = addresses_in(swept)
   var backup = Map<Int, u32>(), misread = Set<Int>()
   for address in ascending { backup[address] = memory.read(address) }
-  for sweep in transparent.sweeps {
+  for sweep in march.sweeps {
     for address in if sweep.is_descending { ascending.reversed() } else { ascending } {
       var first_read: u32? = none
       for access in sweep.accesses {
@@ -91,20 +87,20 @@ test "signatures judge faulty memory as a copy of it would" (
   words: [u32; 6],
   faults: List<FaultPlan>,
 ) {
-  transparent = TransparentTest.convert(march_from(plan))
+  march = TransparentTest.convert(sweeps_from(plan))
   swept = each(middle, both_sides)
   judged = swept.at(each(span(0, 4), span(1, 3), span(3, 4)))
   var memory = memory_with(words, faults.map(fault => fault_from(fault)))
   var model = copy memory
 
-  misread = misread_words(transparent, swept, edit model).filter(address => judged.has(address))
+  misread = misread_words(march, swept, edit model).filter(address => judged.has(address))
   expected: Verdict = match misread.keys() {
     [] => :passed
     [address] => :suspect(address)
     else => :mismatch
   }
 
-  expect test_words(transparent, swept, judged, edit memory) == expected
+  expect test_words(march, swept, judged, edit memory) == expected
   expect memory.words == model.words
 }
 
@@ -123,10 +119,10 @@ Glitch is Memory {
 }
 
 test "a word that's misread just once is named, whichever read that is" (words: [u32; 6]) {
-  transparent = TransparentTest.convert(each(classics.mats_plus, classics.march_ss))
-  for reads_before in 0..middle.size() * (1 + transparent.reads_per_word) {
+  march = TransparentTest.convert(each(classics.mats_plus, classics.march_ss))
+  for reads_before in 0..middle.size() * (1 + march.reads_per_word) {
     var glitch = Glitch { memory: SimulatedMemory(words), reads_before }
-    verdict = test_words(transparent, middle, middle, edit glitch)
+    verdict = test_words(march, middle, middle, edit glitch)
     expect verdict is :suspect(address) and glitch.misread == address
   }
 }

@@ -115,27 +115,23 @@ spec fn range_sums<M: Memory>(test: RangeTest, memory: M, view: View) -> Sums {
   pass_sums(memory, view, test.judged, test.range.start, test.range.end)
 }
 
-spec fn has_prediction<M: Memory>(
-  test: RangeTest,
-  memory: M,
-  transparent: TransparentTest,
-) -> Bool {
+spec fn has_prediction<M: Memory>(test: RangeTest, memory: M, march: TransparentTest) -> Bool {
   not is_steady(memory)
     or test.predicted.exact
-      == Sums {}.plus(transparent.reads_per_word, range_sums(test, memory, plain_read(false)))
+      == Sums {}.plus(march.reads_per_word, range_sums(test, memory, plain_read(false)))
 }
 
 // Whether this is the test of that range, and its prediction is for what the memory first held.
 spec fn is_predicted<M: Memory>(
   test: RangeTest,
   memory: M,
-  transparent: TransparentTest,
+  march: TransparentTest,
   range: Span,
   words: Words,
 ) -> Bool {
   test.range == range
     and test.judged == words.part_of(range)
-    and has_prediction(test, memory, transparent)
+    and has_prediction(test, memory, march)
 }
 
 // Whether a range has signed these sweeps' reads of what the memory first held.
@@ -236,15 +232,11 @@ proof fn error_of_pass<M: Memory>(memory: M, judged: Span, bad: Size, start: Siz
 }
 
 // After all the sweeps, a range's signatures differ by just what a lone bad word's stuck bits add.
-proof fn error_shows_stuck_bits<M: Memory>(
-  test: RangeTest,
-  memory: M,
-  transparent: TransparentTest,
-) {
-  require has_prediction(test, memory, transparent), has_signed(test, memory, transparent.sweeps)
+proof fn error_shows_stuck_bits<M: Memory>(test: RangeTest, memory: M, march: TransparentTest) {
+  require has_prediction(test, memory, march), has_signed(test, memory, march.sweeps)
 
   spec error = test.predicted.exact.error_in(test.actual.exact)
-  spec flips = flipped_reads(transparent.sweeps)
+  spec flips = flipped_reads(march.sweeps)
 
   claim if memory.is_healthy() { error == Sums {} }
   claim every bad: Size { shows_stuck_bits(error, flips, memory, test.judged, bad) }
@@ -252,7 +244,7 @@ proof fn error_shows_stuck_bits<M: Memory>(
   healthy_sums_agree(memory, test.judged, test.range.start, test.range.end)
   prove every bad: Size { shows_stuck_bits(error, flips, memory, test.judged, bad) } by {
     error_of_pass(memory, test.judged, bad, test.range.start, test.range.end)
-    flipped_reads_are_few(transparent.sweeps)
+    flipped_reads_are_few(march.sweeps)
     word_error_shows(error, flips, memory, test.judged, bad)
   }
 }

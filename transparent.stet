@@ -76,14 +76,14 @@ pub fn TransparentTest.convert(
   }
 }
 
-fn relative_sweeps(march: [Sweep]) -> List<RelativeSweep> fails BadTest {
+fn relative_sweeps(given: [Sweep]) -> List<RelativeSweep> fails BadTest {
   claim if succeeds { is_chained(result) }
 
-  opening = march.first() else fail :no_sweeps
+  opening = given.first() else fail :no_sweeps
   first = opening.ops().first() else fail :empty_sweep(0)
 
   var sweeps = List<RelativeSweep>()
-  for at, sweep in march {
+  for at, sweep in given {
     if sweep.ops().is_empty() { fail :empty_sweep(at) }
 
     // An opening write only sets the memory up, and the live data stands in for that.

@@ -1,7 +1,7 @@
 import ./classics
-import ./helpers { SweepPlan, march_from }
+import ./helpers { SweepPlan, sweeps_from }
 
-fn converted(march: List<Sweep>) -> Text { "{TransparentTest.convert(march)}" }
+fn converted(sweeps: List<Sweep>) -> Text { "{TransparentTest.convert(sweeps)}" }
 
 test "March C- loses its opening write, and keeps the rest" {
   expect converted(classics.march_c_minus)
@@ -56,10 +56,10 @@ test "each rejection says what's wrong" {
 }
 
 // The rules in NOTES.md, applied to the printed form. It returns a rejection's message.
-fn plain_conversion(march: [Sweep], if_unrestored: IfUnrestored) -> Text {
-  if march.is_empty() { return "{BadTest.no_sweeps}" }
+fn plain_conversion(sweeps: [Sweep], if_unrestored: IfUnrestored) -> Text {
+  if sweeps.is_empty() { return "{BadTest.no_sweeps}" }
   var lines = List<Text>(), original = "", held = "a"
-  for at, sweep in march {
+  for at, sweep in sweeps {
     if sweep.ops().is_empty() { return "{BadTest.empty_sweep(at)}" }
     var words = List<Text>()
     for op in sweep.ops() {
@@ -93,9 +93,9 @@ fn plain_conversion(march: [Sweep], if_unrestored: IfUnrestored) -> Text {
   lines.join("; ")
 }
 
-fn conversion(march: [Sweep], if_unrestored: IfUnrestored) -> Text {
-  transparent = TransparentTest.convert(march, if_unrestored) catch e { return "{e}" }
-  "{transparent}"
+fn conversion(sweeps: [Sweep], if_unrestored: IfUnrestored) -> Text {
+  march = TransparentTest.convert(sweeps, if_unrestored) catch e { return "{e}" }
+  "{march}"
 }
 
 test "every pair of short sweeps is converted or rejected as the rules say" {
@@ -107,8 +107,8 @@ test "every pair of short sweeps is converted or rejected as the rules say" {
   if_unrestored = each(IfUnrestored.all)
   for first in choices {
     for second in choices {
-      march: List<Sweep> = [:either(first), :down(second)]
-      expect conversion(march, if_unrestored) == plain_conversion(march, if_unrestored)
+      sweeps: List<Sweep> = [:either(first), :down(second)]
+      expect conversion(sweeps, if_unrestored) == plain_conversion(sweeps, if_unrestored)
     }
   }
 }
@@ -118,18 +118,18 @@ test "a long test keeps all of its sweeps, with their orders and operations" (
   from_ones: Bool,
   extra: List<Sweep>,
 ) {
-  march = march_from(plan, from_ones) + extra.first_items(each(0, 1))
+  sweeps = sweeps_from(plan, from_ones) + extra.first_items(each(0, 1))
   if_unrestored = each(IfUnrestored.all)
-  expect conversion(march, if_unrestored) == plain_conversion(march, if_unrestored)
+  expect conversion(sweeps, if_unrestored) == plain_conversion(sweeps, if_unrestored)
 }
 
 test "a test may have hundreds of sweeps, and a sweep hundreds of operations" {
-  var march = List<Sweep>(), ops = List<Op>()
+  var sweeps = List<Sweep>(), ops = List<Op>()
   for _ in 0..300 {
-    march.extend([:up([:r0, :w1]), :down([:r1, :w0])])
+    sweeps.extend([:up([:r0, :w1]), :down([:r1, :w0])])
     ops.extend([:r0, :w1, :r1, :w0])
   }
 
-  march.push(:down(ops))
-  expect converted(march) == plain_conversion(march, :reject)
+  sweeps.push(:down(ops))
+  expect converted(sweeps) == plain_conversion(sweeps, :reject)
 }
