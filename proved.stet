@@ -1,6 +1,6 @@
 // The package's promises, stated of particular memories. Users can't import this file.
 
-import ./far { is_line_pair, starts_pair }
+import ./far { starts_pair }
 import ./march { Line, Memory, Settings, Span, StepKind, Tester }
 import ./memory { Touch, is_preserved }
 import ./ranges { is_free }
@@ -113,7 +113,7 @@ pub fn step_on_any_memory(edit tester: Tester) -> Int {
   }
 
   prove every address: Size {
-    not tester.next_slice().has(address) or is_free(settings.region, settings.reserved, address)
+    not tester.next_slice().has(address) or is_free_in(settings, address)
   }
 
   var bus = CountedBus {}
@@ -132,95 +132,140 @@ pub fn step_runs_the_test(edit tester: Tester) -> ProofOnly<Bool> {
   proof_only(bus.touches == step_touches(tester.march.sweeps, swept) and swept.has_part(words))
 }
 
-// Whatever the memory answers, a round ends, and leaves the tester at the start of the next, as
-// `Tester.new` does. Returns whether one of its steps passed or named this word.
-pub fn round_on_any_memory(edit tester: Tester, address: Size) -> Bool {
-  spec settings = old tester.settings
+// Whatever the memory answers, the step after a call of `reserve` doesn't touch the range.
+pub fn step_after_reserving(edit tester: Tester, range: Span) {
+  claim before Bus.access(address) { address < range.start or address >= range.end }
 
-  claim terminates
-  claim tester.is_starting_round()
-  claim if (old tester).is_starting_round()
-      and is_free(settings.region, settings.reserved, address) {
-    result
-  }
-
-  var bus = CountedBus {}, has_verdict = false
-  loop {
-    decreases tester.work_left()
-    invariant has_verdict or not (old tester).is_due(address) or tester.is_due(address)
-
-    report = tester.step(edit bus)
-    if report.words.has(address) and report.verdict is not :mismatch { has_verdict = true }
-    if report.ends_round { return has_verdict }
-  }
+  _ = tester.reserve(range) catch _ { return }
+  _ = step_on_any_memory(edit tester)
 }
 
-// Whatever the memory answers, two words that are at most the overlap apart are tested together,
-// unless a reserved word is between them. Returns whether one of a round's steps judged both.
-pub fn round_on_near_words(edit tester: Tester, low: Size, high: Size) -> Bool {
-  claim if (old tester).is_starting_round() and (old tester).settings.are_near(low, high) { result }
+// Whatever the memory answers, a round ends, and leaves the tester at the start of the next, as
+// `Tester.new` does.
+pub fn round_ends(edit tester: Tester) {
+  claim terminates
+  claim tester.is_starting_round()
 
   var bus = CountedBus {}
   loop {
-    invariant if (old tester).is_starting_round() and (old tester).settings.are_near(low, high) {
-      tester.are_due_together(low, high)
+    decreases tester.work_left()
+
+    if tester.step(edit bus).ends_round { return }
+  }
+}
+
+// This stands for firmware that reserves any ranges at all between any two steps, or none at all.
+pub port Firmware {
+  // Returns none when it wants a step instead.
+  range_to_reserve() -> Span?
+}
+
+// Whether some step of a round passed or named one word, and whether one judged it with another.
+pub data Coverage { is_settled: Bool = false, are_judged_together: Bool = false }
+
+// Runs a round, whatever the memory answers and whatever is reserved during it. It isn't claimed to
+// end, since the firmware might never ask for a step.
+pub fn round_while_reserving(edit tester: Tester, low: Size, high: Size) -> Coverage {
+  spec is_whole_round = (old tester).is_starting_round()
+
+  claim tester.is_starting_round()
+
+  // A word that's still free at the end has been passed or named.
+  claim if is_whole_round and is_free_in(tester.settings, low) { result.is_settled }
+
+  // Two words have been judged together if they're at most the overlap apart, and they and those
+  // between them are still free.
+  claim if is_whole_round and tester.settings.are_near(low, high) { result.are_judged_together }
+
+  // Two words that a line or a distance paired at the start have been judged together if they're
+  // both still free.
+  claim every kind: StepKind {
+    if is_whole_round
+        and (old tester).pairs(kind, low, high)
+        and are_both_free(tester.settings, low, high) {
+      result.are_judged_together
+    }
+  }
+
+  var bus = CountedBus {}, coverage = Coverage {}
+  loop {
+    invariant if is_whole_round and is_free_in(tester.settings, low) {
+      coverage.is_settled or tester.is_due(low)
+    }
+
+    invariant if is_whole_round and tester.settings.are_near(low, high) {
+      coverage.are_judged_together or tester.are_due_together(low, high)
+    }
+
+    invariant every kind: StepKind {
+      if is_whole_round
+          and (old tester).pairs(kind, low, high)
+          and are_both_free(tester.settings, low, high) {
+        tester.pairs(kind, low, high)
+          and (coverage.are_judged_together or tester.are_due_as_pair(kind, low, high))
+      }
+    }
+
+    if Firmware.range_to_reserve() is some(range) {
+      ends_round = tester.reserve(range) catch _ { false }
+      if ends_round { return coverage }
+      continue
     }
 
     report = tester.step(edit bus)
-    if report.words.has(low) and report.words.has(high) { return true }
-    if report.ends_round { return false }
+    if report.words.has(low) and report.verdict is not :mismatch { coverage.is_settled = true }
+    if report.words.has(low) and report.words.has(high) { coverage.are_judged_together = true }
+    if report.ends_round { return coverage }
   }
 }
 
-// Whether one of a round's steps judges both of these words, whatever the memory answers.
-fn round_on_paired_words(edit tester: Tester, kind: StepKind, low: Size, high: Size) -> Bool {
-  spec is_promised = (old tester).is_starting_round() and (old tester).pairs(kind, low, high)
-
-  claim if is_promised { result }
-
-  var bus = CountedBus {}
-  loop {
-    invariant if is_promised { tester.are_due_as_pair(kind, low, high) }
-
-    report = tester.step(edit bus)
-    if report.words.has(low) and report.words.has(high) { return true }
-    if report.ends_round { return false }
-  }
+spec fn is_free_in(settings: Settings, address: Size) -> Bool {
+  is_free(settings.region, settings.reserved, address)
 }
 
-// Two free words that are a listed distance apart are judged together by one step of each round.
+spec fn are_both_free(settings: Settings, low: Size, high: Size) -> Bool {
+  is_free_in(settings, low) and is_free_in(settings, high)
+}
+
+// The promise for a distance, in terms of the settings. One step of each round judges two words
+// that are a listed distance apart, if they stay free.
 pub fn round_on_distance(edit tester: Tester, low: Size, high: Size) -> Bool {
   spec settings = old tester.settings
 
   claim if (old tester).is_starting_round()
       and low <= high
       and settings.distances.has(high - low)
-      and is_free(settings.region, settings.reserved, low)
-      and is_free(settings.region, settings.reserved, high) {
+      and are_both_free(settings, low, high)
+      and are_both_free(tester.settings, low, high) {
     result
   }
 
-  low <= high and round_on_paired_words(edit tester, :distance(high - low), low, high)
+  prove if low <= high
+      and settings.distances.has(high - low)
+      and are_both_free(settings, low, high) {
+    tester.pairs(:distance(high - low), low, high)
+  }
+
+  round_while_reserving(edit tester, low, high).are_judged_together
 }
 
 // Whether two words are free, and their addresses differ in this line's bit alone.
 spec fn differ_in(settings: Settings, line: Line, low: Size, high: Size) -> Bool {
-  low < high
-    and (low ^ high) == (1 << line)
-    and is_free(settings.region, settings.reserved, low)
-    and is_free(settings.region, settings.reserved, high)
+  low < high and (low ^ high) == (1 << line) and are_both_free(settings, low, high)
 }
 
-// If lines are checked, so are the lowest two such words of each line.
+// The promise for a line, in terms of the settings. If lines are checked, one step of each round
+// judges the lowest two free words whose addresses differ in its bit alone, if they stay free.
 pub fn round_on_line(edit tester: Tester, line: Line, low: Size, high: Size) -> Bool {
   spec settings = old tester.settings
+  spec is_lowest_pair = differ_in(settings, line, low, high) and every lower: Size, higher: Size {
+    lower >= low or not differ_in(settings, line, lower, higher)
+  }
 
   claim if (old tester).is_starting_round()
       and settings.checks_lines
-      and differ_in(settings, line, low, high)
-      and every lower: Size, higher: Size {
-        lower >= low or not differ_in(settings, line, lower, higher)
-      } {
+      and is_lowest_pair
+      and are_both_free(tester.settings, low, high) {
     result
   }
 
@@ -233,117 +278,13 @@ pub fn round_on_line(edit tester: Tester, line: Line, low: Size, high: Size) -> 
     one_bit_apart(line, lower, lower + (1 << line))
   }
 
-  prove if differ_in(settings, line, low, high) and every lower: Size, higher: Size {
-    lower >= low or not differ_in(settings, line, lower, higher)
-  } {
-    is_line_pair(tester.free_runs(), line, low, high)
-  }
-
-  round_on_paired_words(edit tester, :line(line), low, high)
+  prove if is_lowest_pair and settings.checks_lines { tester.pairs(:line(line), low, high) }
+  round_while_reserving(edit tester, low, high).are_judged_together
 }
 
 proof fn one_bit_apart(line: Line, low: Size, high: Size) {
   claim (low < high and (low ^ high) == (1 << line))
     == (high == low + (1 << line) and (low & (1 << line)) == 0)
-}
-
-// Whatever the memory answers, the step after a call doesn't touch the range.
-pub fn step_after_reserving(edit tester: Tester, range: Span) {
-  claim before Bus.access(address) { address < range.start or address >= range.end }
-
-  _ = tester.reserve(range) catch _ { return }
-  _ = step_on_any_memory(edit tester)
-}
-
-// This stands for firmware that reserves any ranges at all, between any two steps.
-pub port Firmware {
-  // Returns none when it wants a step instead.
-  range_to_reserve() -> Span?
-}
-
-// Whatever is reserved during a round, a word that's still free at its end has been passed or
-// named.
-pub fn round_while_reserving(edit tester: Tester, address: Size) -> Bool {
-  claim tester.is_starting_round()
-  claim if (old tester).is_starting_round()
-      and is_free(tester.settings.region, tester.settings.reserved, address) {
-    result
-  }
-
-  var bus = CountedBus {}, has_verdict = false
-  loop {
-    invariant if (old tester).is_starting_round()
-        and is_free(tester.settings.region, tester.settings.reserved, address) {
-      has_verdict or tester.is_due(address)
-    }
-
-    if Firmware.range_to_reserve() is some(range) {
-      ends_round = tester.reserve(range) catch _ { false }
-      if ends_round { return has_verdict }
-      continue
-    }
-
-    report = tester.step(edit bus)
-    if report.words.has(address) and report.verdict is not :mismatch { has_verdict = true }
-    if report.ends_round { return has_verdict }
-  }
-}
-
-// Near words that are still near at its end have been judged together.
-pub fn near_words_while_reserving(edit tester: Tester, low: Size, high: Size) -> Bool {
-  claim if (old tester).is_starting_round() and tester.settings.are_near(low, high) { result }
-
-  var bus = CountedBus {}
-  loop {
-    invariant if (old tester).is_starting_round() and tester.settings.are_near(low, high) {
-      tester.are_due_together(low, high)
-    }
-
-    if Firmware.range_to_reserve() is some(range) {
-      ends_round = tester.reserve(range) catch _ { false }
-      if ends_round { return false }
-      continue
-    }
-
-    report = tester.step(edit bus)
-    if report.words.has(low) and report.words.has(high) { return true }
-    if report.ends_round { return false }
-  }
-}
-
-// So have two words that are a listed distance apart and still free, and so has a line's pair that
-// is still free.
-pub fn far_words_while_reserving(
-  edit tester: Tester,
-  kind: StepKind,
-  low: Size,
-  high: Size,
-) -> Bool {
-  spec was_promised = (old tester).is_starting_round() and (old tester).pairs(kind, low, high)
-
-  claim if was_promised and are_both_free(tester.settings, low, high) { result }
-
-  var bus = CountedBus {}
-  loop {
-    invariant if was_promised and are_both_free(tester.settings, low, high) {
-      tester.are_due_as_pair(kind, low, high) and tester.pairs(kind, low, high)
-    }
-
-    if Firmware.range_to_reserve() is some(range) {
-      ends_round = tester.reserve(range) catch _ { false }
-      if ends_round { return false }
-      continue
-    }
-
-    report = tester.step(edit bus)
-    if report.words.has(low) and report.words.has(high) { return true }
-    if report.ends_round { return false }
-  }
-}
-
-spec fn are_both_free(settings: Settings, low: Size, high: Size) -> Bool {
-  is_free(settings.region, settings.reserved, low)
-    and is_free(settings.region, settings.reserved, high)
 }
 
 // Sixteen words that answer every address, so that the memory itself can't panic or allocate.
