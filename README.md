@@ -1,7 +1,8 @@
 # march
-Tests live memory without erasing it, and without room for a backup. Give it a march test, and it converts the test to flip and restore whatever the memory already holds. Each step takes one short slice, predicts a 24-byte signature in a read-only pass, runs the sweeps, and compares. A mismatch is narrowed to the words that read back wrong. If you ask, a round also tests far words together, to find a dead address line or a cell that disturbs the next row.
+This package tests memory while firmware is using it, without erasing it and without room for a backup. It takes a *march test*, which is a list of read and write sweeps, and converts it to flip and restore whatever the memory already holds. You run it a few words at a time, and it names the words that are faulty.
 
-Add it with `stet add DIR firmware/march`, where DIR is this folder. Your first release proves some of its claims again for your program, which takes about half a minute.
+## Testing a memory
+Add the package with `stet add DIR firmware/march`, where DIR is this folder. Then put this program in src/main.stet, and run it with `stet run`.
 
 ```stet
 import firmware/march { Settings, Span, Tester, TransparentTest }
@@ -33,32 +34,29 @@ fn main() {
   }
 }
 ```
-That prints `word 41 is suspect`. Firmware would call `step` on each idle tick, for good, as the thermostat in demo/ does: `stet build demo/main.stet -o tmp/demo && tmp/demo`.
+It prints `word 41 is suspect`.
 
-## Using it
-**Tests.** `classics` has MATS+, March C- and March SS, or you can write a list of sweeps. Choose March SS if you can spare the time, since a test that finds less may lose data with no report (see "Where data can be lost"). `TransparentTest.convert([:either([:w0]), :down([:r0, :w1])])` prints as `down(ra, w~a); up(r~a, wa); up(ra)`, where `a` is a word's own value. Its opening write is gone, and it has gained one sweep to restore the data and one to read it back. Pass `:reject` as a second argument to have a test that doesn't restore the data rejected instead.
+Each *step* tests one *slice* of the free words, which are those of the region that aren't reserved. It predicts a 24-byte signature in a read-only pass, runs the sweeps, and compares. A *round* covers every free word, and then the next round begins. Firmware would take a step on each idle tick, as the thermostat in demo/main.stet does.
 
-**Slices.** A slice has `budget / accesses_per_word` words. That's 6 accesses for MATS+, 10 for March C- and 22 for March SS.
+**Use your own memory** by giving a type `read` and `write` with `MyRam is Memory { … }`, as bench/main.stet does. A word has 32 bits, an address counts words, and a range leaves out its end. On a device, reserve the stack and the tester's own data, and mask interrupts around each step. To call `read` or `write` yourself, even on a `SimulatedMemory`, import `Memory` from `firmware/march`.
 
-**Far words.** Slices only compare words that are near each other. Two settings add *far steps* after a round's slices, and both are off unless you give them. A far step tests one or two ranges as if they were one slice, within the same budget, which has to cover two words.
+**Choose March SS** if you can spare the time, since it finds the most faults, and so keeps your data safest. `classics` has MATS+, March C- and March SS, which take 6, 10 and 22 accesses for each word. A slice has as many words as the budget covers.
 
-```stet
-Settings { region, budget: 160, checks_lines: true, distances: [64] }
-```
-- **`checks_lines`** adds a step for each address line, on its *pair*: the lowest two free words whose addresses differ in that bit alone. It's almost always worth turning on, since it costs at most one two-word step for each bit of an address, or 8 steps for 256 words. It needs a test with a sweep that ends with the data flipped, as all the classics have.
-- **`distances`** tests every free word together with the free word that's that far above it, whatever is reserved between them. List the distances at which your chip's cells are neighbors, in words: the length of a row, and one more and one less for the diagonals. Use March C- or March SS, which see a disturbance in either direction. Each distance sweeps most words twice more, so one makes a round about three times as long, and two make it five. For a distance of a few words, a larger `overlap` is cheaper, though it doesn't reach across a reserved range.
+You can also write a test. `TransparentTest.convert([:either([:w0]), :down([:r0, :w1])])` prints as `down(ra, w~a); up(r~a, wa); up(ra)`, where `a` is a word's own value. It has lost its opening write, and gained sweeps to restore the data and read it back. To have a test that doesn't restore the data rejected instead, pass `:reject` as well.
 
-With the example's budget and overlap, and nothing reserved, a round of 256 words has 21 steps. Lines add 8, distance 16 adds 30, and distance 64 adds 24.
+**Act on both kinds of finding.** A report's verdict is about the words in `report.words`, which the step is said to *judge*. If one of them reads back wrong, even once, the verdict is `:suspect`. If several do, or the signatures can't place the one, it's `:mismatch`. The next steps then *narrow* it: they sweep the same words again, and judge smaller parts until each word has passed or been named. A fault that doesn't come back can't be narrowed, so the mismatch may be your only warning.
 
-**Reports.** `report.kind` is `:slice`, `:line(k)` or `:distance(d)`. `report.words` has exactly the words that were judged: the range `first`, and `second` too if there's a gap. `has` and `size` cover both, and it prints as `8..16 and 72..80`. A far step has a signature for each of its ranges.
+## Testing far words together
+A slice only compares words that are near each other. Two settings add *far steps* after a round's slices, as in `Settings { region, budget: 160, checks_lines: true, distances: [64] }`. A far step tests one or two ranges together, within the same budget.
+- **`checks_lines`** finds a dead address line. It adds one step for each line, on its *pair*, which is the lowest two free words whose addresses differ in that bit alone. That's only 8 steps for 256 words, so it's almost always worth turning on.
+- **`distances`** tests each free word with the free one that's that far above it. List the distances at which your chip's cells are neighbors, such as the length of a row, and one more and one less for the diagonals. Use March C- or March SS, which see a disturbance in either direction. Each distance sweeps most words twice more, so for a distance of a few words a larger `overlap` is cheaper.
 
-**Verdicts.** If one word of a slice reads back wrong, the signatures name it at once, even if it only happens once. If several do, or by rare chance the signatures fit more than one address, the step reports `:mismatch`, and the next steps repeat the slice, within the same budget, to name each of them. Those steps judge only the words in their reports, and ignore wrong reads in the rest of the slice. So act on a `:mismatch` too: a fault that doesn't come back can't be narrowed, and any word of that slice may have lost its data, even one that then passes.
+`report.kind` is `:slice`, `:line(k)` or `:distance(d)`. If `report.words` has two ranges, it prints as `8..16 and 72..80`.
 
-**Reserving more words.** Between any two steps, `tester.reserve(range)` reserves one more range for good, such as a word that was named, or the buffer of a driver that starts late. As in the settings, it may be empty, overlap others or lie outside the region.
+## Reserving words as you go
+Between steps, `tester.reserve(range)` reserves one more range for good, such as a bad word or a new driver's buffer. The round carries on with the words that are still free. If that leaves it nothing to test, the call returns true, and no report says `ends_round` for that round. The call allocates, so reserve all of the heap that the tester uses, and don't call it from an interrupt that can break into a step.
 
-A range that's empty or inside a listed one leaves `tester.settings.reserved` alone. Any other is joined with each listed range that it overlaps or touches. Those leave the list, the joined range goes at its end, and the rest stay as they were given, in order. So a bad block takes one range, even if you reserve it a word at a time. Joining changes no step.
-
-This example reserves the words that are named, up to eight in the tester's life, and none for a line's step. After that it goes on testing, and only reports.
+This program reserves the words that are named, up to eight in the tester's life.
 
 ```stet
 import firmware/march { Report, Settings, Span, Tester, TransparentTest }
@@ -100,94 +98,100 @@ fn main() {
   }
 }
 ```
-**Why only eight?** Reserving doesn't cure a dead line. It gets good words named, by any slice or far step that has two addresses which reach one word, and a slice's report can't tell that from bad words. If you reserved them all, you could lose half of the memory, and the line would be left with no pair, **and so be missed.** With the limit, a dead line may still cost eight good words, but every round reports it so long as it has a pair and `checks_lines` is on. The limit is the example's, and `reserve` has none.
+It prints the lines below. Address 169 is named because the dead line makes it reach the bad word 41.
 
-- **The round carries on** with the words that are still free. The next slice starts where it would have, or at the first free word above that, and a distance's next step at the first such word that still has a partner. A line is tested on the pair that it has when its turn comes. Later rounds are just as a new tester would run them.
-- **Narrowing starts again** if the range takes a word from the slice that's being narrowed. So a word that was named there and not reserved may be named again.
-- **It can hide a fault between its neighbors,** since no slice spans a reserved word. Once you reserve word 41, a word 40 that disturbs word 42 goes unseen unless distance 2 is listed, even if narrowing was about to name it. The sweeps may then change word 42 with no report.
-- **It returns true if it ended the round,** by leaving it nothing more to test. No report then says `ends_round` for that round, and the next step starts a new one.
-- **It fails with `:nothing_to_test`,** and changes nothing, if no word would be free.
-- **It costs about as much as making a tester** (see Speed), and the budget doesn't limit that. It doesn't read or write the memory under test, but unlike a step, it allocates. So on a device, reserve all of the heap that the tester uses, since its data moves, and don't call it from an interrupt that can break into a step.
+```text
+Round 1:
+  slice: suspect(41)
+  word 41 is now reserved
+  slice: suspect(169)
+  word 169 is now reserved
+  line(7): mismatch
+  line(7): suspect(0)
+  line(7): suspect(128)
+Round 2:
+  line(7): mismatch
+  line(7): suspect(0)
+  line(7): suspect(128)
+```
+Keep a limit like the example's, since `reserve` has none. A dead line gets good words named, and reserving them all could cost half of the memory and leave the line with no pair. With the limit, every round reports the line so long as it has a pair.
 
-**Your own memory.** Give a type `read` and `write` with `MyRam is Memory { … }`, as bench/main.stet does. Words have 32 bits, and addresses count words. On a device, reserve the stack and the tester's own data, and mask interrupts around each step.
+`reserve` fails with `:nothing_to_test` if no word would be free. The example doesn't catch that, so it stops with an error if it tries to reserve the last free word.
 
-## What it can't do
-- A word that disturbs another is only seen if one step has both, and the same goes for two addresses that reach one word. That's sure if they're at most `overlap` apart with no reserved word between them, a listed distance apart, or a checked line's pair. Faults at any other distance may be missed, and so may those that take three far words.
-- A fault between a free word and one that's reserved or outside the region is never tested. So a dead line that has no pair is missed, as line 7 is if all of 128..256 is reserved. A dead line can also take an access of a free address to a reserved word.
-- A line is only tried on its pair. That finds a dead line, but may miss one that fails only at other addresses, or two lines that are shorted together.
-- A test with no sweep that ends with the data flipped is accepted with distances alone, but can't see that two addresses reach one word.
-- All of a word's bits flip together, so a bit that disturbs another in the same word may only be seen while the word holds certain values.
-- There's no copy, so faulty memory may lose data, as the next section says.
-- By rare chance, the wrong reads of several words can cancel in a signature or pass for another word's, and those of a word that's wrong in several ways can cancel. For example, if bit 31 is stuck at 0 in words 40 and 42, which hold 0x2d713eb2 and 0x43553069, only word 41 is named, for as long as they hold those values. For that bit, about one pair of values in 2^47 does this. The signature isn't meant to resist an attacker.
-- The hash uses an address's low 32 bits. In one range of more than 2^32 words, two words that are that far apart, with the same value and fault, always pass for the one halfway between them.
+## What it can miss
+- **Faults between words that share no step.** One word disturbing another, or two addresses reaching one word, is only seen if a step has both. That's sure if they're a listed distance apart, a checked line's pair, or at most `overlap` apart with no reserved word between them. So reserving word 41 hides a fault between words 40 and 42 unless distance 2 is listed, even one that narrowing was about to name. Faults that take three far words may be missed too.
+- **Faults that involve a word which isn't free.** A dead line with no pair is missed, as line 7 is if 128..256 is reserved.
+- **Other faults of a line.** A line is only tried on its pair, which may not show that it fails at other addresses, or is shorted to another.
+- **Faults that your test doesn't find.** classics.stet says what each classic finds. A test with no sweep that ends with the data flipped can't see that two addresses reach one word.
+- **Faults within a word.** All of its bits flip together, so one that disturbs another may only be seen while the word holds certain values.
+- **Faults that fool the signature.** By rare chance, wrong reads cancel out, or those of several words pass for another's. If bit 31 is stuck at 0 in words 40 and 42, and they hold 0x2d713eb2 and 0x43553069, only the healthy word 41 is named. For that bit, about one pair of values in 2^47 does this, but zeroed memory is far worse, at about one pair of addresses in 2^24. In a range of more than 2^32 words, two words that far apart with the same value and fault always pass for the one halfway between. The signature isn't meant to resist an attacker.
 
 ## Where data can be lost
-Healthy memory never loses data. Faulty memory may lose it:
-- **With a report,** in a suspect word, or anywhere in a slice that had a `:mismatch`.
-- **With no report, outside the slice,** in any word that a fault reaches from the slice, even a reserved one.
-- **With no report, inside the slice,** even in a word that passes. A step compares a word's first read with its later ones, so it can't see a change before the first or after the last, such as a read that flips its own word or disturbs another. It only reports that if its sweeps find the fault again. A signature's rare miss can hide a loss too.
+Healthy memory never loses data. But there's no copy, so faulty memory may lose it:
+- **With a report,** in a suspect word, or in any word of a step that had a `:mismatch`, even one that then passes.
+- **With no report, outside the step's words,** wherever a fault reaches from them. That may be a reserved word.
+- **With no report, in a word that passes.** A step compares a word's first read with its later ones, so it can't see a change before the first or after the last. It only reports that if its sweeps find the fault again, and the signature isn't fooled.
 
-So **how safe your data is depends on which faults your test finds, and March SS is the one to choose.** It finds the most of the classics. Say that bit 3 of word 41 flips after a read, and a rise of bit 1 of word 40 inverts it. MATS+ passes every step, while word 41 goes from 21 to 29, and so it does if reading word 40 sets that bit. March C- and March SS name the word in both cases, but some sets of three faults get past March C- too. No test rules out every loss, since faults can hide each other, or happen only once.
+For example, if reading word 40 sets a bit of word 41, MATS+ passes every step while word 41 changes. March C- and March SS name the word, but some sets of three faults get past March C- too. No test rules out every loss, since faults can hide each other, or happen only once.
 
 ## What's proved
-These hold for any test that `convert` accepts, and any settings that `Tester` accepts. The claims are in proved.stet, and on `Tester`, `TransparentTest` and `SimulatedMemory`. Here a far step's one or two ranges count as a slice.
+These hold for any test and settings that are accepted. The claims are in proved.stet, and on `Tester`, `TransparentTest` and `SimulatedMemory`.
 
 **On healthy memory,** after any number of steps, a `SimulatedMemory` holds exactly what it held before, and every step has passed it.
 
-**Whatever a memory answers,** so long as its `read` and `write` return, the rules below hold. They say which addresses are tested, and not which values are written or that a verdict is right. A word is *judged* by a step if it's in that step's `report.words`.
-- A step makes no more reads and writes than its budget.
-- A step never uses an address that's reserved or outside the region. Faulty memory can still change such a word, as "What it can't do" says.
-- A step reads each word of a slice, then makes all of the converted test's reads and writes to them in order, and makes no others. It only judges words of that slice.
-- A round ends, and by then each free word has been judged by a step whose verdict isn't `:mismatch`.
-- In each round, one step judges two free words together if they're at most `overlap` apart with no reserved word between them, a listed distance apart, or a checked line's pair.
+**Whatever a memory answers,** so long as its `read` and `write` return, the rules below hold. They say which addresses are tested, and not which values are written or that a verdict is right.
+- A step keeps to its budget, and only uses the addresses of free words.
+- A step reads each of its words, then makes all of the converted test's accesses to them in order, and makes no others. It only judges words that it swept.
+- A round with no call of `reserve` in it ends.
+- When any round ends, each word that's still free has been judged by a step whose verdict isn't `:mismatch`.
+- By then, two words that are still free have been judged together if they're a listed distance apart, were a checked line's pair when the round began, or are at most `overlap` apart with no reserved word between them.
 
 **If the only faults are stuck bits,** in a simple model of memory where those bits keep their values:
 - A step loses no data, however many bits are stuck.
-- If just one word has stuck bits, and it's free, a round names that word and no other. That holds for any bits, address and contents, if nothing else writes the memory during the round.
-- If just one of the words that a step judges has stuck bits, the step names it, or reports `:mismatch` if the signatures fit another address too. It never passes, or blames another word.
+- If just one word has stuck bits, and it's free, a round names that word and no other, so long as nothing else writes the memory or reserves a range meanwhile.
+- If just one of the words that a step judges has stuck bits, the step names it, or reports `:mismatch` if the signatures fit another address too.
 
-**If you reserve words between steps,** the rules above still hold for each step, and for each round that has no call in it. Whatever you reserve, and whenever:
-- A call ends and doesn't panic, unless it runs out of memory.
-- A call is refused if no word would be free, and for no other reason. It then changes nothing.
-- Otherwise it reserves the range's words and no others, and no later step uses their addresses.
+**A step** ends, doesn't panic and doesn't allocate. That's proved with a small array as the memory, and doesn't cover your own `read` and `write`, or `SimulatedMemory`'s.
+
+**A call of `reserve`** ends, and doesn't panic unless it runs out of memory.
+- It's refused just if no word would be free, and then changes nothing. Otherwise it reserves the range's words and no others.
 - A range with no free word changes nothing but the settings' list.
-- If no two listed ranges overlap or touch, none do after a call. A range that overlaps or touches a listed one never makes the list longer.
-- A call never moves a round back to an earlier slice or far step, though narrowing may start again. It never ends a round that hasn't begun.
-- When a round ends, by a step or by a call, each word that's still free has been judged by a step whose verdict isn't `:mismatch`.
-- By then, two words that are still free have also been judged together, if they're a listed distance apart, were a checked line's pair when the round began, or are at most `overlap` apart with no reserved word between them. So once you reserve a word, `overlap` no longer covers two words on opposite sides of it.
+- If no two listed ranges overlap or adjoin, none do afterward. A range that overlaps or adjoins a listed one never makes the list longer.
+- It never ends a round that hasn't begun, or moves one back to an earlier slice or far step, though narrowing may start again.
 
-**A step ends, doesn't panic and doesn't allocate.** That's proved with a small array that answers every address as the memory. It doesn't cover your own `read` and `write`, or `SimulatedMemory`'s.
+**Every converted test** reads flipped data, and ends with the data as it began. **A slice** is as wide as the budget allows, unless it ends at a reserved word or at the region's end. **Injecting a fault** that a `SimulatedMemory` already has changes nothing.
 
-**Injecting a fault** that a `SimulatedMemory` already has changes nothing.
-
-**Tests and settings:**
-- Every converted test reads flipped data, and ends with the data as it began.
-- Settings are rejected for the first of these reasons that applies, and for no other:
-  1. The budget doesn't cover one more word than the overlap.
-  2. No word is free.
-  3. A distance is 0.
-  4. Lines are checked or a distance is listed, and the budget doesn't cover two words.
-  5. Lines are checked, and no sweep ends with the data flipped.
-- Except in a far step, a slice is as wide as the budget allows, unless it ends at a reserved word or at the region's end.
+**Settings are rejected** for the first of these reasons that applies, and for no other:
+1. The budget doesn't cover one more word than the overlap.
+2. No word is free.
+3. A distance is 0.
+4. Lines are checked or a distance is listed, and the budget doesn't cover two words.
+5. Lines are checked, and no sweep ends with the data flipped.
 
 ## What's only tested
-- **Finding other faults,** or several bad words at once. The classic tests are tried on each kind of simulated fault that they should find, in a memory of six words, and generated tests and faults are compared with a plain version that keeps a copy of the slice. March C- is also tried on stuck and disturbed words among 6000, at addresses up to 2^56.
-- **Where faults other than stuck bits lose data.** The classics are tried on one bit of three words, with every simulated fault of that bit and every pair of them. Generated tests and faults are tried on six words.
-- **Finding a dead line.** It's proved that its pair is judged, but only tested that a word of it is then named, on lines 0 to 4 with generated tests, contents and reserved ranges, and on a few higher lines with the classics.
-- **The order of far steps,** which words each one takes, the kind in its report, and that it's narrowed as a slice is. They're compared with a plain version.
-- **Just which steps follow a call of `reserve`,** and that a call ends the round whenever no slice or far step is left. They're compared with a plain version. It's also only tested that later rounds match a new tester's, that a round with calls in it ends and names its stuck words, and that a line which loses its pair is tested on the next.
-- **The order of the settings' list after a call,** and which of the given ranges are joined. They're compared with a plain version.
-- **The example of reserving.** Its limit, and that a dead line with a pair is reported in every round, are tried on lines 0 to 7 with the classics, and generated settings and stuck words.
-- **Which tests are accepted,** and that conversion keeps their sweeps. Both are compared with a plain version.
-- **How many steps narrowing takes.**
-- **That your program can be released.** The scripts in test/ release this page's code, and a program with memories of its own, each from a new project.
-- **What the faults of `SimulatedMemory` do.** No proof uses that.
+- **Finding other faults, or several bad words at once.** The classics are tried on each kind of simulated fault that they should find, and generated tests and faults are compared with a plain version that keeps a copy. Both use six words. March C- is also tried on 6,000 words, at addresses up to 2^56.
+- **Where faults other than stuck bits lose data.** The classics are tried on every simulated fault of one bit in three words, and every pair of them. Generated tests and faults are tried on six words.
+- **Naming a word of a dead line's pair.** Generated tests are tried on lines 0 to 4, and the classics on a few higher ones. The example of reserving is tried on lines 0 to 7.
+- **The exact steps of a round.** The far steps' order, words, kinds and narrowing are compared with a plain version. So are the steps after a call of `reserve`, whether the call ends the round, and the list that it leaves.
+- **Rounds with calls of `reserve`.** It's only tested that they end, that they name their stuck words, and that later rounds match a new tester's.
+- **Which tests are accepted,** and that conversion keeps their sweeps.
+- **How many steps narrowing takes,** and **what the faults of `SimulatedMemory` do.**
+- **That your program can be released.** The scripts in test/ release this page's two programs, and one with memories of its own. A first release proves some claims again for your program, which takes about half a minute.
 
 ## Speed
-On one x86-64 core, bench/main.stet takes about 5 ns a word for MATS+, 8 ns for March C- and 27 ns for March SS. March C- covers 256 MiB in about 0.6 s. Checking lines adds nothing that can be measured, and one distance makes it 1.8 s, or 26 ns a word. Those are the best of 12 runs on a noisy machine.
+These times are from bench/main.stet and test/bad_block.stet. Each is the median of nine runs on one core of the same noisy x86-64 machine, and uses March C- unless it names another test.
 
-The region's size doesn't affect the tester's size, or how long it takes to make one or to take a step. The tester grows with the number of reserved ranges plus the number of distances. Making one may go through the ranges once for each line and distance, which took 0.4 s for 100,000 ranges and 1,000 distances. A distance's step may go through them once to find the next partners.
+| Job | Time |
+|-|-|
+| MATS+, March C- and March SS, with a budget of 640 | 10, 16 and 56 ns a word |
+| A round of 256 MiB, with or without lines | 1 s |
+| The same with one distance | 2.5 s |
+| A round of 65,536 bad words, in slices of 16 | 0.02 s |
+| A round of 16,384 bad words, as one slice | 2.1 s |
+| `reserve`, with 1,000 ranges and 3 distances | 0.1 ms |
+| `reserve` or making a tester, with 100,000 ranges and 1,000 distances | 0.5 s |
+| A round that reserves a block of 262,144 bad words, each as it's named | 0.6 s |
 
-A call of `reserve` plans the round again, so it may go through the ranges once for each line and distance, and briefly holds both the old plan and the new. With lines checked, it took 6 µs for 10 ranges and 3 distances, 0.16 ms for 1,000 ranges and 3 distances, and 0.6 s for 100,000 ranges and 1,000 distances. That was on a slower machine, where March C- takes 22 ns a word. A range with no free word only takes a few passes over the ranges.
+**Keep slices narrow.** Each step of narrowing sweeps the whole slice, so narrowing can take time that grows with the square of a slice's width.
 
-A round that reserves a block of 262,144 bad words, each as it's named, takes about 0.6 s (test/bad_block.stet). Words that don't touch each add a range, and make every later call slower.
+The region's size doesn't affect the tester's size, or the time to make one or take a step. The reserved ranges and distances do, and the budget doesn't limit that work. Making a tester or calling `reserve` may go through the ranges once for each line and distance, and a distance's step may go through them once. Ranges that overlap or adjoin are joined as you reserve them, but each scattered word adds a range, and makes later calls slower.

@@ -1,6 +1,6 @@
 #!/bin/sh
 # README.md's example of reserving can be released. It reserves a bad word, and reports a dead line
-# in each round.
+# in each round, just as README.md shows.
 set -eu
 . test/support/project.sh
 
@@ -21,3 +21,5 @@ Round 2:
   line(7): suspect(0)
   line(7): suspect(128)
 OUTPUT
+
+readme_output | expect_output

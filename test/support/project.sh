@@ -15,6 +15,11 @@ readme_program() {
   ' "$package/README.md"
 }
 
+# Prints README.md's block of output.
+readme_output() {
+  sed -n '/^```text$/,/^```$/p' "$package/README.md" | sed '/^```/d'
+}
+
 # Makes a new project of the program on standard input, and releases it. A plain proof comes first.
 # It gives up sooner than a release does, so it fails before a proof is so long that users lose it.
 release_program() (
