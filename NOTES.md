@@ -1,7 +1,7 @@
 # Notes
 
 ## Open questions about the spec
-None. The owner has settled the earlier ones, which are under "Decided" below.
+None.
 
 ## Rules that must always hold
 A step is a slice or a far step, and these rules hold for both.
@@ -20,50 +20,34 @@ A step is a slice or a far step, and these rules hold for both.
 12. If I follow README.md's example of reserving, it reserves at most eight words, and a dead line that still has a pair is reported in every round.
 
 ## Other rules
-### Decided
-README.md gives the limits that follow from these.
-- Far words are only compared if the caller asks, by checking lines or listing distances.
-- A test that leaves the data flipped gets a restoring sweep, unless the caller asks for a rejection. A test whose reads contradict its own writes is always rejected.
-- A word is 32 bits, and an address counts words.
-- A suspect word is one that read back wrong. If one word disturbs another, the suspect is the one that was disturbed.
-- A signature's rare miss is accepted, and a suspect isn't confirmed by more steps. So rule 6 can fail by rare chance if several words of one slice have stuck bits.
-- Only the budget limits a slice's width.
-- Only a word's value and its complement are written, so faults between the bits of one word needn't be found.
-- Narrowing sweeps the words that it isn't judging too, so that a word which disturbs another goes on doing so.
-- If a range takes a word from a slice or far step that's being narrowed, that one starts again with the words that are left. So a word that was named and not reserved may be named again.
-- A line's pair, in rule 7 too, is the one that it has when its turn comes. If it loses a word after that, the new pair waits for the next round.
-- Words on opposite sides of a newly reserved one are no longer tested together, unless a far step has both. So a fault between them may go unseen from then on, even one that narrowing was about to name.
-
-### Tests and slices
+### Converting a test
 - The value in a test's first operation stands for each word's own contents. That operation may be a read, for a test that leaves out its opening write.
 - A sweep that begins with a write gets a read before it, and a test whose last sweep writes gets a sweep that reads the data back. Both count against the budget.
 - A sweep that may run in either order runs upward.
-- A test is rejected if it has no sweeps, has an empty one, or never reads flipped data, since it then couldn't find a stuck bit.
-- Settings are rejected if the budget doesn't cover one more word than the overlap, or if no word is free. The overlap is 1 unless it's given, and may be 0.
-- Reserved ranges may be unsorted, empty, overlapping or outside the region. More may be added between steps, but none is ever taken away, and a slice never spans one.
+- A test is rejected if it has no sweeps, has an empty one, has a read that contradicts its own writes, or never reads flipped data.
+
+### Slices and verdicts
+- The overlap is 1 unless it's given, and may be 0.
+- Reserved ranges, in the settings or in a call, may be unsorted, empty, overlapping or outside the region. A slice never spans a reserved word.
+- If one word disturbs another, the suspect is the one that was disturbed. A suspect isn't confirmed by more steps.
 - The tester remembers no findings. Until it's reserved, a faulty word is named again in each round, and once for each slice that has it.
-- Narrowing holds the round up until the slice is done, which takes about two steps a word at worst.
-- The tester doesn't know the memory's size. `SimulatedMemory` panics if the region goes past its end, and does so in the read-only pass, with nothing flipped.
-- Where simulated faults conflict, as when one bit is stuck at both values, injecting one of them again doesn't change which wins.
+- Narrowing holds the round up until the step's words are done, which takes about two steps a word at worst. It ignores wrong reads of the words that it isn't judging.
 
 ### Far steps
-- A round runs its slices, then the line steps, then the distance steps, and only then ends. A far step runs the whole converted test on just its own words, in address order, as if they were one slice.
-- Line k is bit k of an address. Its pair is the lowest two free words whose addresses differ in that bit alone. Each line that has a pair gets one step on those two words, lowest line first.
-- Each distance is taken once, smallest first. A free word's partner is the word that far above it, if that's free too, whatever is reserved between them. A distance with no partners adds no step.
+- A round runs its slices, then its lines from the lowest, and then each distance once, from the smallest. A line with no pair and a distance with no partners have no step.
+- A free word's partner is the word that's the distance above it, if that's free too, whatever is reserved between them.
 - Going upward, a distance's step takes the next consecutive words that have partners, up to half a full slice's width, rounded down, together with those partners. A word that's there in both roles is swept as one word.
-- A report says which line or distance its step tested, if any. It gives exactly the words judged, as one range, or two if there's a gap, and never names another word.
-- A far step's mismatch is narrowed as a slice of that many words is, counting only the step's own words, and sweeping all of them each time.
-- After the reasons above, and in this order, settings are rejected if a distance is 0; if lines are checked or a distance is listed, and the budget doesn't cover two words; or if lines are checked, and no sweep of the converted test ends with the data flipped.
-- A simulated dead line k takes that bit of every address as 0, before any alias applies. Injecting it needs a memory of more than 2^k words. An access beyond the last word still panics.
+- A far step's words are swept in address order, and narrowed, as a slice of that many words is. Its report has two ranges only if there's a gap, and it never names a word that it didn't judge.
 
 ### Reserving between steps
-- The range's words are reserved from the next step on. The call doesn't read or write the memory.
-- A range is joined only with the listed ones that it overlaps or touches itself, and not with those that they touch in turn. That goes for a range with no free word too.
-- An empty range in the given list is joined with a new one that it lies in or at either end of.
-- A range that would leave no word free is refused as such settings are, and changes nothing.
-- The next slice starts where it would have, or at the first free word above that, and later slices follow from it as usual.
-- A distance's next step starts where it would have, or at the first free word above that which still has a partner.
-- A line whose step isn't finished is tested on its new pair, or skipped if it has none.
-- Narrowing carries on if the range has none of the words that it sweeps.
+- The call doesn't read or write the memory under test. It briefly holds both the old plan of the round and the new.
+- A range that's empty or inside a listed one leaves `tester.settings.reserved` alone. Any other goes at the list's end, joined with the listed ones that it overlaps or adjoins itself, even empty ones, and not with those that they adjoin in turn. The rest keep their order.
+- The next slice starts where it would have, or at the first free word above that. A distance's next step does the same, at the first such word that still has a partner.
+- A line's pair, in rule 7 too, is the one that it has when its turn comes. If it loses a word before the line is finished, the line is tested on its new pair, or skipped if it has none. After that, the new pair waits for the next round.
+- Narrowing starts again if the range takes one of the words that it sweeps, and otherwise carries on. So a word that was named and not reserved may be named again.
 - The example and the demo count only the words that they reserve themselves. They pass over a line's reports, but may reserve the same word if a slice or a distance names it.
-- The call says whether it ended the round, which it does only by leaving it no slice and no far step. It never ends a round that hasn't had a step.
+
+### The simulated memory
+- An access beyond the last word panics, even with a dead line. The tester doesn't know the memory's size, so a region that's too large panics in a read-only pass, with nothing flipped.
+- Dead line k takes bit k of every address as 0, before any alias applies. Injecting it needs a memory of more than 2^k words.
+- If a bit is stuck at both values, the later fault wins. If an address has two aliases, the earlier wins.
